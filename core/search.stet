@@ -1,0 +1,105 @@
+// Finds a gap, which is a possible case that none of some alternatives holds in.
+//
+// Every other question comes down to this one: whether an alternative can be widened or dropped,
+// what a negation still lacks, and where two conditions differ. It's as hard as SAT, so the search
+// branches where it has the fewest choices, and skips the branches that would fail the same way.
+import bitset { BitSet }
+import ./alternative { Alternative, Restriction }
+import ./region { Region }
+
+// All the cases that there are, and the ones among them that were declared impossible.
+pub data Space { cases: Region, impossible: List<Alternative> }
+
+// A region either has a gap or is covered. The reason that it's covered is an alternative that
+// contains the region and is itself covered. That's often much wider than the region, and then
+// saves searching the rest of it.
+type Outcome = gap(List<Size>) | covered(Alternative)
+
+// Returns a possible case where `within` holds and nothing in `cover` or `more_cover` does, or none
+// if there's no such case. The cover comes in two parts so that a caller needn't join them.
+pub fn Space.find_gap(
+  self,
+  within: Alternative,
+  cover: [Alternative],
+  more_cover: [Alternative],
+) -> List<Size>? {
+  var region = @cases.within(within)
+  if region.values.any(values => values.is_empty()) { return none }
+
+  var live = List<read Alternative>()
+  for each in cover {
+    if region.meets(each) { live.push(each) }
+  }
+
+  for each in more_cover {
+    if region.meets(each) { live.push(each) }
+  }
+
+  for each in @impossible {
+    if region.meets(each) { live.push(each) }
+  }
+
+  match take search(edit region, live) {
+    :gap(case) => case
+    :covered(_) => none
+  }
+}
+
+// Searches a region that isn't empty, and leaves it as it was. Each level of recursion settles one
+// attribute, so it goes no deeper than there are attributes.
+fn search(edit region: Region, live: [read Alternative]) -> Outcome {
+  nearest = nearest_to_covering(region, live)
+    else return :gap(region.first_case() else panic("only a region that has a case is searched"))
+
+  unmet = live[nearest].restrictions.first_where(each => not region.satisfies(each))
+    else return :covered(live[nearest])
+
+  values = copy region.values[unmet.attribute]
+  outcome = search_values(edit region, live, unmet, values)
+  region.values[unmet.attribute] = values
+  outcome
+}
+
+// Searches the region with each of these values in turn for the attribute that `unmet` restricts.
+fn search_values(
+  edit region: Region,
+  live: [read Alternative],
+  unmet: Restriction,
+  values: BitSet,
+) -> Outcome {
+  attribute = unmet.attribute
+  var untried = copy values, settled = BitSet.new(), reason = Alternative.anything()
+  while next_value(untried, unmet.values) is some(value) {
+    region.values[attribute] = BitSet.of([value])
+    match take search(edit region, allowing(live, attribute, value)) {
+      :gap(case) => return :gap(case)
+      :covered(found) => {
+        // A reason that holds for all the values makes the other branches needless.
+        allowed = found.values_of(attribute) else return :covered(found)
+        if allowed.has_all(values) { return :covered(found) }
+
+        untried.remove_all(allowed)
+        settled.add_all(allowed)
+        reason.intersect(found.without(attribute))
+      }
+    }
+  }
+
+  :covered(reason.narrowed(attribute, settled))
+}
+
+// Returns the position of the alternative with the fewest restrictions left to satisfy.
+fn nearest_to_covering(region: Region, live: [read Alternative]) -> Size? {
+  live.find_min_by(
+    each => each.restrictions.count(restriction => not region.satisfies(restriction))
+  )
+}
+
+// Prefers a value that the nearest alternative doesn't allow, since a gap is likelier there.
+fn next_value(untried: BitSet, allowed: BitSet) -> Size? {
+  untried.iter().first_where(value => not allowed.has(value)) else untried.first_from(0)
+}
+
+fn allowing(live: [read Alternative], attribute: Size, value: Size) -> List<read Alternative> {
+  live.filter(each => each.allows(attribute, value))
+}

@@ -1,0 +1,48 @@
+import random
+import ./worlds { any_holds, random_alternative, random_alternatives, random_world, restricting }
+
+test "a gap is found exactly when there is one" (seed: Int) {
+  var rng = random.new(seed)
+  for _ in 0..10 {
+    world = random_world(edit rng)
+    var within = Alternative.anything()
+    if rng.below(2) == 0 { within = random_alternative(edit rng, world.value_counts) }
+    cover = random_alternatives(edit rng, world.value_counts, 20)
+    more_cover = random_alternatives(edit rng, world.value_counts, 3)
+    gaps = world.possible.filter(case => {
+      any_holds([within], case) and not any_holds(cover + more_cover, case)
+    })
+
+    match world.space.find_gap(within, cover, more_cover) {
+      some(gap) => expect gaps.has(gap)
+      none => expect gaps.is_empty()
+    }
+  }
+}
+
+// Without its reasons, the search would try 2^60 ways through the pairs.
+test "choices that have nothing to do with the answer aren't tried again" {
+  var cover = List<Alternative>()
+  for pair in 0..60 {
+    for value in 0..2 {
+      cover.push(restricting([(2 * pair, [value]), (2 * pair + 1, [value])]))
+    }
+  }
+
+  for bits in 0..8 {
+    cover.push(restricting([(120, [bits & 1]), (121, [(bits >> 1) & 1]), (122, [bits >> 2])]))
+  }
+
+  space = Space { cases: Region.whole(List.filled(123, Size(2))), impossible: [] }
+  expect space.find_gap(Alternative.anything(), cover, []) is none
+  expect space.find_gap(Alternative.anything(), cover[..127], []) is some(gap)
+    and gap[120..] == [1, 1, 1]
+}
+
+test "the one value that's left out of a thousand is found" {
+  missing = each(0, 63, 64, 999)
+  var cover = List.filled_by(1000, value => restricting([(0, [value])]))
+  _ = cover.remove(missing)
+  space = Space { cases: Region.whole([1000]), impossible: [] }
+  expect space.find_gap(Alternative.anything(), cover, []) == [missing]
+}

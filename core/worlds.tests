@@ -1,0 +1,60 @@
+// Random small worlds for the tests, and a plain model that answers by trying every case.
+import bitset { BitSet }
+import random { Rng }
+import ./alternative { Alternative }
+import ./region { Region }
+import ./search { Space }
+
+pub data World { value_counts: List<Size>, space: Space, possible: List<List<Size>> }
+
+pub fn world_of(value_counts: [Size], impossible: [Alternative]) -> World {
+  var cases: List<List<Size>> = [[]]
+  for count in value_counts {
+    cases = cases.flat_map(start => List.filled_by(count, value => start + [value]))
+  }
+
+  World {
+    value_counts,
+    space: Space { cases: Region.whole(value_counts), impossible },
+    possible: cases.filter(case => not any_holds(impossible, case)),
+  }
+}
+
+pub fn random_world(edit rng: Rng) -> World {
+  value_counts = List.filled_by(rng.below(6), _ => Size(1 + rng.below(4)))
+  world_of(value_counts, random_alternatives(edit rng, value_counts, 2))
+}
+
+// Now and then a restriction allows no value, or all of them.
+pub fn random_alternative(edit rng: Rng, value_counts: [Size]) -> Alternative {
+  var alternative = Alternative.anything()
+  for attribute, count in value_counts {
+    if rng.below(4) == 0 { continue }
+    var values = BitSet.new()
+    if rng.below(20) > 0 { values.add(rng.below(count)) }
+    for value in 0..count {
+      if rng.below(4) == 0 { values.add(value) }
+    }
+
+    alternative.narrow(attribute, values)
+  }
+
+  alternative
+}
+
+pub fn random_alternatives(edit rng: Rng, value_counts: [Size], most: Size) -> List<Alternative> {
+  List.filled_by(rng.below(most + 1), _ => random_alternative(edit rng, value_counts))
+}
+
+// Builds an alternative from pairs of an attribute and its values.
+pub fn restricting(pairs: [(Size, List<Size>)]) -> Alternative {
+  var alternative = Alternative.anything()
+  for (attribute, values) in pairs { alternative.narrow(attribute, BitSet.of(values)) }
+  alternative
+}
+
+pub fn any_holds(alternatives: [Alternative], case: [Size]) -> Bool {
+  alternatives.any(alternative => {
+    alternative.restrictions.all(each => each.values.list().has(case[each.attribute]))
+  })
+}
