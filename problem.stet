@@ -1,0 +1,23 @@
+// Why a call was refused. Where a case holds two texts, they're an attribute and a value.
+pub type Problem =
+  | repeated_attribute(Text)
+  | repeated_value(Text, Text)
+  | no_values(Text)
+  | unknown_attribute(Text)
+  | unknown_value(Text, Text)
+  | missing_attribute(Text)
+  | different_schemas
+
+pub Problem is Shown {
+  fn text(self) -> Text {
+    match self {
+      :repeated_attribute(name) => "there are two attributes called \"{name}\""
+      :repeated_value(name, value) => "\"{name}\" has the value \"{value}\" twice"
+      :no_values(name) => "\"{name}\" has no values"
+      :unknown_attribute(name) => "there's no attribute called \"{name}\""
+      :unknown_value(name, value) => "\"{name}\" has no value called \"{value}\""
+      :missing_attribute(name) => "the case has no value for \"{name}\""
+      :different_schemas => "the schemas differ in their attributes or in what's impossible"
+    }
+  }
+}
