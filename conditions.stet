@@ -25,6 +25,10 @@ pub type Schema { names: Frozen<Names>, space: Frozen<Space> }
 
 pub type Condition { pub readonly schema: Schema, simplest: List<Alternative> }
 
+// A possible case that only the first of two conditions matches, and one that only the second does.
+// If `only_first` is none, the second matches everything that the first does, and vice versa.
+pub data Comparison { only_first: Case?, only_second: Case? }
+
 // Fails if an attribute has no values, or if a name or one attribute's value is given twice.
 pub fn Schema.new(attributes: [Attribute]) -> Schema fails Problem {
   cases = Region.whole(attributes.map(attribute => attribute.values.size))
@@ -87,4 +91,30 @@ pub fn Condition.or(self, other: Condition) -> Condition fails Problem {
 
 pub fn Condition.not(self) -> Condition {
   @schema.simplified(logic.negation(@schema.space, @simplest))
+}
+
+// Removes an attribute. The result doesn't mention it, and matches a case if this condition would
+// with some possible value for that attribute. The attribute stays in the schema.
+pub fn Condition.without(self, attribute: Str) -> Condition fails Problem {
+  number = @schema.names.attribute_number(attribute)
+  @schema.simplified(logic.removal(@schema.space, @simplest, number))
+}
+
+// Compares what two conditions mean, however they're written. Fails if they have different schemas.
+pub fn Condition.compare(self, other: Condition) -> Comparison fails Problem {
+  @schema.check_same(other.schema)
+  Comparison {
+    only_first: @schema.only_in(@simplest, other.simplest),
+    only_second: @schema.only_in(other.simplest, @simplest),
+  }
+}
+
+// Whether the two conditions agree on every possible case.
+pub fn Comparison.is_same(self) -> Bool { @only_first is none and @only_second is none }
+
+// Returns a possible case that the condition matches, or none if it never does.
+pub fn Condition.example(self) -> Case? { @schema.only_in(@simplest, []) }
+
+fn Schema.only_in(self, left: [Alternative], right: [Alternative]) -> Case? {
+  @names.named_case(try logic.only_in(@space, left, right))
 }

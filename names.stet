@@ -56,6 +56,12 @@ pub fn Names.numbered_case(self, case: Map<Text, Text>) -> List<Size> {
   numbered
 }
 
+pub fn Names.named_case(self, case: [Size]) -> Map<Text, Text> {
+  var named = Map<Text, Text>()
+  for number, attribute in @attributes { named[attribute.name] = attribute.values[case[number]] }
+  named
+}
+
 pub fn Names.numbered_alternative(self, restrictions: [Restriction]) -> Alternative {
   var alternative = Alternative.anything()
   for restriction in restrictions {

@@ -1,4 +1,5 @@
-// And, not and the removal of an attribute, on lists of alternatives. Or just joins two lists.
+// And, not, comparison and the removal of an attribute, on lists of alternatives. Or just joins two
+// lists.
 //
 // The results aren't simplified, and may give any answer for an impossible case.
 import bitset { BitSet }
@@ -51,6 +52,15 @@ pub fn removal(space: Space, alternatives: [Alternative], attribute: Size) -> Li
   }
 
   found
+}
+
+// Returns a possible case where `left` holds and `right` doesn't, or none if there isn't one.
+pub fn only_in(space: Space, left: [Alternative], right: [Alternative]) -> List<Size>? {
+  for alternative in left {
+    if space.find_gap(alternative, right, []) is some(case) { return case }
+  }
+
+  none
 }
 
 // Returns a wide alternative that holds in the case, and in no case where an obstacle does. No

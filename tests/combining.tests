@@ -74,4 +74,15 @@ test "conditions whose values are numbered differently can't be combined" {
   second = Schema.new([Attribute { name: "gift", values: ["no", "yes"] }]).one_of("gift", ["yes"])
   expect first.and(second) fails :different_schemas
   expect first.or(second) fails :different_schemas
+  expect first.compare(second) fails :different_schemas
+}
+
+test "removing an attribute keeps what the others say" {
+  small = shop().one_of("size", ["small"])
+  north = shop().one_of("region", ["north"])
+  expect small.and(north).without("size").alternatives() == north.alternatives()
+  expect small.or(north).without("size").alternatives() == [[]]
+  expect north.without("size").alternatives() == north.alternatives()
+  expect small.and(small.not()).without("size").alternatives() == []
+  expect small.without("color") fails :unknown_attribute("color")
 }
