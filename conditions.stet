@@ -12,6 +12,7 @@ import ./core/search { Space }
 import ./core/simplify
 import ./names { Names }
 import ./problem
+import ./text/writing
 
 pub type Attribute = names.Attribute
 pub type Restriction = names.Restriction
@@ -20,10 +21,15 @@ pub type Problem = problem.Problem
 // One combination of values, which maps each attribute's name to its value.
 pub type Case = Map<Text, Text>
 
-// The attributes that conditions may mention. It's cheap to copy, and each condition has a copy.
+// The attributes that conditions may mention, and the combinations that are impossible. It's cheap
+// to copy, and each condition has a copy.
 pub type Schema { names: Frozen<Names>, space: Frozen<Space> }
 
 pub type Condition { pub readonly schema: Schema, simplest: List<Alternative> }
+
+pub Condition is Shown {
+  fn text(self) -> Text { writing.written(@schema.names, @simplest) }
+}
 
 // A possible case that only the first of two conditions matches, and one that only the second does.
 // If `only_first` is none, the second matches everything that the first does, and vice versa.
@@ -39,6 +45,24 @@ pub fn Schema.new(attributes: [Attribute]) -> Schema fails Problem {
 }
 
 pub fn Schema.attributes(self) -> [Attribute] { @names.attributes }
+
+// Returns a schema in which the cases that the condition matches are impossible too, so that its
+// conditions can be shorter. The condition has to be one that `adopt` accepts.
+pub fn Schema.ruling_out(self, condition: Condition) -> Schema fails Problem {
+  @check_inside(condition.schema)
+  space = Space { cases: @space.cases, impossible: @space.impossible + condition.simplest }
+
+  // Otherwise declarations that contradict each other would quietly turn every condition to never.
+  if space.find_gap(Alternative.anything(), [], []) is none { fail Problem.nothing_possible }
+  Schema { names: @names, space: Frozen.of(space) }
+}
+
+// Moves a condition to this schema from one that rules out less, and simplifies it further. It
+// can't go the other way, since it no longer knows its answer for the cases that were ruled out.
+pub fn Schema.adopt(self, condition: Condition) -> Condition fails Problem {
+  @check_inside(condition.schema)
+  @simplified(condition.simplest)
+}
 
 // Returns the condition that matches every case.
 pub fn Schema.always(self) -> Condition { @simplified([Alternative.anything()]) }
@@ -61,13 +85,25 @@ fn Schema.simplified(self, alternatives: [Alternative]) -> Condition {
   Condition { schema: self, simplest: simplify.simplified(@space, alternatives) }
 }
 
-fn Schema.check_same(self, other: Schema) {
-  if @names.attributes != other.names.attributes { fail Problem.different_schemas }
+// Fails unless the other schema has the same attributes, and every case that's possible here is
+// possible there.
+fn Schema.check_inside(self, other: Schema) {
+  if @names.attributes != other.names.attributes
+      or logic.only_in(@space, other.space.impossible, []) is not none {
+    fail Problem.different_schemas
+  }
 }
 
-// The case needs a value for each of the schema's attributes. Any other keys are ignored.
+fn Schema.check_same(self, other: Schema) {
+  @check_inside(other)
+  other.check_inside(self)
+}
+
+// The case needs a value for each of the schema's attributes. Any other keys are ignored. It fails
+// for an impossible case, where simplifying may have changed the answer.
 pub fn Condition.matches(self, case: Case) -> Bool fails Problem {
   numbered = @schema.names.numbered_case(case)
+  if @schema.space.impossible.any(each => each.holds(numbered)) { fail Problem.impossible_case }
   @simplest.any(alternative => alternative.holds(numbered))
 }
 

@@ -6,6 +6,8 @@ pub type Problem =
   | unknown_attribute(Text)
   | unknown_value(Text, Text)
   | missing_attribute(Text)
+  | impossible_case
+  | nothing_possible
   | different_schemas
 
 pub Problem is Shown {
@@ -17,6 +19,8 @@ pub Problem is Shown {
       :unknown_attribute(name) => "there's no attribute called \"{name}\""
       :unknown_value(name, value) => "\"{name}\" has no value called \"{value}\""
       :missing_attribute(name) => "the case has no value for \"{name}\""
+      :impossible_case => "the case was declared impossible"
+      :nothing_possible => "that would make every case impossible"
       :different_schemas => "the schemas differ in their attributes or in what's impossible"
     }
   }

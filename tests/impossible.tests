@@ -1,0 +1,50 @@
+import conditions { Condition, Restriction, Schema }
+import ./shop { order, shop }
+
+fn huge_in(schema: Schema, regions: [Text]) -> Condition {
+  schema.one_of("size", ["huge"]).and(schema.one_of("region", regions))
+}
+
+// Huge orders only go north.
+fn strict_shop() -> Schema { shop().ruling_out(huge_in(shop(), ["south", "west"])) }
+
+test "what's impossible makes a condition shorter" {
+  huge: List<List<Restriction>> = [[Restriction { attribute: "size", values: ["huge"] }]]
+  expect huge_in(strict_shop(), ["north"]).alternatives() == huge
+  expect strict_shop().adopt(huge_in(shop(), ["north"])).alternatives() == huge
+  expect huge_in(strict_shop(), ["west"]).alternatives() == []
+}
+
+test "an impossible case gets no answer" {
+  huge = huge_in(strict_shop(), ["north"])
+  expect huge.matches(order("huge", "north", "no"))
+  expect huge.matches(order("huge", "west", "no")) fails :impossible_case
+}
+
+test "conditions that differ only in impossible cases are the same" {
+  schema = strict_shop()
+  expect schema.one_of("size", ["huge"]).compare(huge_in(schema, ["north"])).is_same()
+}
+
+test "a removal remembers a restriction that was simplified away" {
+  expect huge_in(strict_shop(), ["north"]).without("size").alternatives()
+    == [[Restriction { attribute: "region", values: ["north"] }]]
+}
+
+test "a condition can't be used where a case that it has forgotten is possible" {
+  huge = huge_in(strict_shop(), ["north"])
+  expect shop().adopt(huge) fails :different_schemas
+  expect shop().ruling_out(huge) fails :different_schemas
+  expect shop().always().and(huge) fails :different_schemas
+  expect huge.or(shop().never()) fails :different_schemas
+}
+
+test "schemas that rule out the same cases in different steps are the same" {
+  stepwise = shop().ruling_out(huge_in(shop(), ["west"])).ruling_out(huge_in(shop(), ["south"]))
+  expect stepwise.always().compare(strict_shop().always()).is_same()
+}
+
+test "ruling out every case is refused" {
+  gift = shop().one_of("gift", ["yes"])
+  expect shop().ruling_out(gift).ruling_out(gift.not()) fails :nothing_possible
+}
