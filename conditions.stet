@@ -5,6 +5,7 @@
 
 pub module
 
+import scan
 import ./core/alternative { Alternative }
 import ./core/logic
 import ./core/region { Region }
@@ -12,11 +13,13 @@ import ./core/search { Space }
 import ./core/simplify
 import ./names { Names }
 import ./problem
+import ./text/reading
 import ./text/writing
 
 pub type Attribute = names.Attribute
 pub type Restriction = names.Restriction
 pub type Problem = problem.Problem
+pub type ParseError = scan.ParseError
 
 // One combination of values, which maps each attribute's name to its value.
 pub type Case = Map<Text, Text>
@@ -79,6 +82,12 @@ pub fn Schema.one_of(self, attribute: Str, values: [Text]) -> Condition fails Pr
 // simplified just once, so this is quicker than joining many conditions one by one.
 pub fn Schema.of_alternatives(self, alternatives: [List<Restriction>]) -> Condition fails Problem {
   @simplified(alternatives.map(each => @names.numbered_alternative(each)))
+}
+
+// Reads a condition such as "size in (small, medium) and not (region is north or gift is yes)".
+// This is also how to load a condition that was saved as its text.
+pub fn Schema.parse(self, text: Str) -> Condition fails ParseError {
+  @simplified(reading.parsed(@names, @space, text))
 }
 
 fn Schema.simplified(self, alternatives: [Alternative]) -> Condition {

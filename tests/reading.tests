@@ -1,0 +1,75 @@
+import conditions { Attribute, Schema }
+import ./shop { shop }
+
+fn tidied(text: Str) -> Text { "{shop().parse(text)}" }
+
+test tidied {
+  "always"                                        => "always"
+  "not always or never"                           => "never"
+  "size in ()"                                    => "never"
+  "size not in ()"                                => "always"
+  "size in(large,small)"                          => "size in (small, large)"
+  "\n  \"size\" is not \"huge\"\n"                => "size is not huge"
+  "not not not gift is yes"                       => "gift is no"
+  "size is small or size is large and gift is no" => "size is small or (size is large and gift is no)"
+  "(size is small or size is large) and gift is no" => "size in (small, large) and gift is no"
+  "not size is small and gift is no"              => "size is not small and gift is no"
+  "not (size is not small or region not in (west))" => "size is small and region is west"
+}
+
+fn refusal(text: Str) -> Text {
+  schema = shop()
+  _ = schema.parse(text) catch e { return "{e.line}:{e.column} {e.message}" }
+  "accepted"
+}
+
+test refusal {
+  ""                             => "1:1 expected a condition"
+  "()"                           => "1:2 expected a condition"
+  "gift is no or"                => "1:14 expected a condition"
+  "gift is no or\n color is red" => `2:2 there's no attribute called "color"`
+  "notgift is no"                => `1:1 there's no attribute called "notgift"`
+  "size in (small, tiny)"        => `1:17 "size" has no value called "tiny"`
+  "size = small"                 => `1:6 expected "is", "in" or "not in"`
+  "size is"                      => "1:8 expected a value"
+  "size in (small large)"        => "1:16 expected a comma or )"
+  "gift is no gift is yes"       => `1:12 expected "and" or "or"`
+  "(gift is no"                  => `1:12 expected "and", "or" or )`
+  "gift is no)"                  => "1:11 this ) has no ("
+  `gift is "no`                  => "1:9 this quote is never closed"
+  `gift is "n\o"`                => "1:11 this escape isn't valid"
+  `gift is "\u{d800}"`           => "1:10 this escape isn't valid"
+  `gift is "\u{100000041}"`      => "1:10 this escape isn't valid"
+}
+
+test "a value that's a keyword needs no quotes where it can only be a value" {
+  schema = Schema.new([Attribute { name: "in", values: ["never", "or", "not"] }])
+  expect "{schema.parse("in is never or in in (or)")}" == `"in" is not "not"`
+}
+
+test "parentheses can be nested to any depth" {
+  expect tidied("not (".repeat(20_001) + "gift is yes" + ")".repeat(20_001)) == "gift is no"
+}
+
+test "any name is read back as it was written" (name: Text, value: Text) {
+  schema = Schema.new([Attribute { name, values: [value, value + "2", value + "3"] }])
+  for condition in [schema.one_of(name, [value]), schema.one_of(name, [value]).not()] {
+    expect schema.parse("{condition}").alternatives() == condition.alternatives()
+  }
+}
+
+const tokens: List<Text> = [
+  "size is small", "gift is not no", "region", "north", "is", "in", "not", "and", "or", "always",
+  "(", ")", ",", "\"", "\\", "é",
+]
+
+test "any run of tokens is either read or refused at a place in it" (picks: List<u8>) {
+  text = picks.map(pick => tokens[Int(pick) % tokens.size]).join(" ")
+  schema = shop()
+  condition = schema.parse(text) catch e {
+    expect e.offset <= text.size
+    return
+  }
+
+  expect tidied("{condition}") == "{condition}"
+}
