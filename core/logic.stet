@@ -10,7 +10,7 @@ import ./search { Space }
 pub fn conjunction(space: Space, left: [Alternative], right: [Alternative]) -> List<Alternative> {
   var products = List<Alternative>()
   for first in left {
-    region = space.cases.within(first)
+    region = (copy space.cases).within(first)
     for second in right {
       if not region.meets(second) { continue }
       var product = first
@@ -25,12 +25,30 @@ pub fn conjunction(space: Space, left: [Alternative], right: [Alternative]) -> L
 // Grows an alternative around each case that's still missing. De Morgan's laws would be shorter to
 // write, but multiply out to a huge list even where the answer is small.
 pub fn negation(space: Space, alternatives: [Alternative]) -> List<Alternative> {
-  var found = List<Alternative>()
-  while space.find_gap(Alternative.anything(), alternatives, found) is some(case) {
-    found.push(clearing(space, case, alternatives))
+  var found = List<Alternative>(), unsearched: List<Alternative> = [Alternative.anything()]
+  while unsearched.pop() is some(part) {
+    case = space.find_gap(part, alternatives, found) else continue
+    piece = clearing(space, case, alternatives)
+
+    // Searching the whole part again would retrace all the ground that's been covered.
+    unsearched.append(difference(space, part, piece))
+    found.push(piece)
   }
 
   found
+}
+
+// Splits the cases where `whole` holds and `piece` doesn't into alternatives that don't overlap.
+fn difference(space: Space, whole: Alternative, piece: Alternative) -> List<Alternative> {
+  var parts = List<Alternative>(), rest = whole
+  for restriction in piece.restrictions {
+    var others = copy space.cases.values[restriction.attribute]
+    others.remove_all(restriction.values)
+    parts.push(rest.narrowed(restriction.attribute, others))
+    rest.narrow(restriction.attribute, restriction.values)
+  }
+
+  parts
 }
 
 // The result holds in a case if some value of the attribute makes the case possible and makes one

@@ -31,6 +31,14 @@ pub fn Region.satisfies(self, restriction: Restriction) -> Bool {
   restriction.values.has_all(@values[restriction.attribute])
 }
 
+// Shrinks the region so that the alternative holds nowhere in it. Returns false, and changes
+// nothing, if the alternative holds all over it.
+pub fn Region.avoid(edit self, alternative: Alternative) -> Bool {
+  unmet = alternative.restrictions.first_where(each => not @satisfies(each)) else return false
+  @values[unmet.attribute].remove_all(unmet.values)
+  true
+}
+
 // Returns none if the region is empty.
 pub fn Region.first_case(self) -> List<Size>? {
   var case = List<Size>()

@@ -39,16 +39,38 @@ pub fn Space.find_gap(
     if region.meets(each) { live.push(each) }
   }
 
+  if guess_gap(region, live) is some(case) { return case }
   match take search(edit region, live) {
     :gap(case) => case
     :covered(_) => none
   }
 }
 
+// Shrinks the region away from each alternative in turn, and gives up where a search would go back.
+// Most gaps are found this way, in two passes over the alternatives and not one for each attribute.
+fn guess_gap(take region: Region, live: [read Alternative]) -> List<Size>? {
+  // An alternative that leaves no choice goes first.
+  for each in live {
+    if region.meets(each) and unmet_count(region, each) <= 1 and not region.avoid(each) {
+      return none
+    }
+  }
+
+  for each in live {
+    if region.meets(each) and not region.avoid(each) { return none }
+  }
+
+  region.first_case()
+}
+
+fn unmet_count(region: Region, alternative: Alternative) -> Size {
+  alternative.restrictions.count(each => not region.satisfies(each))
+}
+
 // Searches a region that isn't empty, and leaves it as it was. Each level of recursion settles one
 // attribute, so it goes no deeper than there are attributes.
 fn search(edit region: Region, live: [read Alternative]) -> Outcome {
-  nearest = nearest_to_covering(region, live)
+  nearest = live.find_min_by(each => unmet_count(region, each))
     else return :gap(region.first_case() else panic("only a region that has a case is searched"))
 
   unmet = live[nearest].restrictions.first_where(each => not region.satisfies(each))
@@ -86,13 +108,6 @@ fn search_values(
   }
 
   :covered(reason.narrowed(attribute, settled))
-}
-
-// Returns the position of the alternative with the fewest restrictions left to satisfy.
-fn nearest_to_covering(region: Region, live: [read Alternative]) -> Size? {
-  live.find_min_by(
-    each => each.restrictions.count(restriction => not region.satisfies(restriction))
-  )
 }
 
 // Prefers a value that the nearest alternative doesn't allow, since a gap is likelier there.

@@ -124,7 +124,8 @@ fn covered_values(
   more_cover: [Alternative],
 ) -> BitSet {
   var values = space.cases.values[attribute]
-  while space.find_gap(alternative.narrowed(attribute, values), cover, more_cover) is some(gap) {
+  while space.find_gap((copy alternative).narrowed(attribute, values), cover, more_cover)
+      is some(gap) {
     // The same gap usually rules out many values, and each would otherwise take a search.
     var covered = BitSet.new()
     for part in [cover, more_cover, space.impossible[..]] {

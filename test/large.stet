@@ -1,0 +1,123 @@
+// Runs each operation on conditions far larger than people write, checks the results, and prints
+// how long they took.
+import conditions { Attribute, Case, Condition, Restriction, Schema }
+import random { Rng }
+
+data WrongAnswer { job: Text }
+
+fn main() {
+  var rng = random.new(1)
+  random_filters(edit rng, attribute_count: 30, value_count: 8)
+  random_filters(edit rng, attribute_count: 10, value_count: 250)
+  exploding_negation()
+  many_attributes()
+  many_values()
+}
+
+fn random_filters(edit rng: Rng, attribute_count: Size, value_count: Size) {
+  Console.print("{attribute_count} attributes of {value_count} values")
+  schema = uniform_schema(attribute_count, value_count)
+  tangle = random_alternatives(edit rng, schema, 100, 4)
+  short_tangle = random_alternatives(edit rng, schema, 5, 3)
+  short = schema.of_alternatives(short_tangle)
+
+  long = timed("simplify 100", () => schema.of_alternatives(tangle))
+  both = timed("100 and 5", () => long.and(short))
+  opposite = timed("not 5", () => short.not())
+  removed = timed("remove from 100", () => long.without("a0"))
+  reread = timed("read 100", () => schema.parse("{long}"))
+  check("read", reread.compare(long).is_same())
+
+  for _ in 0..300 {
+    var case = Map<Text, Text>()
+    for attribute in schema.attributes() {
+      case[attribute.name] = attribute.values[rng.below(value_count)]
+    }
+
+    check("simplify", long.matches(case) == holds(tangle, case))
+    check("and", both.matches(case) == (holds(tangle, case) and holds(short_tangle, case)))
+    check("not", opposite.matches(case) != holds(short_tangle, case))
+    others = tangle.map(each => each.filter(restriction => restriction.attribute != "a0"))
+    check("remove", removed.matches(case) == holds(others, case))
+  }
+}
+
+// The shortest negation of n separate pairs has 2^n alternatives.
+fn exploding_negation() {
+  Console.print("10 separate pairs")
+  pairs = uniform_schema(20, 2).of_alternatives(separate_pairs(10))
+  opposite = timed("not", () => pairs.not())
+  check("not", opposite.alternatives().size == 1024)
+  check("not not", timed("not not", () => opposite.not()).compare(pairs).is_same())
+}
+
+// There are 2^1000 cases, so nothing here can be visiting them.
+fn many_attributes() {
+  Console.print("1,000 attributes of 2 values")
+  schema = uniform_schema(1000, 2)
+  pairs = timed("simplify 500", () => schema.of_alternatives(separate_pairs(500)))
+  fewer = schema.of_alternatives(separate_pairs(499))
+  comparison = pairs.compare(fewer)
+  case = comparison.only_first else fail WrongAnswer { job: "compare" }
+  check(
+    "compare",
+    pairs.matches(case) and not fewer.matches(case) and comparison.only_second is none,
+  )
+}
+
+fn many_values() {
+  Console.print("1 attribute of 10,000 values")
+  schema = uniform_schema(1, 10_000)
+  tangle = List.filled_by(2000, at => alternative_of([(0, 5 * at)]))
+  merged = timed("simplify 2,000", () => schema.of_alternatives(tangle))
+  check("simplify", merged.alternatives() is [[only]] and only.values.size == 2000)
+}
+
+fn uniform_schema(attribute_count: Size, value_count: Size) -> Schema {
+  values = List.filled_by(value_count, value => "v{value}")
+  Schema.new(List.filled_by(attribute_count, number => Attribute { name: "a{number}", values }))
+}
+
+// Each alternative restricts `width` different attributes to about a quarter of their values.
+fn random_alternatives(
+  edit rng: Rng,
+  schema: Schema,
+  count: Size,
+  width: Size,
+) -> List<List<Restriction>> {
+  var attributes = copy schema.attributes()
+  List.filled_by(count, _ => {
+    rng.shuffle(edit attributes)
+    attributes[..width].map(attribute => {
+      sure = attribute.values[rng.below(attribute.values.size)]
+      values = attribute.values.filter(value => value == sure or rng.below(4) == 0)
+      Restriction { attribute: attribute.name, values }
+    })
+  })
+}
+
+fn separate_pairs(count: Size) -> List<List<Restriction>> {
+  List.filled_by(count, pair => alternative_of([(2 * pair, 0), (2 * pair + 1, 0)]))
+}
+
+fn alternative_of(pairs: [(Int, Int)]) -> List<Restriction> {
+  pairs.map(((attribute, value)) => Restriction { attribute: "a{attribute}", values: ["v{value}"] })
+}
+
+fn holds(alternatives: [List<Restriction>], case: Case) -> Bool {
+  alternatives.any(each => each.all(part => part.values.has(case[part.attribute])))
+}
+
+fn timed<E>(job: Str, work: fn() -> Condition fails E) -> Condition fails E {
+  start = Clock.monotonic()
+  condition = work()
+  time = Clock.monotonic() - start
+  Console.print(
+    "  {job}: {condition.alternatives().size.with_noun("alternative", "alternatives")} in {time}"
+  )
+  condition
+}
+
+fn check(job: Str, is_right: Bool) {
+  if not is_right { fail WrongAnswer { job } }
+}
