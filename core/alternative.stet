@@ -6,14 +6,25 @@ import bitset { BitSet }
 
 pub data Restriction { attribute: Size, values: BitSet }
 
-// The restrictions are in the order of their attributes, and no attribute has two.
 pub type Alternative { pub readonly restrictions: List<Restriction> }
+  // The restrictions are in the order of their attributes, and no attribute has two.
+  claim every j in 0..@restrictions.size {
+    every i in 0..j { @restrictions[i].attribute < @restrictions[j].attribute }
+  }
 
 // Returns the alternative that restricts nothing, and so holds in every case.
-pub fn Alternative.anything() -> Alternative { Alternative { restrictions: [] } }
+pub fn Alternative.anything() -> Alternative {
+  claim every a: Size {
+    every v: Size { result.permits(a, v) }
+  }
+
+  Alternative { restrictions: [] }
+}
 
 // Returns the values that an attribute is restricted to, or none if it isn't restricted.
 pub fn Alternative.values_of(self, attribute: Size) -> read BitSet? {
+  claim every v: Size { @permits(attribute, v) == (result?.has(v) else true) }
+
   for restriction in @restrictions {
     if restriction.attribute == attribute { return restriction.values }
   }
@@ -22,15 +33,25 @@ pub fn Alternative.values_of(self, attribute: Size) -> read BitSet? {
 }
 
 pub fn Alternative.allows(self, attribute: Size, value: Size) -> Bool {
+  claim result == @permits(attribute, value)
+
   @values_of(attribute)?.has(value) else true
 }
 
 pub fn Alternative.holds(self, case: [Size]) -> Bool {
+  claim result == @accepts(case)
+
   @restrictions.all(restriction => restriction.values.has(case[restriction.attribute]))
 }
 
 // Stops allowing any value of the attribute that isn't one of these.
 pub fn Alternative.narrow(edit self, attribute: Size, values: BitSet) {
+  claim every a: Size {
+    every v: Size {
+      @permits(a, v) == ((old self).permits(a, v) and (a != attribute or values.has(v)))
+    }
+  }
+
   at = @restrictions.find_where(each => each.attribute >= attribute) else @restrictions.size
   if at < @restrictions.size and @restrictions[at].attribute == attribute {
     @restrictions[at].values.retain_all(values)
@@ -40,20 +61,65 @@ pub fn Alternative.narrow(edit self, attribute: Size, values: BitSet) {
 }
 
 pub fn Alternative.narrowed(take self, attribute: Size, values: BitSet) -> Alternative {
+  claim every a: Size {
+    every v: Size {
+      result.permits(a, v) == ((old self).permits(a, v) and (a != attribute or values.has(v)))
+    }
+  }
+
   @narrow(attribute, values)
   self
 }
 
 // Stops allowing anything that the other alternative doesn't allow.
 pub fn Alternative.intersect(edit self, other: Alternative) {
-  for restriction in other.restrictions { @narrow(restriction.attribute, restriction.values) }
+  claim every a: Size {
+    every v: Size {
+      @permits(a, v) == ((old self).permits(a, v) and other.permits(a, v))
+    }
+  }
+
+  for at, restriction in other.restrictions {
+    invariant every a: Size {
+      every v: Size {
+        @permits(a, v) == ((old self).permits(a, v) and all_permit(other.restrictions[..at], a, v))
+      }
+    }
+
+    @narrow(restriction.attribute, restriction.values)
+  }
 }
 
 // Returns this alternative with every value of the attribute allowed.
 pub fn Alternative.without(take self, attribute: Size) -> Alternative {
+  claim every a: Size {
+    every v: Size {
+      result.permits(a, v) == (a == attribute or (old self).permits(a, v))
+    }
+  }
+
   if @restrictions.find_where(each => each.attribute == attribute) is some(at) {
     _ = @restrictions.remove(at)
   }
 
   self
+}
+
+// What alternatives mean. The claims in this package are written in these terms.
+
+pub spec fn Alternative.permits(self, attribute: Int, value: Int) -> Bool {
+  opaque
+  all_permit(@restrictions, attribute, value)
+}
+
+pub spec fn all_permit(restrictions: [Restriction], attribute: Int, value: Int) -> Bool {
+  every each in restrictions { each.attribute != attribute or each.values.has(value) }
+}
+
+pub spec fn Alternative.accepts(self, case: [Size]) -> Bool {
+  every attribute in 0..case.size { @permits(attribute, case[attribute]) }
+}
+
+pub spec fn covers(alternatives: [Alternative], case: [Size]) -> Bool {
+  any each in alternatives { each.accepts(case) }
 }

@@ -3,18 +3,36 @@
 // An Alternative says the same in less memory. A Region finds an attribute's values in one step, so
 // it suits being compared with many alternatives.
 import bitset { BitSet }
-import ./alternative { Alternative, Restriction }
+import ./alternative { Alternative, Restriction, all_permit }
 
 pub data Region { values: List<BitSet> }
 
 // Returns the region of all cases, for attributes that have these numbers of values.
 pub fn Region.whole(value_counts: [Size]) -> Region {
+  claim result.values.size == value_counts.size
+  claim every a, count in value_counts {
+    every v: Size { result.values[a].has(v) == (v < count) }
+  }
+
   Region { values: value_counts.map(count => BitSet.new().complement(count)) }
 }
 
 // Returns the part of the region where the alternative holds.
 pub fn Region.within(take self, alternative: Alternative) -> Region {
-  for restriction in alternative.restrictions {
+  claim result.values.size == old @values.size
+  claim every case: List<Size> {
+    result.has(case) == ((old self).has(case) and alternative.accepts(case))
+  }
+
+  for at, restriction in alternative.restrictions {
+    invariant @values.size == old @values.size
+    invariant every a in 0..@values.size {
+      every v: Size {
+        @values[a].has(v)
+          == ((old self).values[a].has(v) and all_permit(alternative.restrictions[..at], a, v))
+      }
+    }
+
     @values[restriction.attribute].retain_all(restriction.values)
   }
 
@@ -23,6 +41,8 @@ pub fn Region.within(take self, alternative: Alternative) -> Region {
 
 // Returns false only if the alternative holds nowhere in the region.
 pub fn Region.meets(self, alternative: Alternative) -> Bool {
+  claim result or @is_clear_of(alternative)
+
   alternative.restrictions.all(each => each.values.has_any(@values[each.attribute]))
 }
 
@@ -34,6 +54,12 @@ pub fn Region.satisfies(self, restriction: Restriction) -> Bool {
 // Shrinks the region so that the alternative holds nowhere in it. Returns false, and changes
 // nothing, if the alternative holds all over it.
 pub fn Region.avoid(edit self, alternative: Alternative) -> Bool {
+  claim every case: List<Size> {
+    if @has(case) { (old self).has(case) }
+  }
+
+  claim if result { @is_clear_of(alternative) }
+
   unmet = alternative.restrictions.first_where(each => not @satisfies(each)) else return false
   @values[unmet.attribute].remove_all(unmet.values)
   true
@@ -41,7 +67,29 @@ pub fn Region.avoid(edit self, alternative: Alternative) -> Bool {
 
 // Returns none if the region is empty.
 pub fn Region.first_case(self) -> List<Size>? {
+  claim if result is some(case) { @has(case) }
+
   var case = List<Size>()
   for values in @values { case.push(try values.first_from(0)) }
   case
+}
+
+pub spec fn Region.has(self, case: [Size]) -> Bool {
+  case.size == @values.size and every a in 0..case.size { @values[a].has(case[a]) }
+}
+
+// The alternative holds nowhere in the region.
+pub spec fn Region.is_clear_of(self, alternative: Alternative) -> Bool {
+  every case: List<Size> {
+    if @has(case) { not alternative.accepts(case) }
+  }
+}
+
+// The alternative allows all of the region's values.
+pub spec fn Region.is_inside(self, alternative: Alternative) -> Bool {
+  every a in 0..@values.size {
+    every v: Size {
+      if @values[a].has(v) { alternative.permits(a, v) }
+    }
+  }
 }

@@ -4,7 +4,7 @@
 // what a negation still lacks, and where two conditions differ. It's as hard as SAT, so the search
 // branches where it has the fewest choices, and skips the branches that would fail the same way.
 import bitset { BitSet }
-import ./alternative { Alternative, Restriction }
+import ./alternative { Alternative, Restriction, covers }
 import ./region { Region }
 
 // All the cases that there are, and the ones among them that were declared impossible.
@@ -23,21 +23,26 @@ pub fn Space.find_gap(
   cover: [Alternative],
   more_cover: [Alternative],
 ) -> List<Size>? {
+  claim if result is some(case) {
+    @is_possible(case)
+      and within.accepts(case)
+      and not covers(cover, case)
+      and not covers(more_cover, case)
+  } else {
+    every case: List<Size> {
+      if @is_possible(case) and within.accepts(case) {
+        covers(cover, case) or covers(more_cover, case)
+      }
+    }
+  }
+
   var region = @cases.within(within)
-  if region.values.any(values => values.is_empty()) { return none }
+  if region.values.any(values => values.first_from(0) is none) { return none }
 
   var live = List<read Alternative>()
-  for each in cover {
-    if region.meets(each) { live.push(each) }
-  }
-
-  for each in more_cover {
-    if region.meets(each) { live.push(each) }
-  }
-
-  for each in @impossible {
-    if region.meets(each) { live.push(each) }
-  }
+  add_meeting(edit live, region, cover)
+  add_meeting(edit live, region, more_cover)
+  add_meeting(edit live, region, @impossible)
 
   if guess_gap(region, live) is some(case) { return case }
   match take search(edit region, live) {
@@ -46,17 +51,48 @@ pub fn Space.find_gap(
   }
 }
 
+// Adds the alternatives that may hold somewhere in the region.
+fn add_meeting(edit live: List<read Alternative>, region: Region, alternatives: [Alternative]) {
+  from alternatives
+
+  claim every case: List<Size> {
+    if region.has(case) {
+      is_covered(live, case) == (is_covered(old live, case) or covers(alternatives, case))
+    }
+  }
+
+  for at, each in alternatives {
+    invariant every case: List<Size> {
+      if region.has(case) {
+        is_covered(live, case) == (is_covered(old live, case) or covers(alternatives[..at], case))
+      }
+    }
+
+    if region.meets(each) { live.push(each) }
+  }
+}
+
 // Shrinks the region away from each alternative in turn, and gives up where a search would go back.
 // Most gaps are found this way, in two passes over the alternatives and not one for each attribute.
 fn guess_gap(take region: Region, live: [read Alternative]) -> List<Size>? {
+  claim if result is some(case) { (old region).has(case) and not is_covered(live, case) }
+
   // An alternative that leaves no choice goes first.
   for each in live {
+    invariant every case: List<Size> {
+      if region.has(case) { (old region).has(case) }
+    }
+
     if region.meets(each) and unmet_count(region, each) <= 1 and not region.avoid(each) {
       return none
     }
   }
 
-  for each in live {
+  for at, each in live {
+    invariant every case: List<Size> {
+      if region.has(case) { (old region).has(case) and not is_covered(live[..at], case) }
+    }
+
     if region.meets(each) and not region.avoid(each) { return none }
   }
 
@@ -70,6 +106,9 @@ fn unmet_count(region: Region, alternative: Alternative) -> Size {
 // Searches a region that isn't empty, and leaves it as it was. Each level of recursion settles one
 // attribute, so it goes no deeper than there are attributes.
 fn search(edit region: Region, live: [read Alternative]) -> Outcome {
+  claim identical(region, old region)
+  claim is_right(result, region, live)
+
   nearest = live.find_min_by(each => unmet_count(region, each))
     else return :gap(region.first_case() else panic("only a region that has a case is searched"))
 
@@ -89,9 +128,30 @@ fn search_values(
   unmet: Restriction,
   values: BitSet,
 ) -> Outcome {
+  proved require unmet.attribute < region.values.size
+    and identical(values, region.values[unmet.attribute])
+  claim differs_only_in(region, old region, unmet.attribute)
+  claim is_right(result, old region, live)
+
   attribute = unmet.attribute
   var untried = copy values, settled = BitSet.new(), reason = Alternative.anything()
   while next_value(untried, unmet.values) is some(value) {
+    invariant differs_only_in(region, old region, attribute)
+    invariant every v: Size {
+      if untried.has(v) { values.has(v) }
+    }
+
+    invariant every v: Size {
+      if values.has(v) { untried.has(v) or settled.has(v) }
+    }
+
+    invariant (old region).is_inside(reason)
+    invariant every case: List<Size> {
+      if case.size == region.values.size and reason.accepts(case) and settled.has(case[attribute]) {
+        is_covered(live, case)
+      }
+    }
+
     region.values[attribute] = BitSet.of([value])
     match take search(edit region, allowing(live, attribute, value)) {
       :gap(case) => return :gap(case)
@@ -112,9 +172,48 @@ fn search_values(
 
 // Prefers a value that the nearest alternative doesn't allow, since a gap is likelier there.
 fn next_value(untried: BitSet, allowed: BitSet) -> Size? {
+  claim if result is some(value) {
+    untried.has(value)
+  } else {
+    every v: Size { not untried.has(v) }
+  }
+
   untried.iter().first_where(value => not allowed.has(value)) else untried.first_from(0)
 }
 
 fn allowing(live: [read Alternative], attribute: Size, value: Size) -> List<read Alternative> {
+  claim every case: List<Size> {
+    if is_covered(result, case) { is_covered(live, case) }
+  }
+
+  claim every case: List<Size> {
+    if attribute < case.size and case[attribute] == value and is_covered(live, case) {
+      is_covered(result, case)
+    }
+  }
+
   live.filter(each => each.allows(attribute, value))
+}
+
+pub spec fn Space.is_possible(self, case: [Size]) -> Bool {
+  @cases.has(case) and not covers(@impossible, case)
+}
+
+spec fn is_covered(live: [read Alternative], case: [Size]) -> Bool {
+  any each in live { each.accepts(case) }
+}
+
+spec fn is_right(outcome: Outcome, region: Region, live: [read Alternative]) -> Bool {
+  match outcome {
+    :gap(case) => region.has(case) and not is_covered(live, case)
+    :covered(reason) => region.is_inside(reason) and every case: List<Size> {
+      if case.size == region.values.size and reason.accepts(case) { is_covered(live, case) }
+    }
+  }
+}
+
+spec fn differs_only_in(first: Region, second: Region, attribute: Int) -> Bool {
+  first.values.size == second.values.size and every a in 0..first.values.size {
+    a == attribute or identical(first.values[a], second.values[a])
+  }
 }
