@@ -71,6 +71,19 @@ pub fn Alternative.narrowed(take self, attribute: Size, values: BitSet) -> Alter
   self
 }
 
+// Allows these values of the attribute too.
+pub fn Alternative.widen(edit self, attribute: Size, values: BitSet) {
+  claim every a: Size {
+    every v: Size {
+      @permits(a, v) == ((old self).permits(a, v) or a == attribute and values.has(v))
+    }
+  }
+
+  if @restrictions.find_where(each => each.attribute == attribute) is some(at) {
+    @restrictions[at].values.add_all(values)
+  }
+}
+
 // Stops allowing anything that the other alternative doesn't allow.
 pub fn Alternative.intersect(edit self, other: Alternative) {
   claim every a: Size {
@@ -118,6 +131,10 @@ pub spec fn all_permit(restrictions: [Restriction], attribute: Int, value: Int) 
 
 pub spec fn Alternative.accepts(self, case: [Size]) -> Bool {
   every attribute in 0..case.size { @permits(attribute, case[attribute]) }
+}
+
+pub spec fn Alternative.accepts_apart_from(self, ignored: Int, case: [Size]) -> Bool {
+  every attribute in 0..case.size { attribute == ignored or @permits(attribute, case[attribute]) }
 }
 
 pub spec fn covers(alternatives: [Alternative], case: [Size]) -> Bool {

@@ -1,13 +1,20 @@
 // Shortens a list of alternatives without changing its answer for any possible case.
 import bitset { BitSet }
-import ./alternative { Alternative, Restriction }
+import ./alternative { Alternative, covers }
 import ./search { Space }
 
 // Returns alternatives that mean the same, none of which can be removed. The result is never longer
 // than what was given, and simplifying it again leaves it as it is.
 pub fn simplified(space: Space, alternatives: [Alternative]) -> List<Alternative> {
+  claim mean_the_same(space, result, alternatives)
+  claim all_needed(space, result)
+  claim result.size <= alternatives.size
+
   var best = drop_redundant(space, alternatives)
   loop {
+    invariant mean_the_same(space, best, alternatives) and all_needed(space, best)
+    invariant best.size <= alternatives.size
+
     var wide = widen_all(space, best)
     wide.sort_by(each => each.restrictions.size)
     next = trim_all(space, drop_redundant(space, wide))
@@ -35,22 +42,45 @@ fn listed_count(space: Space, attribute: Size, values: BitSet) -> Int {
 }
 
 // Drops each alternative that the remaining ones cover. Those at the end are the first to go.
-fn drop_redundant(space: Space, alternatives: [Alternative]) -> List<Alternative> {
-  var kept = List<Alternative>()
+fn drop_redundant(space: Space, take alternatives: List<Alternative>) -> List<Alternative> {
+  claim mean_the_same(space, result, old alternatives)
+  claim all_needed(space, result)
+  claim result.size <= old alternatives.size
+
   for at in reverse 0..alternatives.size {
-    if space.find_gap(alternatives[at], alternatives[..at], kept) is not none {
-      kept.push(alternatives[at])
+    invariant at <= alternatives.size <= old alternatives.size
+    invariant mean_the_same(space, alternatives, old alternatives)
+    invariant every i in at..alternatives.size { is_needed(space, alternatives, i) }
+
+    gap = space.find_gap(alternatives[at], alternatives[..at], alternatives[at + 1..])
+    spec before = alternatives
+    if gap is some(case) {
+      prove is_only_one(space, alternatives, at, case)
+    } else {
+      _ = alternatives.remove(at)
+      prove every i in at..alternatives.size {
+        every case: List<Size> {
+          if is_only_one(space, before, i + 1, case) { is_only_one(space, alternatives, i, case) }
+        }
+      }
     }
   }
 
-  kept.reverse()
-  kept
+  alternatives
 }
 
 // Widens each alternative, apart from those that the ones before it have grown to cover.
 fn widen_all(space: Space, alternatives: [Alternative]) -> List<Alternative> {
+  claim mean_the_same(space, result, alternatives)
+
   var wide = List<Alternative>()
   for at, alternative in alternatives {
+    invariant every case: List<Size> {
+      if space.is_possible(case) {
+        covers(alternatives, case) == (covers(wide, case) or covers(alternatives[at..], case))
+      }
+    }
+
     if space.find_gap(alternative, wide, []) is none { continue }
     wide.push(widened(space, alternative, wide, alternatives[at..]))
   }
@@ -66,19 +96,32 @@ fn widened(
   cover: [Alternative],
   more_cover: [Alternative],
 ) -> Alternative {
+  claim if is_within(space, alternative, cover, more_cover) {
+    is_within(space, result, cover, more_cover) and contains(space, result, alternative)
+  }
+
   var wide = alternative
   for restriction in alternative.restrictions {
+    invariant if is_within(space, alternative, cover, more_cover) {
+      is_within(space, wide, cover, more_cover) and contains(space, wide, alternative)
+    }
+
     wider = wide.without(restriction.attribute)
     if space.find_gap(wider, cover, more_cover) is none { wide = wider }
   }
 
   for restriction in copy wide.restrictions {
+    invariant if is_within(space, alternative, cover, more_cover) {
+      is_within(space, wide, cover, more_cover) and contains(space, wide, alternative)
+    }
+
     attribute = restriction.attribute
+    var missing = copy space.cases.values[attribute]
+    missing.remove_all(restriction.values)
 
     // To add the only missing value would drop the restriction, which has been tried.
-    if restriction.values.count() + 1 >= space.cases.values[attribute].count() { continue }
-    wider = wide.without(attribute)
-    wide = wider.narrowed(attribute, covered_values(space, wider, attribute, cover, more_cover))
+    if missing.count() <= 1 { continue }
+    wide.widen(attribute, covered_values(space, wide, attribute, missing, cover, more_cover))
   }
 
   wide
@@ -87,7 +130,20 @@ fn widened(
 // Widening leaves values in an alternative that add nothing, because they're impossible there or
 // another alternative has them. This takes them out again, unless that would be longer to write.
 fn trim_all(space: Space, take alternatives: List<Alternative>) -> List<Alternative> {
+  claim mean_the_same(space, result, old alternatives)
+  claim if all_needed(space, old alternatives) { all_needed(space, result) }
+
   for at in 0..alternatives.size {
+    invariant alternatives.size == old alternatives.size
+    invariant mean_the_same(space, alternatives, old alternatives)
+    invariant every i in 0..alternatives.size {
+      every case: List<Size> {
+        if is_only_one(space, old alternatives, i, case) {
+          is_only_one(space, alternatives, i, case)
+        }
+      }
+    }
+
     alternatives[at] = trimmed(space, alternatives[at], alternatives[..at], alternatives[at + 1..])
   }
 
@@ -100,12 +156,26 @@ fn trimmed(
   before: [Alternative],
   after: [Alternative],
 ) -> Alternative {
+  claim contains(space, alternative, result)
+  claim every case: List<Size> {
+    if space.is_possible(case) and alternative.accepts(case) {
+      result.accepts(case) or covers(before, case) or covers(after, case)
+    }
+  }
+
   var narrow = alternative
   for restriction in alternative.restrictions {
+    invariant contains(space, alternative, narrow)
+    invariant every case: List<Size> {
+      if space.is_possible(case) and alternative.accepts(case) {
+        narrow.accepts(case) or covers(before, case) or covers(after, case)
+      }
+    }
+
     if restriction.values.count() == 1 { continue }
     attribute = restriction.attribute
     var needed = copy restriction.values
-    needed.remove_all(covered_values(space, narrow, attribute, before, after))
+    needed.remove_all(covered_values(space, narrow, attribute, restriction.values, before, after))
     if listed_count(space, attribute, needed)
         <= listed_count(space, attribute, restriction.values) {
       narrow.narrow(attribute, needed)
@@ -115,17 +185,29 @@ fn trimmed(
   narrow
 }
 
-// Returns the values of the attribute for which the alternative has no gap.
+// Returns the candidates that would leave the alternative with no gap, if it restricted the
+// attribute to them instead.
 fn covered_values(
   space: Space,
   alternative: Alternative,
   attribute: Size,
+  candidates: BitSet,
   cover: [Alternative],
   more_cover: [Alternative],
 ) -> BitSet {
-  var values = space.cases.values[attribute]
-  while space.find_gap((copy alternative).narrowed(attribute, values), cover, more_cover)
-      is some(gap) {
+  claim every case: List<Size> {
+    if space.is_possible(case)
+        and alternative.accepts_apart_from(attribute, case)
+        and (attribute >= case.size or result.has(case[attribute])) {
+      covers(cover, case) or covers(more_cover, case)
+    }
+  }
+
+  var values = candidates
+  loop {
+    trial = (copy alternative).without(attribute).narrowed(attribute, values)
+    gap = space.find_gap(trial, cover, more_cover) else return values
+
     // The same gap usually rules out many values, and each would otherwise take a search.
     var covered = BitSet.new()
     for part in [cover, more_cover, space.impossible[..]] {
@@ -134,8 +216,6 @@ fn covered_values(
 
     values.retain_all(covered)
   }
-
-  values
 }
 
 // Adds each value that would make the alternative hold, if the case had it for this attribute.
@@ -145,4 +225,47 @@ fn add_values_near(edit values: BitSet, alternative: Alternative, case: [Size], 
   })
 
   if is_near and alternative.values_of(attribute) is some(allowed) { values.add_all(allowed) }
+}
+
+// The two lists give the same answer for every possible case.
+pub spec fn mean_the_same(space: Space, first: [Alternative], second: [Alternative]) -> Bool {
+  every case: List<Size> {
+    if space.is_possible(case) { covers(first, case) == covers(second, case) }
+  }
+}
+
+// Removing any one alternative would change the answer for some possible case.
+pub spec fn all_needed(space: Space, alternatives: [Alternative]) -> Bool {
+  every at in 0..alternatives.size { is_needed(space, alternatives, at) }
+}
+
+spec fn is_needed(space: Space, alternatives: [Alternative], at: Int) -> Bool {
+  any case: List<Size> { is_only_one(space, alternatives, at, case) }
+}
+
+// The case is possible, and the alternative at this position is the only one that holds in it.
+spec fn is_only_one(space: Space, alternatives: [Alternative], at: Int, case: [Size]) -> Bool {
+  space.is_possible(case)
+    and 0 <= at < alternatives.size
+    and alternatives[at].accepts(case)
+    and every other in 0..alternatives.size { other == at or not alternatives[other].accepts(case) }
+}
+
+spec fn contains(space: Space, outer: Alternative, inner: Alternative) -> Bool {
+  every case: List<Size> {
+    if space.is_possible(case) and inner.accepts(case) { outer.accepts(case) }
+  }
+}
+
+spec fn is_within(
+  space: Space,
+  alternative: Alternative,
+  cover: [Alternative],
+  more_cover: [Alternative],
+) -> Bool {
+  every case: List<Size> {
+    if space.is_possible(case) and alternative.accepts(case) {
+      covers(cover, case) or covers(more_cover, case)
+    }
+  }
 }
