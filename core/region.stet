@@ -42,6 +42,7 @@ pub fn Region.within(take self, alternative: Alternative) -> Region {
 // Returns false only if the alternative holds nowhere in the region.
 pub fn Region.meets(self, alternative: Alternative) -> Bool {
   claim result or @is_clear_of(alternative)
+  claim result == not @misses(alternative)
 
   alternative.restrictions.all(each => each.values.has_any(@values[each.attribute]))
 }
@@ -85,11 +86,37 @@ pub spec fn Region.is_clear_of(self, alternative: Alternative) -> Bool {
   }
 }
 
+// One of the alternative's restrictions allows none of the region's values.
+pub spec fn Region.misses(self, alternative: Alternative) -> Bool {
+  any each in alternative.restrictions {
+    each.attribute < @values.size
+      and every v: Size { not (each.values.has(v) and @values[each.attribute].has(v)) }
+  }
+}
+
 // The alternative allows all of the region's values.
 pub spec fn Region.is_inside(self, alternative: Alternative) -> Bool {
   every a in 0..@values.size {
     every v: Size {
       if @values[a].has(v) { alternative.permits(a, v) }
+    }
+  }
+}
+
+pub spec fn Region.differs_only_in(self, other: Region, attribute: Int) -> Bool {
+  @values.size == other.values.size
+    and every a in 0..@values.size { a == attribute or identical(@values[a], other.values[a]) }
+}
+
+pub proof fn missed_is_clear(region: Region, alternative: Alternative) {
+  require region.misses(alternative)
+  claim region.is_clear_of(alternative)
+
+  prove every each in alternative.restrictions {
+    every case: List<Size> {
+      if alternative.accepts(case) and each.attribute < case.size {
+        each.values.has(case[each.attribute])
+      }
     }
   }
 }

@@ -130,13 +130,13 @@ fn search_values(
 ) -> Outcome {
   proved require unmet.attribute < region.values.size
     and identical(values, region.values[unmet.attribute])
-  claim differs_only_in(region, old region, unmet.attribute)
+  claim region.differs_only_in(old region, unmet.attribute)
   claim is_right(result, old region, live)
 
   attribute = unmet.attribute
   var untried = copy values, settled = BitSet.new(), reason = Alternative.anything()
   while next_value(untried, unmet.values) is some(value) {
-    invariant differs_only_in(region, old region, attribute)
+    invariant region.differs_only_in(old region, attribute)
     invariant every v: Size {
       if untried.has(v) { values.has(v) }
     }
@@ -209,11 +209,5 @@ spec fn is_right(outcome: Outcome, region: Region, live: [read Alternative]) -> 
     :covered(reason) => region.is_inside(reason) and every case: List<Size> {
       if case.size == region.values.size and reason.accepts(case) { is_covered(live, case) }
     }
-  }
-}
-
-spec fn differs_only_in(first: Region, second: Region, attribute: Int) -> Bool {
-  first.values.size == second.values.size and every a in 0..first.values.size {
-    a == attribute or identical(first.values[a], second.values[a])
   }
 }
