@@ -6,7 +6,7 @@
 pub module
 
 import scan
-import ./core/alternative { Alternative }
+import ./core/alternative { Alternative, covers }
 import ./core/logic
 import ./core/region { Region }
 import ./core/search { Space }
@@ -27,8 +27,15 @@ pub type Case = Map<Text, Text>
 // The attributes that conditions may mention, and the combinations that are impossible. It's cheap
 // to copy, and each condition has a copy.
 pub type Schema { names: Frozen<Names>, space: Frozen<Space> }
+  // The cases are all the combinations of the attributes' values.
+  claim @space.cases.values.size == @names.attributes.size
+    and every a, attribute in @names.attributes {
+      every v: Size { @space.cases.values[a].has(v) == (v < attribute.values.size) }
+    }
 
 pub type Condition { pub readonly schema: Schema, simplest: List<Alternative> }
+  // No alternative can be removed without changing the answer for some possible case.
+  claim simplify.all_needed(@schema.space, @simplest)
 
 pub Condition is Shown {
   fn text(self) -> Text { writing.written(@schema.names, @simplest) }
@@ -40,6 +47,10 @@ pub data Comparison { only_first: Case?, only_second: Case? }
 
 // Fails if an attribute has no values, or if a name or one attribute's value is given twice.
 pub fn Schema.new(attributes: [Attribute]) -> Schema fails Problem {
+  claim if succeeds {
+    result.attributes() == attributes and result.space.impossible.is_empty()
+  }
+
   cases = Region.whole(attributes.map(attribute => attribute.values.size))
   Schema {
     names: Frozen.of(Names.new(attributes)),
@@ -52,6 +63,17 @@ pub fn Schema.attributes(self) -> [Attribute] { @names.attributes }
 // Returns a schema in which the cases that the condition matches are impossible too, so that its
 // conditions can be shorter. The condition has to be one that `adopt` accepts.
 pub fn Schema.ruling_out(self, condition: Condition) -> Schema fails Problem {
+  claim fails
+    == (not @is_inside(condition.schema) or every case: List<Size> {
+      if @is_possible(case) { condition.accepts(case) }
+    })
+
+  claim if succeeds {
+    result.attributes() == @attributes() and every case: List<Size> {
+      result.is_possible(case) == (@is_possible(case) and not condition.accepts(case))
+    }
+  }
+
   @check_inside(condition.schema)
   space = Space { cases: @space.cases, impossible: @space.impossible + condition.simplest }
 
@@ -63,15 +85,34 @@ pub fn Schema.ruling_out(self, condition: Condition) -> Schema fails Problem {
 // Moves a condition to this schema from one that rules out less, and simplifies it further. It
 // can't go the other way, since it no longer knows its answer for the cases that were ruled out.
 pub fn Schema.adopt(self, condition: Condition) -> Condition fails Problem {
+  claim succeeds == @is_inside(condition.schema)
+  claim if succeeds {
+    identical(result.schema, self) and every case: List<Size> {
+      if @is_possible(case) { result.accepts(case) == condition.accepts(case) }
+    }
+  }
+
   @check_inside(condition.schema)
   @simplified(condition.simplest)
 }
 
 // Returns the condition that matches every case.
-pub fn Schema.always(self) -> Condition { @simplified([Alternative.anything()]) }
+pub fn Schema.always(self) -> Condition {
+  claim every case: List<Size> {
+    if @is_possible(case) { result.accepts(case) }
+  }
+
+  @simplified([Alternative.anything()])
+}
 
 // Returns the condition that matches no case.
-pub fn Schema.never(self) -> Condition { @simplified([]) }
+pub fn Schema.never(self) -> Condition {
+  claim every case: List<Size> {
+    if @is_possible(case) { not result.accepts(case) }
+  }
+
+  @simplified([])
+}
 
 // Returns the condition that an attribute has one of these values.
 pub fn Schema.one_of(self, attribute: Str, values: [Text]) -> Condition fails Problem {
@@ -91,12 +132,19 @@ pub fn Schema.parse(self, text: Str) -> Condition fails ParseError {
 }
 
 fn Schema.simplified(self, alternatives: [Alternative]) -> Condition {
+  claim identical(result.schema, self)
+  claim every case: List<Size> {
+    if @is_possible(case) { result.accepts(case) == covers(alternatives, case) }
+  }
+
   Condition { schema: self, simplest: simplify.simplified(@space, alternatives) }
 }
 
 // Fails unless the other schema has the same attributes, and every case that's possible here is
 // possible there.
 fn Schema.check_inside(self, other: Schema) {
+  claim succeeds == @is_inside(other)
+
   if @names.attributes != other.names.attributes
       or logic.only_in(@space, other.space.impossible, []) is not none {
     fail Problem.different_schemas
@@ -104,6 +152,8 @@ fn Schema.check_inside(self, other: Schema) {
 }
 
 fn Schema.check_same(self, other: Schema) {
+  claim succeeds == @is_same(other)
+
   @check_inside(other)
   other.check_inside(self)
 }
@@ -111,6 +161,16 @@ fn Schema.check_same(self, other: Schema) {
 // The case needs a value for each of the schema's attributes. Any other keys are ignored. It fails
 // for an impossible case, where simplifying may have changed the answer.
 pub fn Condition.matches(self, case: Case) -> Bool fails Problem {
+  claim every numbers: List<Size> {
+    if @schema.names.is_numbering(case, numbers) {
+      if @schema.is_possible(numbers) { succeeds and result == @accepts(numbers) } else { fails }
+    }
+  }
+
+  claim if succeeds {
+    any numbers: List<Size> { @schema.names.is_numbering(case, numbers) }
+  }
+
   numbered = @schema.names.numbered_case(case)
   if @schema.space.impossible.any(each => each.holds(numbered)) { fail Problem.impossible_case }
   @simplest.any(alternative => alternative.holds(numbered))
@@ -124,29 +184,71 @@ pub fn Condition.alternatives(self) -> List<List<Restriction>> {
 
 // Fails if the two conditions have different schemas.
 pub fn Condition.and(self, other: Condition) -> Condition fails Problem {
+  claim succeeds == @schema.is_same(other.schema)
+  claim if succeeds {
+    identical(result.schema, @schema) and every case: List<Size> {
+      if @schema.is_possible(case) {
+        result.accepts(case) == (@accepts(case) and other.accepts(case))
+      }
+    }
+  }
+
   @schema.check_same(other.schema)
   @schema.simplified(logic.conjunction(@schema.space, @simplest, other.simplest))
 }
 
 // Fails if the two conditions have different schemas.
 pub fn Condition.or(self, other: Condition) -> Condition fails Problem {
+  claim succeeds == @schema.is_same(other.schema)
+  claim if succeeds {
+    identical(result.schema, @schema) and every case: List<Size> {
+      if @schema.is_possible(case) {
+        result.accepts(case) == (@accepts(case) or other.accepts(case))
+      }
+    }
+  }
+
   @schema.check_same(other.schema)
   @schema.simplified(@simplest + other.simplest)
 }
 
 pub fn Condition.not(self) -> Condition {
+  claim identical(result.schema, @schema)
+  claim every case: List<Size> {
+    if @schema.is_possible(case) { result.accepts(case) != @accepts(case) }
+  }
+
   @schema.simplified(logic.negation(@schema.space, @simplest))
 }
 
 // Removes an attribute. The result doesn't mention it, and matches a case if this condition would
 // with some possible value for that attribute. The attribute stays in the schema.
 pub fn Condition.without(self, attribute: Str) -> Condition fails Problem {
+  claim succeeds == @schema.attributes().any(each => each.name == attribute)
+  claim if succeeds {
+    identical(result.schema, @schema) and every number, each in @schema.attributes() {
+      if each.name == attribute {
+        every case: List<Size> {
+          if @schema.is_possible(case) {
+            result.accepts(case) == logic.covers_a_neighbor(@schema.space, @simplest, number, case)
+          }
+        }
+      }
+    }
+  }
+
   number = @schema.names.attribute_number(attribute)
   @schema.simplified(logic.removal(@schema.space, @simplest, number))
 }
 
 // Compares what two conditions mean, however they're written. Fails if they have different schemas.
 pub fn Condition.compare(self, other: Condition) -> Comparison fails Problem {
+  claim succeeds == @schema.is_same(other.schema)
+  claim if succeeds {
+    @schema.is_only_in(result.only_first, @simplest, other.simplest)
+      and @schema.is_only_in(result.only_second, other.simplest, @simplest)
+  }
+
   @schema.check_same(other.schema)
   Comparison {
     only_first: @schema.only_in(@simplest, other.simplest),
@@ -158,8 +260,48 @@ pub fn Condition.compare(self, other: Condition) -> Comparison fails Problem {
 pub fn Comparison.is_same(self) -> Bool { @only_first is none and @only_second is none }
 
 // Returns a possible case that the condition matches, or none if it never does.
-pub fn Condition.example(self) -> Case? { @schema.only_in(@simplest, []) }
+pub fn Condition.example(self) -> Case? {
+  claim @schema.is_only_in(result, @simplest, [])
+
+  @schema.only_in(@simplest, [])
+}
 
 fn Schema.only_in(self, left: [Alternative], right: [Alternative]) -> Case? {
+  claim @is_only_in(result, left, right)
+
   @names.named_case(try logic.only_in(@space, left, right))
+}
+
+// The claims above use these terms. In them a case is a list of numbers, as it is in core/.
+
+pub spec fn Condition.accepts(self, case: [Size]) -> Bool { covers(@simplest, case) }
+
+pub spec fn Schema.is_possible(self, case: [Size]) -> Bool { @space.is_possible(case) }
+
+spec fn Schema.is_inside(self, other: Schema) -> Bool {
+  @names.attributes == other.names.attributes and every case: List<Size> {
+    if @is_possible(case) { other.is_possible(case) }
+  }
+}
+
+spec fn Schema.is_same(self, other: Schema) -> Bool { @is_inside(other) and other.is_inside(self) }
+
+// What was supplied is a possible case that's in `left` and not in `right`, or else there's none.
+spec fn Schema.is_only_in(
+  self,
+  supplied: Case?,
+  left: [Alternative],
+  right: [Alternative],
+) -> Bool {
+  match supplied {
+    some(case) => any numbers: List<Size> {
+      @names.is_numbering(case, numbers)
+        and @is_possible(numbers)
+        and covers(left, numbers)
+        and not covers(right, numbers)
+    }
+    none => every numbers: List<Size> {
+      if @is_possible(numbers) and covers(left, numbers) { covers(right, numbers) }
+    }
+  }
 }

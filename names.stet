@@ -14,10 +14,19 @@ pub type Names {
   attribute_numbers: Map<Text, Size>,
   value_numbers: List<Map<Text, Size>>,
 }
+  claim is_index_of_attributes(@attribute_numbers, @attributes)
+  claim @value_numbers.size == @attributes.size
+    and every a, attribute in @attributes { is_index(@value_numbers[a], attribute.values) }
 
 pub fn Names.new(attributes: [Attribute]) -> Names {
+  claim if succeeds { result.attributes == attributes }
+
   var attribute_numbers = Map<Text, Size>(), value_numbers = List<Map<Text, Size>>()
   for number, attribute in attributes {
+    invariant is_index_of_attributes(attribute_numbers, attributes[..number])
+    invariant value_numbers.size == number
+      and every a in 0..number { is_index(value_numbers[a], attributes[a].values) }
+
     if attribute_numbers.has(attribute.name) { fail Problem.repeated_attribute(attribute.name) }
     attribute_numbers[attribute.name] = number
     value_numbers.push(number_values(attribute))
@@ -27,9 +36,13 @@ pub fn Names.new(attributes: [Attribute]) -> Names {
 }
 
 fn number_values(attribute: Attribute) -> Map<Text, Size> {
+  claim if succeeds { is_index(result, attribute.values) }
+
   if attribute.values.is_empty() { fail Problem.no_values(attribute.name) }
   var numbers = Map<Text, Size>()
   for number, value in attribute.values {
+    invariant is_index(numbers, attribute.values[..number])
+
     if numbers.has(value) { fail Problem.repeated_value(attribute.name, value) }
     numbers[value] = number
   }
@@ -38,17 +51,43 @@ fn number_values(attribute: Attribute) -> Map<Text, Size> {
 }
 
 pub fn Names.attribute_number(self, name: Str) -> Size {
+  claim fails == not @attributes.any(attribute => attribute.name == name)
+  claim if succeeds {
+    result < @attributes.size and @attributes[result].name == name
+  }
+
   @attribute_numbers.get(name) else fail Problem.unknown_attribute(name)
 }
 
 pub fn Names.value_number(self, attribute: Size, value: Str) -> Size {
+  require attribute < @attributes.size
+  claim every v, each in @attributes[attribute].values {
+    if each == value { succeeds and result == v }
+  }
+
+  claim if succeeds {
+    result < @attributes[attribute].values.size and @attributes[attribute].values[result] == value
+  }
+
   @value_numbers[attribute].get(value)
     else fail Problem.unknown_value(@attributes[attribute].name, value)
 }
 
 pub fn Names.numbered_case(self, case: Map<Text, Text>) -> List<Size> {
+  claim if succeeds { @is_numbering(case, result) }
+  claim every numbers: List<Size> {
+    if @is_numbering(case, numbers) { succeeds and result == numbers }
+  }
+
   var numbered = List<Size>()
   for number, attribute in @attributes {
+    invariant numbered.size == number and every a in 0..number { @has_value(case, a, numbered[a]) }
+    invariant every numbers: List<Size> {
+      if @is_numbering(case, numbers) {
+        every a in 0..number { numbered[a] == numbers[a] }
+      }
+    }
+
     value = case.get(attribute.name) else fail Problem.missing_attribute(attribute.name)
     numbered.push(@value_number(number, value))
   }
@@ -57,8 +96,16 @@ pub fn Names.numbered_case(self, case: Map<Text, Text>) -> List<Size> {
 }
 
 pub fn Names.named_case(self, case: [Size]) -> Map<Text, Text> {
+  require case.size == @attributes.size
+  claim @is_numbering(result, case)
+
   var named = Map<Text, Text>()
-  for number, attribute in @attributes { named[attribute.name] = attribute.values[case[number]] }
+  for number, attribute in @attributes {
+    invariant every a in 0..number { @has_value(named, a, case[a]) }
+
+    named[attribute.name] = attribute.values[case[number]]
+  }
+
   named
 }
 
@@ -82,4 +129,27 @@ pub fn Names.named_alternative(self, alternative: Alternative) -> List<Restricti
       values: restriction.values.list().map(value => attribute.values[value]),
     }
   })
+}
+
+// The numbers are those of the values that the case gives the attributes.
+pub spec fn Names.is_numbering(self, case: Map<Text, Text>, numbers: [Size]) -> Bool {
+  numbers.size == @attributes.size
+    and every a in 0..numbers.size { @has_value(case, a, numbers[a]) }
+}
+
+spec fn Names.has_value(self, case: Map<Text, Text>, attribute: Int, value: Int) -> Bool {
+  0 <= attribute < @attributes.size
+    and 0 <= value < @attributes[attribute].values.size
+    and case.get(@attributes[attribute].name) == @attributes[attribute].values[value]
+}
+
+// The map gives each text's position, and has nothing else.
+spec fn is_index(numbers: Map<Text, Size>, texts: [Text]) -> Bool {
+  (every at, text in texts { numbers.get(text) == at })
+    and every text, at in numbers { at < texts.size and texts[at] == text }
+}
+
+spec fn is_index_of_attributes(numbers: Map<Text, Size>, attributes: [Attribute]) -> Bool {
+  (every at, attribute in attributes { numbers.get(attribute.name) == at })
+    and every name, at in numbers { at < attributes.size and attributes[at].name == name }
 }
