@@ -122,7 +122,36 @@ pub fn Schema.one_of(self, attribute: Str, values: [Text]) -> Condition fails Pr
 // Returns the condition that a case meets all the restrictions of at least one alternative. It's
 // simplified just once, so this is quicker than joining many conditions one by one.
 pub fn Schema.of_alternatives(self, alternatives: [List<Restriction>]) -> Condition fails Problem {
-  @simplified(alternatives.map(each => @names.numbered_alternative(each)))
+  claim succeeds == every each in alternatives {
+    every restriction in each { @names.knows(restriction) }
+  }
+
+  claim if succeeds {
+    identical(result.schema, self) and every case: List<Size> {
+      if @is_possible(case) {
+        result.accepts(case) == any each in alternatives { @meets(case, each) }
+      }
+    }
+  }
+
+  var numbered = List<Alternative>()
+  for at, restrictions in alternatives {
+    invariant numbered.size == at
+      and every i in 0..at { @names.is_named_by(numbered[i], alternatives[i]) }
+    invariant every each in alternatives[..at] {
+      every restriction in each { @names.knows(restriction) }
+    }
+
+    numbered.push(@names.numbered_alternative(restrictions))
+  }
+
+  prove every i in 0..numbered.size {
+    every case: List<Size> {
+      if @is_possible(case) { numbered[i].accepts(case) == @meets(case, alternatives[i]) }
+    }
+  }
+
+  @simplified(numbered)
 }
 
 // Reads a condition such as "size in (small, medium) and not (region is north or gift is yes)".
@@ -179,6 +208,13 @@ pub fn Condition.matches(self, case: Case) -> Bool fails Problem {
 // Returns the simplified alternatives, with attributes and values in the schema's order. There are
 // none if the condition never matches, and just an empty one if it always does.
 pub fn Condition.alternatives(self) -> List<List<Restriction>> {
+  claim result.size == @simplest.size
+  claim every at, each in result {
+    every case: List<Size> {
+      if @schema.is_possible(case) { @schema.meets(case, each) == @simplest[at].accepts(case) }
+    }
+  }
+
   @simplest.map(alternative => @schema.names.named_alternative(alternative))
 }
 
@@ -277,6 +313,15 @@ fn Schema.only_in(self, left: [Alternative], right: [Alternative]) -> Case? {
 pub spec fn Condition.accepts(self, case: [Size]) -> Bool { covers(@simplest, case) }
 
 pub spec fn Schema.is_possible(self, case: [Size]) -> Bool { @space.is_possible(case) }
+
+// The case's values meet all the restrictions.
+spec fn Schema.meets(self, case: [Size], restrictions: [Restriction]) -> Bool {
+  every a, attribute in @names.attributes {
+    a < case.size
+      and case[a] < attribute.values.size
+      and names.all_allow(restrictions, attribute.name, attribute.values[case[a]])
+  }
+}
 
 spec fn Schema.is_inside(self, other: Schema) -> Bool {
   @names.attributes == other.names.attributes and every case: List<Size> {

@@ -1,6 +1,6 @@
 // Translates between the names that users give attributes and values, and the numbers in core/.
 import bitset { BitSet }
-import ./core/alternative { Alternative }
+import ./core/alternative { Alternative, all_permit }
 import ./problem { Problem }
 
 pub data Attribute { name: Text, values: List<Text> }
@@ -110,25 +110,64 @@ pub fn Names.named_case(self, case: [Size]) -> Map<Text, Text> {
 }
 
 pub fn Names.numbered_alternative(self, restrictions: [Restriction]) -> Alternative {
+  claim if succeeds { @is_named_by(result, restrictions) }
+  claim succeeds == every restriction in restrictions { @knows(restriction) }
+
   var alternative = Alternative.anything()
-  for restriction in restrictions {
+  for at, restriction in restrictions {
+    invariant @is_named_by(alternative, restrictions[..at])
+    invariant every each in restrictions[..at] { @knows(each) }
+
     attribute = @attribute_number(restriction.attribute)
-    var values = BitSet.new()
-    for value in restriction.values { values.add(@value_number(attribute, value)) }
-    alternative.narrow(attribute, values)
+    alternative.narrow(attribute, @numbered_values(attribute, restriction.values))
   }
 
   alternative
 }
 
-pub fn Names.named_alternative(self, alternative: Alternative) -> List<Restriction> {
-  alternative.restrictions.map(restriction => {
-    attribute = @attributes[restriction.attribute]
-    Restriction {
-      attribute: attribute.name,
-      values: restriction.values.list().map(value => attribute.values[value]),
+fn Names.numbered_values(self, attribute: Size, values: [Text]) -> BitSet {
+  require attribute < @attributes.size
+  claim succeeds == every value in values { @attributes[attribute].values.has(value) }
+  claim if succeeds {
+    every v, value in @attributes[attribute].values { result.has(v) == values.has(value) }
+  }
+
+  var numbers = BitSet.new()
+  for at, value in values {
+    invariant every each in values[..at] { @attributes[attribute].values.has(each) }
+    invariant every v, each in @attributes[attribute].values {
+      numbers.has(v) == values[..at].has(each)
     }
-  })
+
+    numbers.add(@value_number(attribute, value))
+  }
+
+  numbers
+}
+
+pub fn Names.named_alternative(self, alternative: Alternative) -> List<Restriction> {
+  claim @is_named_by(alternative, result)
+
+  var named = List<Restriction>()
+  for at, restriction in alternative.restrictions {
+    invariant every a, attribute in @attributes {
+      every v, value in attribute.values {
+        all_permit(alternative.restrictions[..at], a, v) == all_allow(named, attribute.name, value)
+      }
+    }
+
+    values = @named_values(restriction.attribute, restriction.values)
+    named.push(Restriction { attribute: @attributes[restriction.attribute].name, values })
+  }
+
+  named
+}
+
+fn Names.named_values(self, attribute: Size, numbers: BitSet) -> List<Text> {
+  require attribute < @attributes.size
+  claim every v, value in @attributes[attribute].values { result.has(value) == numbers.has(v) }
+
+  numbers.list().map(number => @attributes[attribute].values[number])
 }
 
 // The numbers are those of the values that the case gives the attributes.
@@ -141,6 +180,27 @@ spec fn Names.has_value(self, case: Map<Text, Text>, attribute: Int, value: Int)
   0 <= attribute < @attributes.size
     and 0 <= value < @attributes[attribute].values.size
     and case.get(@attributes[attribute].name) == @attributes[attribute].values[value]
+}
+
+// The alternative allows just the values that the restrictions do.
+pub spec fn Names.is_named_by(self, alternative: Alternative, restrictions: [Restriction]) -> Bool {
+  every a, attribute in @attributes {
+    every v, value in attribute.values {
+      alternative.permits(a, v) == all_allow(restrictions, attribute.name, value)
+    }
+  }
+}
+
+pub spec fn all_allow(restrictions: [Restriction], attribute: Str, value: Str) -> Bool {
+  every each in restrictions { each.attribute != attribute or each.values.has(value) }
+}
+
+// The restriction names only an attribute and values that exist.
+pub spec fn Names.knows(self, restriction: Restriction) -> Bool {
+  any attribute in @attributes {
+    attribute.name == restriction.attribute
+      and every value in restriction.values { attribute.values.has(value) }
+  }
 }
 
 // The map gives each text's position, and has nothing else.
