@@ -1,0 +1,54 @@
+// Harms that must never happen, stated with only the calls that a user makes. Each function returns
+// true if no harm was done. A call that a user's input may make fail is caught, and the claim then
+// says that no other call fails.
+//
+// This file has no "pub module" line, so the package's users can't import it.
+import ./conditions { Case, Condition, Schema }
+
+// Someone who tries the case that a comparison supplied sees the difference for themselves.
+pub fn a_supplied_case_shows_the_difference(first: Condition, second: Condition) -> Bool {
+  claim succeeds and result
+
+  comparison = first.compare(second) catch _ { return true }
+  if comparison.only_first is some(case) and (second.matches(case) or not first.matches(case)) {
+    return false
+  }
+
+  case = comparison.only_second else return true
+  second.matches(case) and not first.matches(case)
+}
+
+// Replacing a filter with one that was called the same never changes what it selects.
+pub fn the_same_never_disagree(first: Condition, second: Condition, case: Case) -> Bool {
+  claim succeeds and result
+
+  comparison = first.compare(second) catch _ { return true }
+  answer = first.matches(case) catch _ { return true }
+  not comparison.is_same() or second.matches(case) == answer
+}
+
+// No case is lost between a filter and its opposite, and none is in both.
+pub fn opposites_split_every_case(condition: Condition, case: Case) -> Bool {
+  claim succeeds and result
+
+  answer = condition.matches(case) catch _ { return true }
+  condition.not().matches(case) != answer
+}
+
+// Removing an attribute never hides a case that the filter selected.
+pub fn a_removal_loses_nothing(condition: Condition, attribute: Str, case: Case) -> Bool {
+  claim succeeds and result
+
+  wider = condition.without(attribute) catch _ { return true }
+  answer = condition.matches(case) catch _ { return true }
+  wider.matches(case) or not answer
+}
+
+// Declaring more to be impossible never changes an answer that's still given.
+pub fn adopting_changes_no_answer(schema: Schema, condition: Condition, case: Case) -> Bool {
+  claim succeeds and result
+
+  adopted = schema.adopt(condition) catch _ { return true }
+  answer = adopted.matches(case) catch _ { return true }
+  condition.matches(case) == answer
+}
