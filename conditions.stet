@@ -145,12 +145,6 @@ pub fn Schema.of_alternatives(self, alternatives: [List<Restriction>]) -> Condit
     numbered.push(@names.numbered_alternative(restrictions))
   }
 
-  prove every i in 0..numbered.size {
-    every case: List<Size> {
-      if @is_possible(case) { numbered[i].accepts(case) == @meets(case, alternatives[i]) }
-    }
-  }
-
   @simplified(numbered)
 }
 

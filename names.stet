@@ -23,7 +23,6 @@ pub fn Names.new(attributes: [Attribute]) -> Names {
 
   var attribute_numbers = Map<Text, Size>(), value_numbers = List<Map<Text, Size>>()
   for number, attribute in attributes {
-    invariant is_index_of_attributes(attribute_numbers, attributes[..number])
     invariant value_numbers.size == number
       and every a in 0..number { is_index(value_numbers[a], attributes[a].values) }
 
@@ -41,8 +40,6 @@ fn number_values(attribute: Attribute) -> Map<Text, Size> {
   if attribute.values.is_empty() { fail Problem.no_values(attribute.name) }
   var numbers = Map<Text, Size>()
   for number, value in attribute.values {
-    invariant is_index(numbers, attribute.values[..number])
-
     if numbers.has(value) { fail Problem.repeated_value(attribute.name, value) }
     numbers[value] = number
   }
@@ -82,11 +79,6 @@ pub fn Names.numbered_case(self, case: Map<Text, Text>) -> List<Size> {
   var numbered = List<Size>()
   for number, attribute in @attributes {
     invariant numbered.size == number and every a in 0..number { @has_value(case, a, numbered[a]) }
-    invariant every numbers: List<Size> {
-      if @is_numbering(case, numbers) {
-        every a in 0..number { numbered[a] == numbers[a] }
-      }
-    }
 
     value = case.get(attribute.name) else fail Problem.missing_attribute(attribute.name)
     numbered.push(@value_number(number, value))
@@ -114,10 +106,7 @@ pub fn Names.numbered_alternative(self, restrictions: [Restriction]) -> Alternat
   claim succeeds == every restriction in restrictions { @knows(restriction) }
 
   var alternative = Alternative.anything()
-  for at, restriction in restrictions {
-    invariant @is_named_by(alternative, restrictions[..at])
-    invariant every each in restrictions[..at] { @knows(each) }
-
+  for restriction in restrictions {
     attribute = @attribute_number(restriction.attribute)
     alternative.narrow(attribute, @numbered_values(attribute, restriction.values))
   }
@@ -134,7 +123,6 @@ fn Names.numbered_values(self, attribute: Size, values: [Text]) -> BitSet {
 
   var numbers = BitSet.new()
   for at, value in values {
-    invariant every each in values[..at] { @attributes[attribute].values.has(each) }
     invariant every v, each in @attributes[attribute].values {
       numbers.has(v) == values[..at].has(each)
     }

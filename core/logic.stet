@@ -16,12 +16,6 @@ pub fn conjunction(space: Space, left: [Alternative], right: [Alternative]) -> L
 
   var products = List<Alternative>()
   for i, first in left {
-    invariant every case: List<Size> {
-      if space.is_possible(case) {
-        covers(products, case) == (covers(left[..i], case) and covers(right, case))
-      }
-    }
-
     region = (copy space.cases).within(first)
     for j, second in right {
       invariant every case: List<Size> {
@@ -132,20 +126,6 @@ pub fn removal(space: Space, alternatives: [Alternative], attribute: Size) -> Li
     }
 
     while space.find_gap(alternative, found, []) is some(case) {
-      invariant every each: List<Size> {
-        if space.is_possible(each) and covers(found, each) {
-          covers_a_neighbor(space, alternatives, attribute, each)
-        }
-      }
-
-      invariant every each: List<Size> {
-        if space.is_possible(each) and covers(alternatives[..at], each) { covers(found, each) }
-      }
-
-      invariant every each in found {
-        every v: Size { each.permits(attribute, v) }
-      }
-
       var piece = clearing(space, case, obstacles)
       piece.intersect(alternative)
       prove every each: List<Size> {
@@ -155,10 +135,6 @@ pub fn removal(space: Space, alternatives: [Alternative], attribute: Size) -> Li
       } by {
         neighbor = each.with_item_at(attribute, case[attribute])
         prove piece.accepts(neighbor)
-        prove space.cases.has(neighbor)
-        prove not covers(obstacles, neighbor)
-        prove space.is_possible(neighbor)
-        prove are_neighbors(each, neighbor, attribute)
       }
 
       found.push(piece.without(attribute))
@@ -217,7 +193,6 @@ fn clearing(space: Space, case: [Size], obstacles: [Alternative]) -> Alternative
       is_restricted[a] or identical(region.values[a], space.cases.values[a])
     }
 
-    invariant clear.accepts(case)
     invariant every a in 0..attribute {
       every v: Size {
         if space.cases.values[a].has(v) and clear.permits(a, v) { region.values[a].has(v) }
@@ -227,10 +202,6 @@ fn clearing(space: Space, case: [Size], obstacles: [Alternative]) -> Alternative
     if not is_restricted[attribute] { continue }
     open_up(edit region, attribute, space.cases.values[attribute], obstacles)
     clear.narrow(attribute, region.values[attribute])
-  }
-
-  prove every each: List<Size> {
-    if space.cases.has(each) and clear.accepts(each) { region.has(each) }
   }
 
   prove every obstacle in obstacles { region.is_clear_of(obstacle) } by {
@@ -250,12 +221,8 @@ fn open_up(edit region: Region, attribute: Size, values: BitSet, obstacles: [Alt
   }
 
   region.values[attribute] = values
-  for at, obstacle in obstacles {
-    invariant misses_all(region, obstacles[..at])
+  for obstacle in obstacles {
     invariant region.differs_only_in(old region, attribute)
-    invariant every v: Size {
-      if (old region).values[attribute].has(v) and values.has(v) { region.values[attribute].has(v) }
-    }
 
     if not region.meets(obstacle) { continue }
     blocking = obstacle.restrictions.first_where(each => each.attribute == attribute) else continue

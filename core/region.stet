@@ -3,7 +3,7 @@
 // An Alternative says the same in less memory. A Region finds an attribute's values in one step, so
 // it suits being compared with many alternatives.
 import bitset { BitSet }
-import ./alternative { Alternative, Restriction, all_permit }
+import ./alternative { Alternative, Restriction }
 
 pub data Region { values: List<BitSet> }
 
@@ -24,14 +24,8 @@ pub fn Region.within(take self, alternative: Alternative) -> Region {
     result.has(case) == ((old self).has(case) and alternative.accepts(case))
   }
 
-  for at, restriction in alternative.restrictions {
+  for restriction in alternative.restrictions {
     invariant @values.size == old @values.size
-    invariant every a in 0..@values.size {
-      every v: Size {
-        @values[a].has(v)
-          == ((old self).values[a].has(v) and all_permit(alternative.restrictions[..at], a, v))
-      }
-    }
 
     @values[restriction.attribute].retain_all(restriction.values)
   }

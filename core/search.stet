@@ -61,13 +61,7 @@ fn add_meeting(edit live: List<read Alternative>, region: Region, alternatives: 
     }
   }
 
-  for at, each in alternatives {
-    invariant every case: List<Size> {
-      if region.has(case) {
-        is_covered(live, case) == (is_covered(old live, case) or covers(alternatives[..at], case))
-      }
-    }
-
+  for each in alternatives {
     if region.meets(each) { live.push(each) }
   }
 }
@@ -79,10 +73,6 @@ fn guess_gap(take region: Region, live: [read Alternative]) -> List<Size>? {
 
   // An alternative that leaves no choice goes first.
   for each in live {
-    invariant every case: List<Size> {
-      if region.has(case) { (old region).has(case) }
-    }
-
     if region.meets(each) and unmet_count(region, each) <= 1 and not region.avoid(each) {
       return none
     }

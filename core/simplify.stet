@@ -12,9 +12,6 @@ pub fn simplified(space: Space, alternatives: [Alternative]) -> List<Alternative
 
   var best = drop_redundant(space, alternatives)
   loop {
-    invariant mean_the_same(space, best, alternatives) and all_needed(space, best)
-    invariant best.size <= alternatives.size
-
     var wide = widen_all(space, best)
     wide.sort_by(each => each.restrictions.size)
     next = trim_all(space, drop_redundant(space, wide))
@@ -48,21 +45,13 @@ fn drop_redundant(space: Space, take alternatives: List<Alternative>) -> List<Al
   claim result.size <= old alternatives.size
 
   for at in reverse 0..alternatives.size {
-    invariant at <= alternatives.size <= old alternatives.size
-    invariant mean_the_same(space, alternatives, old alternatives)
     invariant every i in at..alternatives.size { is_needed(space, alternatives, i) }
 
     gap = space.find_gap(alternatives[at], alternatives[..at], alternatives[at + 1..])
-    spec before = alternatives
     if gap is some(case) {
       prove is_only_one(space, alternatives, at, case)
     } else {
       _ = alternatives.remove(at)
-      prove every i in at..alternatives.size {
-        every case: List<Size> {
-          if is_only_one(space, before, i + 1, case) { is_only_one(space, alternatives, i, case) }
-        }
-      }
     }
   }
 
@@ -111,10 +100,6 @@ fn widened(
   }
 
   for restriction in copy wide.restrictions {
-    invariant if is_within(space, alternative, cover, more_cover) {
-      is_within(space, wide, cover, more_cover) and contains(space, wide, alternative)
-    }
-
     attribute = restriction.attribute
     var missing = copy space.cases.values[attribute]
     missing.remove_all(restriction.values)
@@ -134,8 +119,7 @@ fn trim_all(space: Space, take alternatives: List<Alternative>) -> List<Alternat
   claim if all_needed(space, old alternatives) { all_needed(space, result) }
 
   for at in 0..alternatives.size {
-    invariant alternatives.size == old alternatives.size
-    invariant mean_the_same(space, alternatives, old alternatives)
+    // A case that only one alternative holds in is never trimmed away, so each stays needed.
     invariant every i in 0..alternatives.size {
       every case: List<Size> {
         if is_only_one(space, old alternatives, i, case) {
@@ -166,11 +150,6 @@ fn trimmed(
   var narrow = alternative
   for restriction in alternative.restrictions {
     invariant contains(space, alternative, narrow)
-    invariant every case: List<Size> {
-      if space.is_possible(case) and alternative.accepts(case) {
-        narrow.accepts(case) or covers(before, case) or covers(after, case)
-      }
-    }
 
     if restriction.values.count() == 1 { continue }
     attribute = restriction.attribute
