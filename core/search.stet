@@ -106,6 +106,8 @@ fn search(edit region: Region, live: [read Alternative]) -> Outcome {
     else return :covered(live[nearest])
 
   values = copy region.values[unmet.attribute]
+
+  // allow(may-not-terminate): the attribute is left with one value, and so is never unmet again.
   outcome = search_values(edit region, live, unmet, values)
   region.values[unmet.attribute] = values
   outcome

@@ -1,5 +1,7 @@
 import random
-import ./worlds { any_holds, random_alternative, random_alternatives, random_world, restricting }
+import ./worlds {
+  any_holds, random_alternative, random_alternatives, random_world, restricting, world_of,
+}
 
 test "a gap is found exactly when there is one" (seed: Int) {
   var rng = random.new(seed)
@@ -17,6 +19,24 @@ test "a gap is found exactly when there is one" (seed: Int) {
       some(gap) => expect gaps.has(gap)
       none => expect gaps.is_empty()
     }
+  }
+}
+
+// In the small worlds above, the guess finds nearly every gap. With this many alternatives there
+// are few gaps or none, so the search has to go back.
+test "a gap is found where it's hard to guess" (seed: Int) {
+  var rng = random.new(seed)
+  world = world_of([2, 2, 2, 2, 2, 3, 3], [])
+  cover = List.filled_by(50, _ => {
+    restricting(List.filled_by(3, _ => {
+      attribute = rng.below(7)
+      (attribute, [rng.below(world.value_counts[attribute])])
+    }))
+  })
+
+  match world.space.find_gap(Alternative.anything(), cover, []) {
+    some(gap) => expect not any_holds(cover, gap)
+    none => expect world.possible.all(case => any_holds(cover, case))
   }
 }
 

@@ -38,6 +38,7 @@ test refusal {
   "gift is no)"                  => "1:11 this ) has no ("
   `gift is "no`                  => "1:9 this quote is never closed"
   `gift is "n\o"`                => "1:11 this escape isn't valid"
+  `gift is "\u{6eo"`             => "1:10 this escape isn't valid"
   `gift is "\u{d800}"`           => "1:10 this escape isn't valid"
   `gift is "\u{100000041}"`      => "1:10 this escape isn't valid"
 }
