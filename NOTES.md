@@ -15,3 +15,19 @@
 4. And, or, not and the removal of an attribute give the answer that their names promise, for every
    possible combination.
 5. What I read is what the condition does: its text, read back, gives the same condition.
+
+## Other rules that a user would notice
+- A condition isn't canonical. Two that mean the same may have different alternatives, in any order,
+  so only `compare` says whether they're the same.
+- Alternatives are only reworded if that makes them shorter: fewer alternatives, then fewer
+  restrictions, then fewer values to list.
+- A value that widening added is taken out again if it adds no possible case, unless the restriction
+  would then be longer to write.
+- A restriction is written with `not` when that lists fewer values.
+- A schema is refused if it repeats an attribute, repeats one attribute's value, has an attribute
+  with no values, or rules out every case. It may have no attributes.
+- Two schemas are the same if they have the same attributes and values in the same order, and the
+  same possible cases, however those were declared.
+- `matches` needs a value for every attribute, even one that the condition doesn't mention or that
+  `without` removed. It ignores other keys.
+- Names and keywords are compared exactly, with no folding of case or accents.

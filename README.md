@@ -1,3 +1,96 @@
 # conditions
 
-Boolean conditions over attributes with finite sets of values, kept as short lists of alternatives.
+Boolean conditions over attributes that have finite sets of values, such as size and region. A
+condition is kept as a short list of alternatives, and is simplified each time that it's combined,
+negated or has an attribute removed, so a saved filter stays readable however often it's edited.
+
+Add it to a program with `stet add PATH/TO/THIS/FOLDER local/conditions`, and then:
+
+```stet
+import local/conditions { Attribute, Schema }
+
+fn main() {
+  orders = Schema.new([
+    Attribute { name: "size", values: ["small", "medium", "large"] },
+    Attribute { name: "region", values: ["north", "south", "west"] },
+  ])
+
+  // Large orders only go north.
+  shop = orders.ruling_out(orders.parse("size is large and region is not north"))
+
+  filter = shop.parse("(size is large and region is north) or size is medium")
+  Console.print("{filter}")  // size is not small
+
+  edited = filter.and(shop.one_of("region", ["north", "south"]))
+  Console.print("{edited.not()}")  // size is small or region is west
+
+  if filter.compare(edited).only_first is some(case) {
+    Console.print("lost: {case["size"]}, {case["region"]}")  // lost: medium, west
+    Console.print("{filter.matches(case)} {edited.matches(case)}")  // true false
+  }
+}
+```
+
+demo/main.stet is a longer example.
+
+## The calls
+A case is a `Map<Text, Text>` from each attribute's name to its value.
+
+| Call | What it returns |
+|-|-|
+| `Schema.new(attributes)` | A schema in which every combination is possible |
+| `schema.ruling_out(condition)` | A new schema, in which the condition's cases are impossible too |
+| `schema.parse(text)` | The condition that a text describes |
+| `schema.one_of(attribute, values)`, `always()`, `never()` | The simplest conditions |
+| `schema.of_alternatives(lists)` | The condition for lists of `Restriction { attribute, values }` |
+| `schema.adopt(condition)` | A condition from a schema that rules out less, simplified for this one |
+| `a.and(b)`, `a.or(b)`, `a.not()` | The combined condition |
+| `a.without(attribute)` | A condition that matches where `a` would with some possible value of that attribute |
+| `a.compare(b)` | `only_first` and `only_second`, each a case that only that side matches, or none. `is_same()` says that both are none |
+| `a.matches(case)` | The answer for one case. It fails for an impossible case |
+| `a.example()` | A possible case that matches, if there is one |
+| `a.alternatives()`, `"{a}"` | The simplified alternatives, as data or as text |
+
+`parse` fails with a `ParseError`, which has a line and a column. The other calls fail with a
+`Problem`, such as an unknown name or two conditions whose schemas differ.
+
+## The text
+    size is small            size in (small, medium)        always
+    size is not small        size not in (small, medium)    never
+
+Join these with `not`, `and` and `or`, which bind in that order, and with parentheses. Put a name in
+double quotes if it's one of these words, or has anything but letters, digits, `_`, `-` and `.`.
+Inside quotes, write `\"`, `\\` or a code such as `\u{a}`.
+
+To save a condition, save its text. It only keeps its meaning for the cases that were possible when
+it was written: `size is not small` will take in a size that you add later, and a restriction that
+was dropped because of an impossible combination doesn't come back if you allow that combination.
+
+## Size and speed
+Nothing is limited, and nothing visits every case, so a thousand attributes or ten thousand values
+are fine. Simplifying takes about 20 ms for 100 alternatives, and a second or more for 1,000.
+
+Some answers can't be short: the opposite of n alternatives that each restrict two attributes of
+their own has 2^n. Comparing and simplifying are also as hard as SAT at worst. So if strangers write
+the conditions, give the calls a CPU limit with `tasks.isolated`.
+
+## What's proved
+These hold for every schema and condition, on each call that returns.
+- Simplifying never changes the answer for a possible case, and never adds to the number of
+  alternatives.
+- No alternative can be removed from any condition without changing its answer for a possible case.
+- `and`, `or`, `not`, `without`, `adopt` and `of_alternatives` give the right answer for every
+  possible case, and fail only for different schemas or unknown names. `ruling_out` makes just the
+  condition's cases impossible.
+- A case that `compare` supplies is possible, and only the stated side matches it. If it supplies
+  none for a side, there is none. The same goes for `example`.
+- `matches` answers for every possible case and no other, and `alternatives()` describes the same
+  cases.
+
+## What's only tested
+Most of these are tested on random edits, beside a model that tries every case.
+- Reading and writing text, and that a condition's text reads back as the same alternatives.
+- That no whole restriction can be dropped from an alternative either, and that the result of
+  `without` doesn't mention the attribute.
+- Which lists of attributes `Schema.new` refuses, and the shorthand `one_of`.
+- That every call ends, and doesn't panic. Indexes are checked as the code runs.
