@@ -1,55 +1,23 @@
 // Edits conditions at random beside a model that's written from the spec's words. The model keeps
 // the set of possible cases that each condition should match.
-import conditions { Attribute, Case, Condition, Restriction, Schema }
+import conditions { Case, Condition }
 import random { Rng }
-
-// Each case is a value for each attribute, in the order of the attributes.
-type Cases = Set<List<Text>>
-
-data World { schema: Schema, attributes: List<Attribute>, possible: Cases, impossible: Cases }
+import ./world {
+  Cases, World, all_but, as_case, cases_of, cases_where, random_spelling, random_world,
+}
 
 // A condition, the cases that it should match, and an unsimplified text for it if there is one.
 data Filter { condition: Condition, cases: Cases, tangle: Text }
-
-fn random_world(edit rng: Rng) -> World {
-  attributes = List.filled_by(1 + rng.below(4), number => Attribute {
-    name: "a{number}",
-    values: List.filled_by(1 + rng.below(5), value => "v{value}"),
-  })
-
-  var rows: List<List<Text>> = [[]]
-  for attribute in attributes {
-    rows = rows.flat_map(start => attribute.values.map(value => start + [value]))
-  }
-
-  var world = World {
-    schema: Schema.new(attributes),
-    attributes,
-    possible: Set.of(rows),
-    impossible: Set(),
-  }
-
-  for _ in 0..rng.below(4) {
-    first = random_test(edit rng, world)
-    second = random_test(edit rng, world)
-    ruled_out = first.cases.intersection(second.cases)
-    if ruled_out == world.possible { continue }
-    world.schema = world.schema.ruling_out(first.condition.and(second.condition))
-    world.possible.remove_all(ruled_out)
-    world.impossible.add_all(ruled_out)
-  }
-
-  world
-}
 
 fn random_test(edit rng: Rng, world: World) -> Filter {
   at = rng.below(world.attributes.size)
   attribute = world.attributes[at]
   values = attribute.values.filter(_ => rng.below(2) == 0)
+  listed = values.map(value => random_spelling(edit rng, value))
   Filter {
     condition: world.schema.one_of(attribute.name, values),
     cases: cases_where(world, row => values.has(row[at])),
-    tangle: "{attribute.name} in ({values.join(", ")})",
+    tangle: "{random_spelling(edit rng, attribute.name)} in ({listed.join(", ")})",
   }
 }
 
@@ -84,25 +52,6 @@ fn random_edit(edit rng: Rng, world: World, first: Filter, second: Filter) -> Fi
       }
     }
   }
-}
-
-fn all_but<T: Copy + Owned>(items: [T], at: Size) -> List<T> { copy items[..at] + items[at + 1..] }
-
-fn cases_where(world: World, keep: fn(List<Text>) -> Bool) -> Cases {
-  Set.of(world.possible.keys().filter(row => keep(row)))
-}
-
-fn cases_of(world: World, alternatives: [List<Restriction>]) -> Cases {
-  cases_where(world, row => {
-    case = as_case(world, row)
-    alternatives.any(each => each.all(part => part.values.has(case[part.attribute])))
-  })
-}
-
-fn as_case(world: World, row: [Text]) -> Case {
-  var case = Map<Text, Text>()
-  for at, attribute in world.attributes { case[attribute.name] = row[at] }
-  case
 }
 
 fn check_filter(world: World, filter: Filter) {

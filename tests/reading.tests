@@ -15,6 +15,7 @@ test tidied {
   "(size is small or size is large) and gift is no" => "size in (small, large) and gift is no"
   "not size is small and gift is no"              => "size is not small and gift is no"
   "not (size is not small or region not in (west))" => "size is small and region is west"
+  "(((gift is yes or not (size is small))))"      => "gift is yes or size is not small"
 }
 
 fn refusal(text: Str) -> Text {
