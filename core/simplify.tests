@@ -35,6 +35,12 @@ test "simplifying never lengthens, and changes nothing the second time" (seed: I
   }
 }
 
+test "length counts the alternatives, then the restrictions, then the values to write" {
+  space = world_of([6, 6], []).space
+  alternatives = [restricting([(0, [0, 1]), (1, [0, 1, 2])]), restricting([(0, [1, 2, 3, 4, 5])])]
+  expect length(space, alternatives) == (2, 3, 2 + 3 + 1)
+}
+
 fn listed(alternatives: [Alternative]) -> List<List<(Size, List<Size>)>> {
   alternatives.map(each => each.restrictions.map(part => (part.attribute, part.values.list())))
 }
