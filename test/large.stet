@@ -2,6 +2,7 @@
 // how long they took.
 import conditions { Attribute, Case, Condition, Restriction, Schema }
 import random { Rng }
+import tasks
 
 data WrongAnswer { job: Text }
 
@@ -12,6 +13,7 @@ fn main() {
   exploding_negation()
   many_attributes()
   many_values()
+  long_texts()
 }
 
 fn random_filters(edit rng: Rng, attribute_count: Size, value_count: Size) {
@@ -71,6 +73,21 @@ fn many_values() {
   tangle = List.filled_by(2000, at => alternative_of([(0, 5 * at)]))
   merged = timed("simplify 2,000", () => schema.of_alternatives(tangle))
   check("simplify", merged.alternatives() is [[only]] and only.values.size == 2000)
+}
+
+// Multiplied out, the run would have 4^60 alternatives, so it's read under limits.
+fn long_texts() {
+  Console.print("Long texts")
+  schema = uniform_schema(62, 2)
+  groups = List.filled_by(60, at => "(a0 is v0 or a1 is v0 or a{at + 2} is v0 or a0 is v0)")
+  run = tasks.isolated(limits: tasks.Limits { cpu: :total(2s), memory: 256 << 20 }, () => {
+    timed("read 60 groups", () => schema.parse(groups.join(" and ")))
+  })
+
+  check("read groups", run.alternatives().map(each => each.size).sorted() == [1, 1, 60])
+
+  tests = List.filled(100_000, `a0 in (v0, "v1") and not (a1 is v0)`).join(" and ")
+  check("read tests", "{timed("read 200,000 tests", () => schema.parse(tests))}" == "a1 is v1")
 }
 
 fn uniform_schema(attribute_count: Size, value_count: Size) -> Schema {
