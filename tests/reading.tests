@@ -1,4 +1,4 @@
-import conditions { Attribute, Schema }
+import conditions { Attribute, ParseError, Schema }
 import ./shop { shop }
 
 fn tidied(text: Str) -> Text { "{shop().parse(text)}" }
@@ -37,11 +37,23 @@ test refusal {
   "gift is no gift is yes"       => `1:12 expected "and" or "or"`
   "(gift is no"                  => `1:12 expected "and", "or" or )`
   "gift is no)"                  => "1:11 this ) has no ("
+  "size in small"                => "1:9 expected `(`"
+  "size in (small,)"             => "1:16 expected a value"
+  "size not is small"            => `1:10 expected "is", "in" or "not in"`
+  `gift is no "and" gift is no`  => `1:12 expected "and" or "or"`
+  `gift is no "n\o"`             => `1:12 expected "and" or "or"`
+  `color is "no`                 => `1:1 there's no attribute called "color"`
+  `gift is "é\u{}"`              => "1:11 this escape isn't valid"
   `gift is "no`                  => "1:9 this quote is never closed"
   `gift is "n\o"`                => "1:11 this escape isn't valid"
   `gift is "\u{6eo"`             => "1:10 this escape isn't valid"
   `gift is "\u{d800}"`           => "1:10 this escape isn't valid"
   `gift is "\u{100000041}"`      => "1:10 this escape isn't valid"
+}
+
+test "an error's offset counts bytes, and its column counts characters" {
+  schema = Schema.new([Attribute { name: "größe", values: ["東"] }])
+  expect schema.parse("größe is 東 東") fails ParseError { offset: 15, line: 1, column: 12, .. }
 }
 
 test "a value that's a keyword needs no quotes where it can only be a value" {

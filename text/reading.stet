@@ -1,13 +1,13 @@
 // Reads a condition's text. "not" binds tightest, then "and", then "or".
 import bitset { BitSet }
-import scan { Scanner }
+import scan
 import ../core/alternative { Alternative }
 import ../core/logic
 import ../core/search { Space }
 import ../core/simplify
 import ../names { Names }
 import ../problem { Problem }
-import ./words { eat_keyword, read_name }
+import ./tokens { Flaw, Token, split }
 
 // What has been read inside one pair of parentheses, or outside them all. It means `finished` or
 // `term`, where `term` is the run of "and"s that's still being read.
@@ -17,34 +17,60 @@ type Group {
   term: List<Alternative> = [Alternative.anything()],
 }
 
+// The tokens that haven't been read yet.
+type Input { rest: [Token] }
+
+// Why some tokens were refused. `left` counts the one at fault and those after it.
+type Mistake = unexpected(left: Size, message: Text) | misquoted(Flaw)
+
+pub fn parsed(names: Names, space: Space, text: Str) -> List<Alternative> {
+  parts = split(text)
+  read_condition(names, space, parts.tokens) catch mistake {
+    fail error_in(text, parts.starts, mistake)
+  }
+}
+
+fn error_in(text: Str, starts: [Size], mistake: Mistake) -> scan.ParseError {
+  chars = text.char_list()
+  flaw = match mistake {
+    :unexpected(left, message) => Flaw {
+      at: starts.get(starts.size - left) else chars.size,
+      message,
+    }
+    :misquoted(found) => found
+  }
+
+  scan.new(text).error_at(chars[..flaw.at].sum(c => c.utf8_size()), flaw.message)
+}
+
 // Each edit of a saved filter may wrap it in more parentheses, so the open groups are kept in a
 // list, where their depth needs no limit.
-pub fn parsed(names: Names, space: Space, text: Str) -> List<Alternative> {
-  var input = scan.new(text), group = Group { is_negated: false }, outer = List<Group>()
+fn read_condition(names: Names, space: Space, tokens: [Token]) -> List<Alternative> {
+  var input = Input { rest: tokens }, group = Group { is_negated: false }, outer = List<Group>()
   loop {
     var is_negated = false
-    while eat_keyword(edit input, "not") { is_negated = not is_negated }
-    if input.eat_token("(") {
+    while input.eat_keyword("not") { is_negated = not is_negated }
+    if input.eat(:open) {
       outer.push(replace(edit group, Group { is_negated }))
       continue
     }
 
-    group.add_operand(space, read_test(edit input, names), is_negated)
-    while input.eat_token(")") {
-      enclosing = outer.pop() else fail input.error_at(input.offset() - 1, "this ) has no (")
+    group.add_operand(space, input.read_test(names), is_negated)
+    while input.eat(:close) {
+      enclosing = outer.pop() else fail Mistake.unexpected(input.rest.size + 1, "this ) has no (")
       inner = replace(edit group, enclosing)
       group.add_operand(space, inner.finished + inner.term, inner.is_negated)
     }
 
-    if eat_keyword(edit input, "or") {
+    if input.eat_keyword("or") {
       group.finished.append(replace(edit group.term, [Alternative.anything()]))
-    } else if not eat_keyword(edit input, "and") {
+    } else if not input.eat_keyword("and") {
       break
     }
   }
 
-  if not outer.is_empty() { fail input.error(`expected "and", "or" or )`) }
-  if not input.is_at_end() { fail input.error(`expected "and" or "or"`) }
+  if not outer.is_empty() { fail input.expected(`"and", "or" or )`) }
+  if not input.rest.is_empty() { fail input.expected(`"and" or "or"`) }
   group.finished + group.term
 }
 
@@ -58,23 +84,19 @@ fn Group.add_operand(edit self, space: Space, take operand: List<Alternative>, i
 }
 
 // Reads "always", "never" or a test of one attribute.
-fn read_test(edit input: Scanner, names: Names) -> List<Alternative> {
-  if eat_keyword(edit input, "always") { return [Alternative.anything()] }
-  if eat_keyword(edit input, "never") { return [] }
+fn Input.read_test(edit self, names: Names) -> List<Alternative> {
+  if @eat_keyword("always") { return [Alternative.anything()] }
+  if @eat_keyword("never") { return [] }
 
-  start = input.offset()
-  attribute = names.attribute_number(read_name(edit input, "a condition")) catch Problem(problem) {
-    fail input.error_at(start, "{problem}")
-  }
-
-  is_single = eat_keyword(edit input, "is")
-  is_negated = eat_keyword(edit input, "not")
+  attribute = @read_attribute(names)
+  is_single = @eat_keyword("is")
+  is_negated = @eat_keyword("not")
   var values = BitSet.new()
   if is_single {
-    values.add(read_value(edit input, names, attribute))
+    values.add(@read_value(names, attribute))
   } else {
-    if not eat_keyword(edit input, "in") { fail input.error(`expected "is", "in" or "not in"`) }
-    values = read_list(edit input, names, attribute)
+    if not @eat_keyword("in") { fail @expected(`"is", "in" or "not in"`) }
+    values = @read_list(names, attribute)
   }
 
   if is_negated {
@@ -84,21 +106,56 @@ fn read_test(edit input: Scanner, names: Names) -> List<Alternative> {
   [Alternative.anything().narrowed(attribute, values)]
 }
 
-fn read_list(edit input: Scanner, names: Names, attribute: Size) -> BitSet {
+fn Input.read_list(edit self, names: Names, attribute: Size) -> BitSet {
   var values = BitSet.new()
-  input.expect_token("(")
-  if input.eat_token(")") { return values }
+  if not @eat(:open) { fail @expected("`(`") }
+  if @eat(:close) { return values }
   loop {
-    values.add(read_value(edit input, names, attribute))
-    if input.eat_token(")") { return values }
-    if not input.eat_token(",") { fail input.error("expected a comma or )") }
+    values.add(@read_value(names, attribute))
+    if @eat(:close) { return values }
+    if not @eat(:comma) { fail @expected("a comma or )") }
   }
 }
 
-fn read_value(edit input: Scanner, names: Names, attribute: Size) -> Size {
-  _ = input.skip_to_token()
-  start = input.offset()
-  names.value_number(attribute, read_name(edit input, "a value")) catch Problem(problem) {
-    fail input.error_at(start, "{problem}")
+fn Input.read_attribute(edit self, names: Names) -> Size {
+  attribute = names.attribute_number(@next_name("a condition")) catch Problem(problem) {
+    fail Mistake.unexpected(@rest.size, "{problem}")
   }
+
+  @rest = @rest[1..]
+  attribute
+}
+
+fn Input.read_value(edit self, names: Names, attribute: Size) -> Size {
+  value = names.value_number(attribute, @next_name("a value")) catch Problem(problem) {
+    fail Mistake.unexpected(@rest.size, "{problem}")
+  }
+
+  @rest = @rest[1..]
+  value
+}
+
+// `what` says what the name should be, for the error if there's none.
+fn Input.next_name(self, what: Str) -> Str {
+  from self
+
+  match @rest.first() {
+    some(:word(name)) | some(:quoted(name)) => name
+    some(:misquoted(flaw)) => fail Mistake.misquoted(flaw)
+    else => fail @expected(what)
+  }
+}
+
+fn Input.expected(self, what: Str) -> Mistake { :unexpected(@rest.size, "expected {what}") }
+
+fn Input.eat_keyword(edit self, keyword: Str) -> Bool {
+  if not (@rest.first() is some(:word(word)) and word == keyword) { return false }
+  @rest = @rest[1..]
+  true
+}
+
+fn Input.eat(edit self, mark: Token) -> Bool {
+  if @rest.first() != mark { return false }
+  @rest = @rest[1..]
+  true
 }

@@ -1,7 +1,7 @@
 // Writes alternatives as text for people, such as "(size is small and gift is no) or size is huge".
 import ../core/alternative { Alternative, Restriction }
 import ../names { Names }
-import ./words { spelled }
+import ./tokens { spelled }
 
 pub fn written(names: Names, alternatives: [Alternative]) -> Text {
   if alternatives.is_empty() { return "never" }
