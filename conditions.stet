@@ -13,7 +13,9 @@ import ./core/search { Space }
 import ./core/simplify
 import ./names { Names }
 import ./problem
+import ./text/grammar { Facts }
 import ./text/reading
+import ./text/tokens { split }
 import ./text/writing
 
 pub type Attribute = names.Attribute
@@ -151,6 +153,16 @@ pub fn Schema.of_alternatives(self, alternatives: [List<Restriction>]) -> Condit
 // Reads a condition such as "size in (small, medium) and not (region is north or gift is yes)".
 // This is also how to load a condition that was saved as its text.
 pub fn Schema.parse(self, text: Str) -> Condition fails ParseError {
+  // It accepts just what the grammar does, and the condition matches where the text is true.
+  claim every case: List<Size> {
+    if @is_possible(case) {
+      Facts.of(@names, case).answer(split(text).tokens)
+        == if succeeds { result.accepts(case) } else { none }
+    }
+  }
+
+  claim if succeeds { identical(result.schema, self) }
+
   @simplified(reading.parsed(@names, @space, text))
 }
 

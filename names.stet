@@ -158,6 +158,12 @@ fn Names.named_values(self, attribute: Size, numbers: BitSet) -> List<Text> {
   numbers.list().map(number => @attributes[attribute].values[number])
 }
 
+// The case has the number of a value for each attribute.
+pub spec fn Names.has_case(self, case: [Size]) -> Bool {
+  case.size == @attributes.size
+    and every a, attribute in @attributes { case[a] < attribute.values.size }
+}
+
 // The numbers are those of the values that the case gives the attributes.
 pub spec fn Names.is_numbering(self, case: Map<Text, Text>, numbers: [Size]) -> Bool {
   numbers.size == @attributes.size

@@ -1,12 +1,15 @@
-// Reads a condition's text. "not" binds tightest, then "and", then "or".
+// Reads a condition's text, whose grammar is in grammar.stet.
 import bitset { BitSet }
 import scan
-import ../core/alternative { Alternative }
+import ../core/alternative { Alternative, covers }
 import ../core/logic
 import ../core/search { Space }
 import ../core/simplify
 import ../names { Names }
 import ../problem { Problem }
+import ./grammar {
+  Facts, Part, allowed_values, closed, has_keyword, has_name, more_values, opposite, value_list,
+}
 import ./tokens { Flaw, Token, split }
 
 // What has been read inside one pair of parentheses, or outside them all. It means `finished` or
@@ -24,6 +27,13 @@ type Input { rest: [Token] }
 type Mistake = unexpected(left: Size, message: Text) | misquoted(Flaw)
 
 pub fn parsed(names: Names, space: Space, text: Str) -> List<Alternative> {
+  claim every case: List<Size> {
+    if is_case_of(names, space, case) {
+      Facts.of(names, case).answer(split(text).tokens)
+        == if succeeds { covers(result, case) } else { none }
+    }
+  }
+
   parts = split(text)
   read_condition(names, space, parts.tokens) catch mistake {
     fail error_in(text, parts.starts, mistake)
@@ -46,10 +56,22 @@ fn error_in(text: Str, starts: [Size], mistake: Mistake) -> scan.ParseError {
 // Each edit of a saved filter may wrap it in more parentheses, so the open groups are kept in a
 // list, where their depth needs no limit.
 fn read_condition(names: Names, space: Space, tokens: [Token]) -> List<Alternative> {
+  claim every case: List<Size> {
+    if is_case_of(names, space, case) {
+      Facts.of(names, case).answer(tokens) == if succeeds { covers(result, case) } else { none }
+    }
+  }
+
   var input = Input { rest: tokens }, group = Group { is_negated: false }, outer = List<Group>()
   loop {
-    var is_negated = false
-    while input.eat_keyword("not") { is_negated = not is_negated }
+    invariant every case: List<Size> {
+      if is_case_of(names, space, case) {
+        facts = Facts.of(names, case)
+        facts.answer(tokens) == group.ending(facts, outer, facts.operand(input.rest))
+      }
+    }
+
+    is_negated = input.read_nots()
     if input.eat(:open) {
       outer.push(replace(edit group, Group { is_negated }))
       continue
@@ -57,6 +79,14 @@ fn read_condition(names: Names, space: Space, tokens: [Token]) -> List<Alternati
 
     group.add_operand(space, input.read_test(names), is_negated)
     while input.eat(:close) {
+      invariant every case: List<Size> {
+        if is_case_of(names, space, case) {
+          facts = Facts.of(names, case)
+          facts.answer(tokens)
+            == group.ending(facts, outer, Part { is_true: true, rest: input.rest })
+        }
+      }
+
       enclosing = outer.pop() else fail Mistake.unexpected(input.rest.size + 1, "this ) has no (")
       inner = replace(edit group, enclosing)
       group.add_operand(space, inner.finished + inner.term, inner.is_negated)
@@ -75,6 +105,13 @@ fn read_condition(names: Names, space: Space, tokens: [Token]) -> List<Alternati
 }
 
 fn Group.add_operand(edit self, space: Space, take operand: List<Alternative>, is_negated: Bool) {
+  claim @is_negated == old @is_negated and identical(@finished, old @finished)
+  claim every case: List<Size> {
+    if space.is_possible(case) {
+      covers(@term, case) == (covers(old @term, case) and covers(old operand, case) != is_negated)
+    }
+  }
+
   if is_negated { operand = logic.negation(space, operand) }
   can_multiply = @term.size > 1 and operand.size > 1
   @term = logic.conjunction(space, @term, operand)
@@ -83,12 +120,48 @@ fn Group.add_operand(edit self, space: Space, take operand: List<Alternative>, i
   if can_multiply { @term = simplify.simplified(space, @term) }
 }
 
+// Returns whether there's an odd number of them.
+fn Input.read_nots(edit self) -> Bool {
+  claim not has_keyword(@rest, "not")
+  claim every facts: Facts {
+    facts.operand(old @rest) == opposite_if(result, facts.operand(@rest))
+  }
+
+  var is_odd = false
+  while @eat_keyword("not") {
+    invariant every facts: Facts {
+      facts.operand(old @rest) == opposite_if(is_odd, facts.operand(@rest))
+    }
+
+    is_odd = not is_odd
+  }
+
+  is_odd
+}
+
 // Reads "always", "never" or a test of one attribute.
 fn Input.read_test(edit self, names: Names) -> List<Alternative> {
+  claim every case: List<Size> {
+    if names.has_case(case) {
+      Facts.of(names, case).simple_test(old @rest)
+        == if succeeds { Part { is_true: covers(result, case), rest: @rest } } else { none }
+    }
+  }
+
   if @eat_keyword("always") { return [Alternative.anything()] }
   if @eat_keyword("never") { return [] }
 
   attribute = @read_attribute(names)
+  [Alternative.anything().narrowed(attribute, @read_allowed(names, attribute))]
+}
+
+fn Input.read_allowed(edit self, names: Names, attribute: Size) -> BitSet {
+  require attribute < names.attributes.size
+  claim every actual in 0..names.attributes[attribute].values.size {
+    allowed_values(names.attributes[attribute].values, actual, old @rest)
+      == if succeeds { Part { is_true: result.has(actual), rest: @rest } } else { none }
+  }
+
   is_single = @eat_keyword("is")
   is_negated = @eat_keyword("not")
   var values = BitSet.new()
@@ -99,25 +172,39 @@ fn Input.read_test(edit self, names: Names) -> List<Alternative> {
     values = @read_list(names, attribute)
   }
 
-  if is_negated {
-    values = values.complement(names.attributes[attribute].values.size)
-  }
-
-  [Alternative.anything().narrowed(attribute, values)]
+  if is_negated { values.complement(names.attributes[attribute].values.size) } else { values }
 }
 
 fn Input.read_list(edit self, names: Names, attribute: Size) -> BitSet {
+  require attribute < names.attributes.size
+  claim every actual: Size {
+    value_list(names.attributes[attribute].values, actual, old @rest)
+      == if succeeds { Part { is_true: result.has(actual), rest: @rest } } else { none }
+  }
+
   var values = BitSet.new()
   if not @eat(:open) { fail @expected("`(`") }
   if @eat(:close) { return values }
-  loop {
+  values.add(@read_value(names, attribute))
+  while @eat(:comma) {
+    invariant every actual: Size {
+      all = names.attributes[attribute].values
+      value_list(all, actual, old @rest)
+        == closed(more_values(all, actual, Part { is_true: values.has(actual), rest: @rest }))
+    }
+
     values.add(@read_value(names, attribute))
-    if @eat(:close) { return values }
-    if not @eat(:comma) { fail @expected("a comma or )") }
   }
+
+  if not @eat(:close) { fail @expected("a comma or )") }
+  values
 }
 
 fn Input.read_attribute(edit self, names: Names) -> Size {
+  claim names.attributes.find_where(each => has_name(old @rest, each.name))
+    == if succeeds { result } else { none }
+  claim if succeeds { old @rest.size > 0 and @rest == (old @rest)[1..] }
+
   attribute = names.attribute_number(@next_name("a condition")) catch Problem(problem) {
     fail Mistake.unexpected(@rest.size, "{problem}")
   }
@@ -127,6 +214,12 @@ fn Input.read_attribute(edit self, names: Names) -> Size {
 }
 
 fn Input.read_value(edit self, names: Names, attribute: Size) -> Size {
+  require attribute < names.attributes.size
+  claim every actual: Size {
+    grammar.value(names.attributes[attribute].values, actual, old @rest)
+      == if succeeds { Part { is_true: result == actual, rest: @rest } } else { none }
+  }
+
   value = names.value_number(attribute, @next_name("a value")) catch Problem(problem) {
     fail Mistake.unexpected(@rest.size, "{problem}")
   }
@@ -158,4 +251,32 @@ fn Input.eat(edit self, mark: Token) -> Bool {
   if @rest.first() != mark { return false }
   @rest = @rest[1..]
   true
+}
+
+spec fn is_case_of(names: Names, space: Space, case: [Size]) -> Bool {
+  names.has_case(case) and space.is_possible(case)
+}
+
+// The grammar's answer for the whole text, if this group is open inside the outer ones, and its
+// term goes on with this operand.
+spec fn Group.ending(self, facts: Facts, outer: [Group], operand: Part?) -> Bool? {
+  decreases outer.size
+
+  next = try operand
+  term = try facts.more_operands(Part {
+    is_true: covers(@term, facts.case) and next.is_true,
+    rest: next.rest,
+  })
+
+  inside = try facts.more_terms(Part {
+    is_true: covers(@finished, facts.case) or term.is_true,
+    rest: term.rest,
+  })
+
+  enclosing = outer.last() else return if inside.rest.size == 0 { inside.is_true } else { none }
+  enclosing.ending(facts, outer[..outer.size - 1], opposite_if(@is_negated, closed(inside)))
+}
+
+spec fn opposite_if(is_negated: Bool, found: Part?) -> Part? {
+  if is_negated { opposite(found) } else { found }
 }
