@@ -1,4 +1,4 @@
-// Splits a condition's text into tokens. A name is spelled as a bare
+// Splits a condition's text into tokens, and joins tokens into text. A name is spelled as a bare
 // word if it can be, and otherwise in quotes.
 import unicode
 
@@ -110,21 +110,47 @@ fn Input.eat(edit self, c: Char) -> Bool {
 
 fn Input.position(self) -> Size { @size - @rest.size }
 
-pub fn spelled(name: Str) -> Text {
-  if not name.is_empty() and name.char_list().all(c => is_word_char(c)) and not keywords.has(name) {
-    return name
+pub fn name_token(name: Str) -> Token {
+  claim result == :quoted(name) or result == :word(name) and not keywords.has(name)
+
+  is_bare = not name.is_empty() and name.char_list().all(c => is_word_char(c))
+  if is_bare and not keywords.has(name) { :word(name) } else { :quoted(name) }
+}
+
+// Puts a space between tokens, except inside a parenthesis or before a comma.
+pub fn joined(tokens: [Token]) -> Text {
+  var chars = List<Char>()
+  for at, token in tokens {
+    if at > 0 and tokens[at - 1] is not :open and token is not :close | :comma { chars.push(' ') }
+    add_token(edit chars, token)
   }
 
-  var quoted = "\""
-  for c in name.chars {
-    if c is '"' | '\\' {
-      quoted.add("\\{c}")
-    } else if c.is_unsafe_to_print() {
-      quoted.add("\\u\{{Int(c).hex(1)}}")
-    } else {
-      quoted.push_char(c)
+  Text.from_chars(chars)
+}
+
+fn add_token(edit chars: List<Char>, token: Token) {
+  match token {
+    :word(word) => chars.append(word.char_list())
+    :quoted(name) => {
+      chars.push('"')
+      for c in name.char_list() { add_escaped(edit chars, c) }
+      chars.push('"')
     }
+    :open => chars.push('(')
+    :close => chars.push(')')
+    :comma => chars.push(',')
+    :stray | :misquoted(_) => panic("only reading makes these")
   }
+}
 
-  quoted + "\""
+fn add_escaped(edit chars: List<Char>, c: Char) {
+  if c is '"' | '\\' {
+    chars.extend(['\\', c])
+  } else if c.is_unsafe_to_print() {
+    chars.extend(['\\', 'u', '{'])
+    chars.append(Int(c).hex(1).char_list())
+    chars.push('}')
+  } else {
+    chars.push(c)
+  }
 }
