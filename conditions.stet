@@ -40,7 +40,16 @@ pub type Condition { pub readonly schema: Schema, simplest: List<Alternative> }
   claim simplify.all_needed(@schema.space, @simplest)
 
 pub Condition is Shown {
-  fn text(self) -> Text { writing.written(@schema.names, @simplest) }
+  fn text(self) -> Text {
+    // The text is in the grammar, and is true just where the condition matches.
+    claim every case: List<Size> {
+      if @schema.is_possible(case) {
+        Facts.of(@schema.names, case).answer(split(result).tokens) == @accepts(case)
+      }
+    }
+
+    writing.written(@schema.names, @simplest)
+  }
 }
 
 // A possible case that only the first of two conditions matches, and one that only the second does.
@@ -100,6 +109,7 @@ pub fn Schema.adopt(self, condition: Condition) -> Condition fails Problem {
 
 // Returns the condition that matches every case.
 pub fn Schema.always(self) -> Condition {
+  claim identical(result.schema, self)
   claim every case: List<Size> {
     if @is_possible(case) { result.accepts(case) }
   }
@@ -109,6 +119,7 @@ pub fn Schema.always(self) -> Condition {
 
 // Returns the condition that matches no case.
 pub fn Schema.never(self) -> Condition {
+  claim identical(result.schema, self)
   claim every case: List<Size> {
     if @is_possible(case) { not result.accepts(case) }
   }

@@ -52,3 +52,14 @@ pub fn adopting_changes_no_answer(schema: Schema, condition: Condition, case: Ca
   answer = adopted.matches(case) catch _ { return true }
   condition.matches(case) == answer
 }
+
+// A filter that's saved as its text always loads, and then selects what it did before. The schema
+// may have been built again since, with other combinations ruled out.
+pub fn a_saved_filter_selects_the_same(condition: Condition, schema: Schema, case: Case) -> Bool {
+  claim succeeds and result
+
+  if schema.attributes() != condition.schema.attributes() { return true }
+  answer = condition.matches(case) catch _ { return true }
+  _ = schema.always().matches(case) catch _ { return true }
+  schema.parse("{condition}").matches(case) == answer
+}

@@ -1,5 +1,4 @@
-// Splits a condition's text into tokens, and joins tokens into text. A name is spelled as a bare
-// word if it can be, and otherwise in quotes.
+// Splits a condition's text into tokens. spelling.stet says how each one is spelled.
 import unicode
 import ./spelling { Taken, after_token, chars_of, coded_char, quoted_char, spells, up_to_quote }
 
@@ -20,8 +19,6 @@ pub data Split { tokens: List<Token>, starts: List<Size> }
 
 // The characters that haven't been read yet, of a text that has `size` in all.
 type Input { rest: [Char], size: Size }
-
-const keywords: List<Text> = ["always", "and", "in", "is", "never", "not", "or"]
 
 pub fn is_space(c: Char) -> Bool { c is ' ' | '\t' | '\n' | '\r' | '\u{c}' }
 
@@ -142,52 +139,7 @@ fn Input.eat(edit self, c: Char) -> Bool {
 
 fn Input.position(self) -> Size { @size - @rest.size }
 
-pub fn name_token(name: Str) -> Token {
-  claim result == :quoted(name) or result == :word(name) and not keywords.has(name)
-
-  is_bare = not name.is_empty() and name.char_list().all(c => is_word_char(c))
-  if is_bare and not keywords.has(name) { :word(name) } else { :quoted(name) }
-}
-
-// Puts a space between tokens, except inside a parenthesis or before a comma.
-pub fn joined(tokens: [Token]) -> Text {
-  var chars = List<Char>()
-  for at, token in tokens {
-    if at > 0 and tokens[at - 1] is not :open and token is not :close | :comma { chars.push(' ') }
-    add_token(edit chars, token)
-  }
-
-  text_of(chars)
-}
-
-fn add_token(edit chars: List<Char>, token: Token) {
-  match token {
-    :word(word) => chars.append(word.char_list())
-    :quoted(name) => {
-      chars.push('"')
-      for c in name.char_list() { add_escaped(edit chars, c) }
-      chars.push('"')
-    }
-    :open => chars.push('(')
-    :close => chars.push(')')
-    :comma => chars.push(',')
-    :stray | :misquoted(_) => panic("only reading makes these")
-  }
-}
-
-fn add_escaped(edit chars: List<Char>, c: Char) {
-  if c is '"' | '\\' {
-    chars.extend(['\\', c])
-  } else if c.is_unsafe_to_print() {
-    chars.extend(['\\', 'u', '{'])
-    chars.append(Int(c).hex(1).char_list())
-    chars.push('}')
-  } else {
-    chars.push(c)
-  }
-}
-
-fn text_of(chars: [Char]) -> Text {
+pub fn text_of(chars: [Char]) -> Text {
   claim chars_of(result) == chars by { codes_tell_chars_apart(result.char_list(), chars) }
   claim every other: Text {
     if chars_of(other) == chars { other == result }

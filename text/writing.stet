@@ -5,13 +5,21 @@ import bitset { BitSet }
 import ../core/alternative { Alternative, Restriction, all_permit, covers }
 import ../names { Names }
 import ./grammar { Facts, Part, allowed_values, closed, has_keyword, more_values, value_list }
-import ./tokens { Token, joined, name_token }
+import ./joining { are_writable, is_writable, joined, name_token }
+import ./tokens { Token, split }
 
 pub fn written(names: Names, alternatives: [Alternative]) -> Text {
+  claim every case: List<Size> {
+    if names.has_case(case) {
+      Facts.of(names, case).answer(split(result).tokens) == covers(alternatives, case)
+    }
+  }
+
   joined(condition_tokens(names, alternatives))
 }
 
 fn condition_tokens(names: Names, alternatives: [Alternative]) -> List<Token> {
+  claim are_writable(result)
   claim every case: List<Size> {
     if names.has_case(case) {
       Facts.of(names, case).answer(result) == covers(alternatives, case)
@@ -22,6 +30,7 @@ fn condition_tokens(names: Names, alternatives: [Alternative]) -> List<Token> {
 
   var tokens = List<Token>()
   for at, alternative in alternatives {
+    invariant are_writable(tokens)
     invariant if at == 0 { tokens.size == 0 } else { says_any(names, tokens, alternatives[..at]) }
 
     var term = alternative_tokens(names, alternative)
@@ -40,6 +49,7 @@ fn condition_tokens(names: Names, alternatives: [Alternative]) -> List<Token> {
 }
 
 fn alternative_tokens(names: Names, alternative: Alternative) -> List<Token> {
+  claim are_writable(result)
   claim says_all(names, result, alternative.restrictions)
 
   restrictions = alternative.restrictions
@@ -47,6 +57,7 @@ fn alternative_tokens(names: Names, alternative: Alternative) -> List<Token> {
 
   var tokens = List<Token>()
   for at, restriction in restrictions {
+    invariant are_writable(tokens)
     invariant if at == 0 { tokens.size == 0 } else { says_all(names, tokens, restrictions[..at]) }
 
     operand = restriction_tokens(names, restriction)
@@ -60,6 +71,7 @@ fn alternative_tokens(names: Names, alternative: Alternative) -> List<Token> {
 
 fn restriction_tokens(names: Names, restriction: Restriction) -> List<Token> {
   require restriction.attribute < names.attributes.size
+  claim are_writable(result)
   claim says_one(names, result, restriction)
 
   attribute = names.attributes[restriction.attribute]
@@ -69,6 +81,7 @@ fn restriction_tokens(names: Names, restriction: Restriction) -> List<Token> {
 // Lists the values that aren't allowed, if there are fewer of those.
 fn allowed_tokens(values: [Text], numbers: BitSet) -> List<Token> {
   proved require are_distinct(values)
+  claim are_writable(result)
   claim every actual in 0..values.size {
     every after: After {
       allowed_values(values, actual, result + after.tokens)
@@ -89,6 +102,7 @@ fn allowed_tokens(values: [Text], numbers: BitSet) -> List<Token> {
 
 fn list_tokens(values: [Text], numbers: [Size]) -> List<Token> {
   proved require are_distinct(values)
+  claim are_writable(result)
   claim every actual in 0..values.size {
     every after: After {
       value_list(values, actual, result + after.tokens)
@@ -100,6 +114,7 @@ fn list_tokens(values: [Text], numbers: [Size]) -> List<Token> {
 
   var tokens = List<Token>()
   for at, number in numbers {
+    invariant are_writable(tokens)
     invariant if at == 0 { tokens.size == 0 } else { begins_list(values, tokens, numbers[..at]) }
 
     value = value_token(values, number)
@@ -114,7 +129,7 @@ fn list_tokens(values: [Text], numbers: [Size]) -> List<Token> {
 
 fn value_token(values: [Text], number: Size) -> Token {
   proved require are_distinct(values)
-  claim result != :word("not") and result is :word(_) | :quoted(_)
+  claim is_writable(result) and result != :word("not") and result is :word(_) | :quoted(_)
   claim every actual: Int { is_value(values, actual, result, number == actual) }
 
   name_token(values[number])

@@ -1,0 +1,169 @@
+// Joins tokens into text. A name is spelled as a bare word if it can be, and otherwise in quotes.
+import ./spelling { Taken, after_token, chars_of, coded_char, quoted_char, spells, up_to_quote }
+import ./tokens { Token, is_word_char, text_of }
+
+const keywords: List<Text> = ["always", "and", "in", "is", "never", "not", "or"]
+
+pub fn name_token(name: Str) -> Token {
+  claim result == :quoted(name) or result == :word(name) and not keywords.has(name)
+  claim is_writable(result)
+
+  is_bare = not name.is_empty() and name.char_list().all(c => is_word_char(c))
+  if is_bare and not keywords.has(name) { :word(name) } else { :quoted(name) }
+}
+
+pub fn joined(tokens: [Token]) -> Text {
+  proved require are_writable(tokens)
+  claim spells(chars_of(result), tokens)
+
+  var chars = List<Char>()
+  for at, token in tokens {
+    invariant chars + all_spelled(tokens[at..]) == all_spelled(tokens)
+
+    add_token(edit chars, token)
+    if tokens.get(at + 1) is some(next) and has_space_between(token, next) { chars.push(' ') }
+  }
+
+  proof tokens_read_back(tokens)
+  text_of(chars)
+}
+
+fn has_space_between(first: Token, second: Token) -> Bool {
+  first is not :open and second is not :close | :comma
+}
+
+fn add_token(edit chars: List<Char>, token: Token) {
+  claim chars == old chars + spelled(token)
+
+  match token {
+    :word(word) => chars.append(word.char_list())
+    :quoted(name) => {
+      chars.push('"')
+      inside = name.char_list()
+      for at, c in inside {
+        invariant chars == old chars + ['"'] + inside[..at].flat_map(escaped)
+
+        add_escaped(edit chars, c)
+      }
+
+      chars.push('"')
+    }
+    :open => chars.push('(')
+    :close => chars.push(')')
+    :comma => chars.push(',')
+    :stray | :misquoted(_) => panic("only reading makes these")
+  }
+}
+
+fn add_escaped(edit chars: List<Char>, c: Char) {
+  claim chars == old chars + escaped(c)
+
+  if c is '"' | '\\' {
+    chars.extend(['\\', c])
+  } else if c.is_unsafe_to_print() {
+    chars.extend(['\\', 'u', '{'])
+    add_hex(edit chars, u32(c))
+    chars.push('}')
+  } else {
+    chars.push(c)
+  }
+}
+
+// `Int.hex` has no claim about its digits.
+fn add_hex(edit chars: List<Char>, number: u32) {
+  claim chars == old chars + hex(number)
+
+  // allow(may-not-terminate): each call drops a digit, and a u32 has eight.
+  if number >= 16 { add_hex(edit chars, number / 16) }
+  chars.push(hex_digit(number % 16))
+}
+
+fn hex_digit(digit: u32) -> Char {
+  require digit < 16
+
+  Char(u8(if digit < 10 { '0' + digit } else { 'a' + digit - 10 }))
+}
+
+pub spec fn are_writable(tokens: [Token]) -> Bool {
+  every token in tokens { is_writable(token) }
+}
+
+pub spec fn is_writable(token: Token) -> Bool {
+  match token {
+    :word(word) => chars_of(word).size > 0 and every c in chars_of(word) { is_word_char(c) }
+    :quoted(_) | :open | :close | :comma => true
+    :stray | :misquoted(_) => false
+  }
+}
+
+// What the functions above write, and why it's read back.
+
+spec fn all_spelled(tokens: [Token]) -> List<Char> {
+  token = tokens.first() else return []
+  has_space = tokens.get(1) is some(next) and has_space_between(token, next)
+  spelled(token) + (if has_space { [' '] } else { [] }) + all_spelled(tokens[1..])
+}
+
+spec fn spelled(token: Token) -> List<Char> {
+  match token {
+    :word(word) => chars_of(word)
+    :quoted(name) => ['"'] + chars_of(name).flat_map(escaped) + ['"']
+    :open => ['(']
+    :close => [')']
+    :comma => [',']
+    :stray | :misquoted(_) => []
+  }
+}
+
+spec fn escaped(c: Char) -> List<Char> {
+  if c is '"' | '\\' { return ['\\', c] }
+  if c.is_unsafe_to_print() { ['\\', 'u', '{'] + hex(u32(c)) + ['}'] } else { [c] }
+}
+
+spec fn hex(number: u32) -> List<Char> {
+  claim result.size > 0 and result[0] != '}'
+
+  (if number >= 16 { hex(number / 16) } else { [] }) + [hex_digit(number % 16)]
+}
+
+proof fn tokens_read_back(tokens: [Token]) {
+  require are_writable(tokens)
+  claim spells(all_spelled(tokens), tokens)
+
+  token = tokens.first() else return
+  tokens_read_back(tokens[1..])
+  has_space = tokens.get(1) is some(next) and has_space_between(token, next)
+  rest = (if has_space { [' '] } else { [] }) + all_spelled(tokens[1..])
+  prove spells(rest, tokens[1..])
+  token_reads_back(token, rest)
+}
+
+proof fn token_reads_back(token: Token, rest: [Char]) {
+  require is_writable(token)
+  require token is not :word(_) or rest.size == 0 or not is_word_char(rest[0])
+  claim after_token(spelled(token) + rest, token) == rest
+
+  if token is :quoted(name) { name_reads_back(chars_of(name), rest) }
+}
+
+proof fn name_reads_back(name: [Char], rest: [Char]) {
+  claim up_to_quote(name.flat_map(escaped) + ['"'] + rest) == Taken { chars: name, rest }
+
+  c = name.first() else return
+  name_reads_back(name[1..], rest)
+  prove name.flat_map(escaped) == escaped(c) + name[1..].flat_map(escaped)
+  char_reads_back(c, name[1..].flat_map(escaped) + ['"'] + rest)
+}
+
+proof fn char_reads_back(c: Char, rest: [Char]) {
+  claim quoted_char(escaped(c) + rest) == Taken { chars: [c], rest }
+
+  hex_reads_back(u32(c), ['}'] + rest)
+}
+
+proof fn hex_reads_back(number: u32, rest: [Char]) {
+  require number <= 0x10_ffff
+  claim coded_char(0, hex(number) + rest) == coded_char(number, rest)
+
+  if number >= 16 { hex_reads_back(number / 16, [hex_digit(number % 16)] + rest) }
+}
