@@ -8,8 +8,13 @@ pub fn name_token(name: Str) -> Token {
   claim result == :quoted(name) or result == :word(name) and not keywords.has(name)
   claim is_writable(result)
 
-  is_bare = not name.is_empty() and name.char_list().all(c => is_word_char(c))
-  if is_bare and not keywords.has(name) { :word(name) } else { :quoted(name) }
+  for c in name.chars {
+    invariant chars_of(name).all(is_word_char) == chars_of(_rest).all(is_word_char)
+
+    if not is_word_char(c) { return :quoted(name) }
+  }
+
+  if name.is_empty() or keywords.has(name) { :quoted(name) } else { :word(name) }
 }
 
 pub fn joined(tokens: [Token]) -> Text {
@@ -36,7 +41,13 @@ fn add_token(edit chars: List<Char>, token: Token) {
   claim chars == old chars + spelled(token)
 
   match token {
-    :word(word) => chars.append(word.char_list())
+    :word(word) => {
+      for c in word.chars {
+        invariant chars + chars_of(_rest) == old chars + chars_of(word)
+
+        chars.push(c)
+      }
+    }
     :quoted(name) => {
       chars.push('"')
       inside = name.char_list()

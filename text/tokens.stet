@@ -89,13 +89,16 @@ fn Input.read_quoted(edit self) -> Token {
     else => false
   }
 
-  unclosed = Flaw { at: @position() - 1, message: "this quote is never closed" }
+  opening = @position() - 1
   var name = List<Char>()
   while not @eat('"') {
     invariant up_to_quote(old @rest)
       == up_to_quote(@rest).map(others => Taken { chars: name + others.chars, rest: others.rest })
 
-    if @rest.is_empty() { return :misquoted(unclosed) }
+    if @rest.is_empty() {
+      return :misquoted(Flaw { at: opening, message: "this quote is never closed" })
+    }
+
     at = @position()
     c = @read_char() else return :misquoted(Flaw { at, message: "this escape isn't valid" })
     name.push(c)
