@@ -35,6 +35,9 @@ pub type Schema { names: Frozen<Names>, space: Frozen<Space> }
       every v: Size { @space.cases.values[a].has(v) == (v < attribute.values.size) }
     }
 
+  // Some case is possible, so what's claimed of every possible case always says something.
+  claim any case: List<Size> { @space.is_possible(case) }
+
 pub type Condition { pub readonly schema: Schema, simplest: List<Alternative> }
   // No alternative can be removed without changing the answer for some possible case.
   claim simplify.all_needed(@schema.space, @simplest)
@@ -58,15 +61,15 @@ pub data Comparison { only_first: Case?, only_second: Case? }
 
 // Fails if an attribute has no values, or if a name or one attribute's value is given twice.
 pub fn Schema.new(attributes: [Attribute]) -> Schema fails Problem {
+  claim succeeds == names.are_valid(attributes)
   claim if succeeds {
     result.attributes() == attributes and result.space.impossible.is_empty()
   }
 
   cases = Region.whole(attributes.map(attribute => attribute.values.size))
-  Schema {
-    names: Frozen.of(Names.new(attributes)),
-    space: Frozen.of(Space { cases, impossible: [] }),
-  }
+  known = Names.new(attributes)
+  prove cases.has(attributes.map(_ => Size(0)))
+  Schema { names: Frozen.of(known), space: Frozen.of(Space { cases, impossible: [] }) }
 }
 
 pub fn Schema.attributes(self) -> [Attribute] { @names.attributes }
@@ -129,6 +132,22 @@ pub fn Schema.never(self) -> Condition {
 
 // Returns the condition that an attribute has one of these values.
 pub fn Schema.one_of(self, attribute: Str, values: [Text]) -> Condition fails Problem {
+  claim succeeds == any each in @attributes() {
+    each.name == attribute and every value in values { each.values.has(value) }
+  }
+
+  claim if succeeds {
+    identical(result.schema, self) and every number, each in @attributes() {
+      if each.name == attribute {
+        every case: List<Size> {
+          if @is_possible(case) {
+            result.accepts(case) == values.has(each.values[case[number]])
+          }
+        }
+      }
+    }
+  }
+
   @of_alternatives([[Restriction { attribute, values }]])
 }
 

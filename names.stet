@@ -19,12 +19,15 @@ pub type Names {
     and every a, attribute in @attributes { is_index(@value_numbers[a], attribute.values) }
 
 pub fn Names.new(attributes: [Attribute]) -> Names {
+  claim succeeds == are_valid(attributes)
   claim if succeeds { result.attributes == attributes }
 
   var attribute_numbers = Map<Text, Size>(), value_numbers = List<Map<Text, Size>>()
   for number, attribute in attributes {
     invariant value_numbers.size == number
       and every a in 0..number { is_index(value_numbers[a], attributes[a].values) }
+    invariant is_index_of_attributes(attribute_numbers, attributes[..number])
+    invariant are_valid(attributes[..number])
 
     if attribute_numbers.has(attribute.name) { fail Problem.repeated_attribute(attribute.name) }
     attribute_numbers[attribute.name] = number
@@ -35,6 +38,7 @@ pub fn Names.new(attributes: [Attribute]) -> Names {
 }
 
 fn number_values(attribute: Attribute) -> Map<Text, Size> {
+  claim succeeds == (attribute.values.size > 0 and are_distinct(attribute.values))
   claim if succeeds { is_index(result, attribute.values) }
 
   if attribute.values.is_empty() { fail Problem.no_values(attribute.name) }
@@ -156,6 +160,21 @@ fn Names.named_values(self, attribute: Size, numbers: BitSet) -> List<Text> {
   claim every v, value in @attributes[attribute].values { result.has(value) == numbers.has(v) }
 
   numbers.list().map(number => @attributes[attribute].values[number])
+}
+
+// Each attribute has a name of its own, and some values, which are all different.
+pub spec fn are_valid(attributes: [Attribute]) -> Bool {
+  every j, attribute in attributes {
+    attribute.values.size > 0
+      and are_distinct(attribute.values)
+      and every i in 0..j { attributes[i].name != attribute.name }
+  }
+}
+
+pub spec fn are_distinct(values: [Text]) -> Bool {
+  every j in 0..values.size {
+    every i in 0..j { values[i] != values[j] }
+  }
 }
 
 // The case has the number of a value for each attribute.

@@ -63,3 +63,10 @@ pub fn a_saved_filter_selects_the_same(condition: Condition, schema: Schema, cas
   _ = schema.always().matches(case) catch _ { return true }
   schema.parse("{condition}").matches(case) == answer
 }
+
+// No condition is written in a way that its own schema refuses to load.
+pub fn a_saved_filter_always_loads(condition: Condition) -> Bool {
+  claim succeeds and result
+
+  condition.schema.parse("{condition}").compare(condition).is_same()
+}

@@ -3,7 +3,7 @@ part writing_lemmas
 
 import bitset { BitSet }
 import ../core/alternative { Alternative, Restriction, all_permit, covers }
-import ../names { Names }
+import ../names { Names, are_distinct }
 import ./grammar { Facts, Part, allowed_values, closed, has_keyword, more_values, value_list }
 import ./joining { are_writable, is_writable, joined, name_token }
 import ./tokens { Token, split }

@@ -277,9 +277,3 @@ proof fn list_closes(values: [Text], list: [Token], numbers: [Size]) {
 spec fn all_hold(restrictions: [Restriction], case: [Size]) -> Bool {
   every attribute in 0..case.size { all_permit(restrictions, attribute, case[attribute]) }
 }
-
-spec fn are_distinct(values: [Text]) -> Bool {
-  every j in 0..values.size {
-    every i in 0..j { values[i] != values[j] }
-  }
-}
