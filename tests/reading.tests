@@ -51,6 +51,13 @@ test refusal {
   `gift is "\u{100000041}"`      => "1:10 this escape isn't valid"
 }
 
+// The proofs take the code's word for which characters are whitespace.
+test "only ASCII whitespace separates words" {
+  separators =
+    List.filled_by(256, code => Char(u8(code))).filter(c => refusal("not{c}never") == "accepted")
+  expect separators == ['\t', '\n', '\u{c}', '\r', ' ']
+}
+
 test "an error's offset counts bytes, and its column counts characters" {
   schema = Schema.new([Attribute { name: "größe", values: ["東"] }])
   expect schema.parse("größe is 東 東") fails ParseError { offset: 15, line: 1, column: 12, .. }
