@@ -18,7 +18,7 @@ pub data Flaw { at: Size, message: Text }
 pub data Split { tokens: List<Token>, starts: List<Size> }
 
 // The characters that haven't been read yet, of a text that has `size` in all.
-type Input { rest: [Char], size: Size }
+type Input { rest: [Char], size: Size } where rest.size <= size
 
 pub fn is_space(c: Char) -> Bool { c is ' ' | '\t' | '\n' | '\r' | '\u{c}' }
 
@@ -33,6 +33,8 @@ pub fn is_word_char(c: Char) -> Bool {
 // It stops at a token that's stray or misquoted, and leaves that for the reader to report, since
 // there may be an earlier mistake.
 pub fn split(text: Str) -> Split {
+  claim never panics
+  claim terminates
   claim every spelled: List<Token> {
     if spells(chars_of(text), spelled) { result.tokens == spelled }
   }
@@ -43,6 +45,7 @@ pub fn split(text: Str) -> Split {
   chars = text.char_list()
   var input = Input { rest: chars, size: chars.size }, tokens = List<Token>(), starts = List<Size>()
   while input.rest.first() is some(c) {
+    decreases input.rest.size
     invariant every spelled: List<Token> {
       spells(chars, spelled)
         == (tokens.is_prefix_of(spelled) and spells(input.rest, spelled[tokens.size..]))
@@ -64,6 +67,7 @@ pub fn split(text: Str) -> Split {
 }
 
 fn Input.read_token(edit self) -> Token {
+  claim result is :stray or @rest.size < old @rest.size
   claim every token: Token {
     after_token(old @rest, token)
       == if result == token and token is not :stray | :misquoted(_) { @rest } else { none }
@@ -83,6 +87,7 @@ fn Input.read_token(edit self) -> Token {
 
 // Reads what follows an opening quote.
 fn Input.read_quoted(edit self) -> Token {
+  claim @rest.size <= old @rest.size
   claim match result {
     :quoted(name) => up_to_quote(old @rest) == Taken { chars: chars_of(name), rest: @rest }
     :misquoted(_) => up_to_quote(old @rest) is none
