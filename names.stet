@@ -27,7 +27,6 @@ pub fn Names.new(attributes: [Attribute]) -> Names {
     invariant value_numbers.size == number
       and every a in 0..number { is_index(value_numbers[a], attributes[a].values) }
     invariant is_index_of_attributes(attribute_numbers, attributes[..number])
-    invariant are_valid(attributes[..number])
 
     if attribute_numbers.has(attribute.name) { fail Problem.repeated_attribute(attribute.name) }
     attribute_numbers[attribute.name] = number

@@ -23,6 +23,7 @@ pub fn joined(tokens: [Token]) -> Text {
 
   var chars = List<Char>()
   for at, token in tokens {
+    // The loop writes `all_spelled(tokens)`, which the lemma below shows to be read back.
     invariant chars + all_spelled(tokens[at..]) == all_spelled(tokens)
 
     add_token(edit chars, token)
@@ -145,7 +146,6 @@ proof fn tokens_read_back(tokens: [Token]) {
   tokens_read_back(tokens[1..])
   has_space = tokens.get(1) is some(next) and has_space_between(token, next)
   rest = (if has_space { [' '] } else { [] }) + all_spelled(tokens[1..])
-  prove spells(rest, tokens[1..])
   token_reads_back(token, rest)
 }
 

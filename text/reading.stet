@@ -128,14 +128,7 @@ fn Input.read_nots(edit self) -> Bool {
   }
 
   var is_odd = false
-  while @eat_keyword("not") {
-    invariant every facts: Facts {
-      facts.operand(old @rest) == opposite_if(is_odd, facts.operand(@rest))
-    }
-
-    is_odd = not is_odd
-  }
-
+  while @eat_keyword("not") { is_odd = not is_odd }
   is_odd
 }
 

@@ -30,7 +30,6 @@ fn condition_tokens(names: Names, alternatives: [Alternative]) -> List<Token> {
 
   var tokens = List<Token>()
   for at, alternative in alternatives {
-    invariant are_writable(tokens)
     invariant if at == 0 { tokens.size == 0 } else { says_any(names, tokens, alternatives[..at]) }
 
     var term = alternative_tokens(names, alternative)
@@ -57,7 +56,6 @@ fn alternative_tokens(names: Names, alternative: Alternative) -> List<Token> {
 
   var tokens = List<Token>()
   for at, restriction in restrictions {
-    invariant are_writable(tokens)
     invariant if at == 0 { tokens.size == 0 } else { says_all(names, tokens, restrictions[..at]) }
 
     operand = restriction_tokens(names, restriction)
@@ -114,7 +112,7 @@ fn list_tokens(values: [Text], numbers: [Size]) -> List<Token> {
 
   var tokens = List<Token>()
   for at, number in numbers {
-    invariant are_writable(tokens)
+    // Once it's begun, the list names the values so far, and lacks only its ")".
     invariant if at == 0 { tokens.size == 0 } else { begins_list(values, tokens, numbers[..at]) }
 
     value = value_token(values, number)

@@ -110,13 +110,7 @@ proof fn one_more_alternative(
   } by {
     before = covers(alternatives[..at], case)
     last = alternatives[at].accepts(case)
-    prove last == all_hold(alternatives[at].restrictions, case)
-    prove covers(alternatives[..at + 1], case) == (before or last)
-    if at == 0 {
-      term_is_condition(Facts.of(names, case), term, last)
-    } else {
-      or_joins(Facts.of(names, case), tokens, before, term, last)
-    }
+    if at > 0 { or_joins(Facts.of(names, case), tokens, before, term, last) }
   }
 }
 
@@ -140,10 +134,7 @@ proof fn one_more_restriction(
   } by {
     before = all_hold(restrictions[..at], case)
     last = restrictions[at].values.has(case[restrictions[at].attribute])
-    prove all_hold(restrictions[..at + 1], case) == (before and last)
-    if at == 0 {
-      operand_is_term(Facts.of(names, case), operand, last)
-    } else {
+    if at > 0 {
       and_joins(Facts.of(names, case), tokens, before, operand, last)
     }
   }
@@ -161,7 +152,6 @@ proof fn one_more_value(values: [Text], tokens: [Token], token: Token, numbers: 
     is_open_list(values, actual, all, numbers[..at + 1].has(actual))
   } by {
     before = numbers[..at].has(actual)
-    prove numbers[..at + 1].has(actual) == (before or numbers[at] == actual)
     if at > 0 {
       list_grows(values, actual, tokens, before, token, numbers[at] == actual)
     }
@@ -181,16 +171,6 @@ proof fn parentheses_say_the_same(names: Names, term: [Token], restrictions: [Re
   } by {
     parentheses_keep(Facts.of(names, case), term, all_hold(restrictions, case))
   }
-}
-
-proof fn term_is_condition(facts: Facts, tokens: [Token], is_true: Bool) {
-  require is_term(facts, tokens, is_true)
-  claim is_condition(facts, tokens, is_true)
-}
-
-proof fn operand_is_term(facts: Facts, tokens: [Token], is_true: Bool) {
-  require is_operand(facts, tokens, is_true)
-  claim is_term(facts, tokens, is_true)
 }
 
 proof fn or_joins(facts: Facts, left: [Token], a: Bool, right: [Token], b: Bool) {
