@@ -31,3 +31,6 @@
 - `matches` needs a value for every attribute, even one that the condition doesn't mention or that
   `without` removed. It ignores other keys.
 - Names and keywords are compared exactly, with no folding of case or accents.
+- A keyword is always written in quotes when it's a name, but is read without them where it can only
+  be a name, as in `in is never`.
+- Only ASCII whitespace separates words.

@@ -79,18 +79,34 @@ These hold for every schema and condition, on each call that returns.
 - Simplifying never changes the answer for a possible case, and never adds to the number of
   alternatives.
 - No alternative can be removed from any condition without changing its answer for a possible case.
-- `and`, `or`, `not`, `without`, `adopt` and `of_alternatives` give the right answer for every
-  possible case, and fail only for different schemas or unknown names. `ruling_out` makes just the
-  condition's cases impossible.
+- `and`, `or`, `not`, `without`, `adopt`, `one_of` and `of_alternatives` give the right answer for
+  every possible case, and fail only for different schemas or unknown names. `ruling_out` makes just
+  the condition's cases impossible.
 - A case that `compare` supplies is possible, and only the stated side matches it. If it supplies
   none for a side, there is none. The same goes for `example`.
 - `matches` answers for every possible case and no other, and `alternatives()` describes the same
   cases.
+- `Schema.new` refuses a repeated name, a repeated value or an attribute with no values, and nothing
+  else. Every schema has a possible case.
+- `parse` accepts just the texts in the grammar whose names are in the schema, however deeply they
+  nest. Its result matches a possible case just when the text is true of that case.
+- A condition's text is in that grammar, and is true of just the possible cases that it matches,
+  whatever its names are.
+- So a saved text always loads, and `compare` calls the result the same. In another schema with the
+  same attributes, it gives the same answer for each case that's possible in both.
+
+The proofs about text stop at two definitions, which say what a text means: text/grammar.stet, and
+text/spelling.stet for quotes and escapes. That those agree with "The text" above is only tested,
+and so is which characters are whitespace or can be in a bare name.
 
 ## What's only tested
-Most of these are tested on random edits, beside a model that tries every case.
-- Reading and writing text, and that a condition's text reads back as the same alternatives.
-- That no whole restriction can be dropped from an alternative either, and that the result of
-  `without` doesn't mention the attribute.
-- Which lists of attributes `Schema.new` refuses, and the shorthand `one_of`.
+Most of these are tested on random conditions and texts, beside a model that tries every case.
+- That a condition's text reads back as the very same alternatives, and not just the same meaning.
+- How short a result is, beyond having no alternative to spare: that no whole restriction can be
+  dropped either, and NOTES.md's rules on rewording, spare values and writing with `not`.
+- That the result of `without` doesn't mention the attribute.
+- Which `Problem` a refused call gives, and a `ParseError`'s message and position.
+- That a text has no character that's unsafe to print.
+- That reading keeps a run of `and`s small as it goes. test/large.stet reads one under a CPU limit.
+  It checks the answers for other large conditions too, but only prints their times.
 - That every call ends, and doesn't panic. Indexes are checked as the code runs.
