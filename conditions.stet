@@ -89,7 +89,10 @@ pub fn Schema.ruling_out(self, condition: Condition) -> Schema fails Problem {
   }
 
   @check_inside(condition.schema)
-  space = Space { cases: @space.cases, impossible: @space.impossible + condition.simplest }
+  space = Space {
+    cases: copy @space.cases,
+    impossible: copy @space.impossible + condition.simplest,
+  }
 
   // Otherwise declarations that contradict each other would quietly turn every condition to never.
   if space.find_gap(Alternative.anything(), [], []) is none { fail Problem.nothing_possible }

@@ -1,5 +1,5 @@
 import random
-import ./worlds { any_holds, random_alternatives, random_world, restricting, world_of }
+import ./worlds { World, any_holds, random_alternatives, random_world, restricting, world_of }
 
 test "a conjunction holds where both sides do, and a negation where its operand doesn't" (
   seed: Int,
@@ -18,6 +18,10 @@ test "a conjunction holds where both sides do, and a negation where its operand 
   }
 }
 
+fn changed(case: [Size], attribute: Size, value: Size) -> List<Size> {
+  copy case[..attribute] + [value] + case[attribute + 1..]
+}
+
 test "a removal holds where some possible value of the attribute would" (seed: Int) {
   var rng = random.new(seed)
   world = random_world(edit rng)
@@ -27,8 +31,7 @@ test "a removal holds where some possible value of the attribute would" (seed: I
     removed = removal(world.space, alternatives, attribute)
     expect removed.all(each => each.values_of(attribute) is none)
     for case in world.possible {
-      neighbors =
-        List.filled_by(count, value => copy case[..attribute] + [value] + case[attribute + 1..])
+      neighbors = List.filled_by(count, value => changed(case, attribute, value))
       expect any_holds(removed, case) == neighbors.any(neighbor => matching.has(neighbor))
     }
   }
@@ -54,4 +57,43 @@ test "removing an attribute that isn't mentioned leaves one alternative as one" 
 
   space = Space { cases: Region.whole(List.filled(26, Size(2))), impossible }
   expect removal(space, [restricting([(1, [0])])], 0).size == 1
+}
+
+// Whether the alternative's restriction on the attribute can just be deleted, because it has none,
+// or allows a value that's possible wherever its other restrictions hold.
+fn is_unhindered(world: World, alternative: Alternative, attribute: Size) -> Bool {
+  allowed = alternative.values_of(attribute) else return true
+  rest = alternative.without(attribute)
+  cases = world.possible.filter(case => any_holds([rest], case))
+  allowed.list()
+    .any(value => cases.all(case => world.possible.has(changed(case, attribute, value))))
+}
+
+test "a removal is no longer than its operand, where deleting restrictions would do" (seed: Int) {
+  var rng = random.new(seed)
+  counts = List.filled_by(4, _ => Size(2 + rng.below(2)))
+  world = world_of(counts, random_alternatives(edit rng, counts, 8))
+  alternatives = random_alternatives(edit rng, counts, 3)
+  for attribute in 0..counts.size {
+    unhindered = alternatives.filter(each => is_unhindered(world, each, attribute))
+    deleted = unhindered.map(each => each.without(attribute))
+    if world.possible.all(case => any_holds(deleted, case) or not any_holds(alternatives, case)) {
+      expect removal(world.space, alternatives, attribute).size <= alternatives.size
+    }
+  }
+}
+
+// Attributes 3 and 4 can't both be 0, though that's declared for one value of another at a time.
+test "a removal doesn't restrict attributes that have nothing to do with it" (seed: Int) {
+  var rng = random.new(seed)
+  counts = List.filled_by(3, _ => Size(2 + rng.below(2)))
+  attribute = rng.below(3)
+  unrelated = List.filled_by(counts[attribute], value => {
+    restricting([(attribute, [value]), (3, [0]), (4, [0])])
+  })
+
+  world = world_of(counts + [2, 2], random_alternatives(edit rng, counts, 4) + unrelated)
+  for piece in removal(world.space, random_alternatives(edit rng, counts, 4), attribute) {
+    expect piece.restrictions.all(each => each.attribute < 3)
+  }
 }

@@ -14,6 +14,7 @@ fn main() {
   many_attributes()
   many_values()
   long_texts()
+  removals_among_impossible_pairs()
 }
 
 fn random_filters(edit rng: Rng, attribute_count: Size, value_count: Size) {
@@ -80,14 +81,35 @@ fn long_texts() {
   Console.print("Long texts")
   schema = uniform_schema(62, 2)
   groups = List.filled_by(60, at => "(a0 is v0 or a1 is v0 or a{at + 2} is v0 or a0 is v0)")
-  run = tasks.isolated(limits: tasks.Limits { cpu: :total(2s), memory: 256 << 20 }, () => {
-    timed("read 60 groups", () => schema.parse(groups.join(" and ")))
-  })
-
+  run = limited("read 60 groups", () => schema.parse(groups.join(" and ")))
   check("read groups", run.alternatives().map(each => each.size).sorted() == [1, 1, 60])
 
   tests = List.filled(100_000, `a0 in (v0, "v1") and not (a1 is v0)`).join(" and ")
   check("read tests", "{timed("read 200,000 tests", () => schema.parse(tests))}" == "a1 is v1")
+}
+
+// There are 2^20 ways to avoid the pairs that go with one value, and no answer here needs them.
+fn removals_among_impossible_pairs() {
+  Console.print("100 impossible combinations")
+  plain = uniform_schema(123, 3)
+  var schema = plain
+  for pair in 0..60 {
+    // A pair rules out v0, or v1, or each of the three values in turn.
+    values: List<Int> = if pair < 40 { [pair % 2] } else { [0, 1, 2] }
+    for value in values {
+      combination = alternative_of([(0, value), (2 * pair + 3, 0), (2 * pair + 4, 0)])
+      schema = schema.ruling_out(plain.of_alternatives([combination]))
+    }
+  }
+
+  for (text, expected) in [
+    ("always", "always"),
+    ("a1 is v0", "a1 is v0"),
+    ("a0 in (v0, v2) and a1 is v0", "a1 is v0"),
+    ("(a0 is v0 and a1 is v0 and a2 is v0) or (a0 is v2 and a1 is v0)", "a1 is v0"),
+  ] {
+    check("remove", "{limited("remove", () => schema.parse(text).without("a0"))}" == expected)
+  }
 }
 
 fn uniform_schema(attribute_count: Size, value_count: Size) -> Schema {
@@ -133,6 +155,13 @@ fn timed<E>(job: Str, work: fn() -> Condition fails E) -> Condition fails E {
     "  {job}: {condition.alternatives().size.with_noun("alternative", "alternatives")} in {time}"
   )
   condition
+}
+
+// For work that takes a small part of a second, unless it grows far faster than it should.
+fn limited<E: Copy + Owned>(job: Str, work: fn() -> Condition fails E) -> Condition {
+  tasks.isolated(limits: tasks.Limits { cpu: :total(2s), memory: 256 << 20 }, () => {
+    timed(job, work)
+  })
 }
 
 fn check(job: Str, is_right: Bool) {
