@@ -106,10 +106,25 @@ pub fn removal(space: Space, alternatives: [Alternative], attribute: Size) -> Li
     }
   }
 
-  // The other impossible combinations don't depend on the attribute, so they can't get in that way.
-  obstacles = space.impossible.filter(each => each.values_of(attribute) is not none)
-
+  // There can be 2^n ways around n obstacles, so the alternatives that need none go first. They may
+  // cover the rest.
   var found = List<Alternative>()
+  for alternative in alternatives {
+    invariant every each: List<Size> {
+      if space.is_possible(each) and covers(found, each) {
+        covers_a_neighbor(space, alternatives, attribute, each)
+      }
+    }
+
+    invariant every each in found {
+      every v: Size { each.permits(attribute, v) }
+    }
+
+    if has_free_value(space, alternatives, alternative, attribute) {
+      found.push(alternative.without(attribute))
+    }
+  }
+
   for at, alternative in alternatives {
     invariant every each: List<Size> {
       if space.is_possible(each) and covers(found, each) {
@@ -125,6 +140,8 @@ pub fn removal(space: Space, alternatives: [Alternative], attribute: Size) -> Li
       every v: Size { each.permits(attribute, v) }
     }
 
+    if space.find_gap(alternative, found, []) is none { continue }
+    obstacles = obstacles_to(space, alternatives, alternative, attribute)
     while space.find_gap(alternative, found, []) is some(case) {
       var piece = clearing(space, case, obstacles)
       piece.intersect(alternative)
@@ -134,6 +151,7 @@ pub fn removal(space: Space, alternatives: [Alternative], attribute: Size) -> Li
         }
       } by {
         neighbor = each.with_item_at(attribute, case[attribute])
+        prove are_neighbors(each, neighbor, attribute) and are_neighbors(each, each, attribute)
         prove piece.accepts(neighbor)
       }
 
@@ -142,6 +160,102 @@ pub fn removal(space: Space, alternatives: [Alternative], attribute: Size) -> Li
   }
 
   found
+}
+
+// Whether the alternative allows a value of the attribute that no obstacle involves.
+fn has_free_value(
+  space: Space,
+  alternatives: [Alternative],
+  alternative: Alternative,
+  attribute: Size,
+) -> Bool {
+  proved require attribute < space.cases.values.size and every case: List<Size> {
+    if alternative.accepts(case) { covers(alternatives, case) }
+  }
+
+  claim every case: List<Size> {
+    if result and space.is_possible(case) and alternative.accepts_apart_from(attribute, case) {
+      covers_a_neighbor(space, alternatives, attribute, case)
+    }
+  }
+
+  var free = copy (alternative.values_of(attribute) else return true)
+  free.retain_all(space.cases.values[attribute])
+  obstacles = obstacles_to(space, alternatives, alternative, attribute)
+  for at, obstacle in obstacles {
+    invariant every v: Size {
+      if free.has(v) {
+        space.cases.values[attribute].has(v)
+          and alternative.permits(attribute, v)
+          and every each in obstacles[..at] { not each.permits(attribute, v) }
+      }
+    }
+
+    free.remove_all(obstacle.values_of(attribute) else panic("an obstacle restricts the attribute"))
+  }
+
+  value = free.first_from(0) else return false
+  prove every case: List<Size> {
+    if space.is_possible(case) and alternative.accepts_apart_from(attribute, case) {
+      covers_a_neighbor(space, alternatives, attribute, case)
+    }
+  } by {
+    neighbor = case.with_item_at(attribute, value)
+    prove are_neighbors(case, neighbor, attribute) and are_neighbors(case, case, attribute)
+    prove alternative.accepts(neighbor) and not covers(obstacles, neighbor)
+  }
+
+  true
+}
+
+// Returns the impossible combinations that matter to removing the attribute from one of the
+// alternatives. Each shares a case with it that has a possible neighbor which isn't covered
+// already.
+fn obstacles_to(
+  space: Space,
+  alternatives: [Alternative],
+  alternative: Alternative,
+  attribute: Size,
+) -> List<Alternative> {
+  proved require attribute < space.cases.values.size
+  claim every case: List<Size> {
+    if covers(result, case) { covers(space.impossible, case) }
+  }
+
+  claim every case: List<Size> {
+    if alternative.accepts(case) and has_uncovered_neighbor(space, alternatives, attribute, case) {
+      covers(result, case) == covers(space.impossible, case)
+    }
+  }
+
+  var obstacles = List<Alternative>(), neighbor: List<Size>? = none
+  for at, impossible in space.impossible {
+    invariant every case: List<Size> {
+      if covers(obstacles, case) { covers(space.impossible, case) }
+    }
+
+    invariant every case: List<Size> {
+      if alternative.accepts(case)
+          and has_uncovered_neighbor(space, alternatives, attribute, case)
+          and covers(space.impossible[..at], case) {
+        covers(obstacles, case)
+      }
+    }
+
+    values = impossible.values_of(attribute) else continue
+    if not (alternative.values_of(attribute)?.has_any(values) else true) { continue }
+    var near = alternative.without(attribute)
+    near.intersect(impossible.without(attribute))
+
+    // The last neighbor often serves again, which saves a search.
+    if not (neighbor is some(case) and near.holds(case)) {
+      neighbor = space.find_gap(near, alternatives, []) else continue
+    }
+
+    obstacles.push(impossible)
+  }
+
+  obstacles
 }
 
 // Returns a possible case where `left` holds and `right` doesn't, or none if there isn't one.
@@ -242,6 +356,19 @@ pub spec fn covers_a_neighbor(
     are_neighbors(case, neighbor, attribute)
       and space.is_possible(neighbor)
       and covers(alternatives, neighbor)
+  }
+}
+
+spec fn has_uncovered_neighbor(
+  space: Space,
+  alternatives: [Alternative],
+  attribute: Int,
+  case: [Size],
+) -> Bool {
+  any neighbor: List<Size> {
+    are_neighbors(neighbor, case, attribute)
+      and space.is_possible(neighbor)
+      and not covers(alternatives, neighbor)
   }
 }
 
