@@ -15,6 +15,7 @@ fn main() {
   many_values()
   long_texts()
   removals_among_impossible_pairs()
+  many_impossible(edit rng)
 }
 
 fn random_filters(edit rng: Rng, attribute_count: Size, value_count: Size) {
@@ -110,6 +111,24 @@ fn removals_among_impossible_pairs() {
   ] {
     check("remove", "{limited("remove", () => schema.parse(text).without("a0"))}" == expected)
   }
+}
+
+fn many_impossible(edit rng: Rng) {
+  Console.print("1,000 impossible combinations")
+  plain = uniform_schema(100, 8)
+  combinations = List.filled_by(1000, _ => {
+    alternative_of([
+      (rng.below(30), rng.below(8)),
+      (30 + rng.below(30), rng.below(8)),
+      (60 + rng.below(30), rng.below(8)),
+    ])
+  })
+
+  _ = limited("declare one by one", () => {
+    var schema = plain
+    for each in combinations { schema = schema.ruling_out(schema.of_alternatives([each])) }
+    schema.always()
+  })
 }
 
 fn uniform_schema(attribute_count: Size, value_count: Size) -> Schema {
