@@ -124,11 +124,31 @@ fn many_impossible(edit rng: Rng) {
     ])
   })
 
-  _ = limited("declare one by one", () => {
-    var schema = plain
-    for each in combinations { schema = schema.ruling_out(schema.of_alternatives([each])) }
-    schema.always()
-  })
+  schema = limited("declare one by one", () => declared(plain, combinations).always()).schema
+  rebuilt = declared(uniform_schema(100, 8), combinations)
+  earlier = declared(plain, combinations[..999])
+
+  // Each call that's given a condition has to check its schema, and that shouldn't be the slow
+  // part.
+  first = schema.parse("a98 is v0")
+  for second in [schema.parse("a99 is v0"), rebuilt.parse("a99 is v0")] {
+    check("and", "{repeated("and", () => first.and(second))}" == "a98 is v0 and a99 is v0")
+    check("or", "{repeated("or", () => first.or(second))}" == "a98 is v0 or a99 is v0")
+    _ = repeated("compare", () => {
+      check("compare", not first.compare(second).is_same())
+      first
+    })
+  }
+
+  older = earlier.parse("a99 is v0")
+  check("adopt", "{repeated("adopt", () => schema.adopt(older))}" == "a99 is v0")
+  ruled_out = repeated("rule out", () => schema.ruling_out(older).adopt(older))
+  check("rule out", "{ruled_out}" == "never")
+}
+
+fn declared(take schema: Schema, combinations: [List<Restriction>]) -> Schema {
+  for each in combinations { schema = schema.ruling_out(schema.of_alternatives([each])) }
+  schema
 }
 
 fn uniform_schema(attribute_count: Size, value_count: Size) -> Schema {
@@ -180,6 +200,13 @@ fn timed<E>(job: Str, work: fn() -> Condition fails E) -> Condition fails E {
 fn limited<E: Copy + Owned>(job: Str, work: fn() -> Condition fails E) -> Condition {
   tasks.isolated(limits: tasks.Limits { cpu: :total(2s), memory: 256 << 20 }, () => {
     timed(job, work)
+  })
+}
+
+fn repeated<E: Copy + Owned>(job: Str, work: fn() -> Condition fails E) -> Condition {
+  limited("{job} 200 times", () => {
+    for _ in 1..200 { _ = work() }
+    work()
   })
 }
 
