@@ -214,7 +214,7 @@ fn Schema.check_inside(self, other: Schema) {
   claim succeeds == @is_inside(other)
 
   if @names.attributes != other.names.attributes
-      or logic.only_in(@space, other.space.impossible, []) is not none {
+      or not logic.rules_out(@space, other.space.impossible) {
     fail Problem.different_schemas
   }
 }

@@ -44,6 +44,17 @@ pub fn Alternative.holds(self, case: [Size]) -> Bool {
   @restrictions.all(restriction => restriction.values.has(case[restriction.attribute]))
 }
 
+// A quick test, which may return false for two that mean the same.
+pub fn Alternative.is_copy_of(self, other: Alternative) -> Bool {
+  claim every a: Size {
+    every v: Size {
+      if result { @permits(a, v) == other.permits(a, v) }
+    }
+  }
+
+  self == other
+}
+
 // Stops allowing any value of the attribute that isn't one of these.
 pub fn Alternative.narrow(edit self, attribute: Size, values: BitSet) {
   claim every a: Size {

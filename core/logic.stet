@@ -275,6 +275,25 @@ pub fn only_in(space: Space, left: [Alternative], right: [Alternative]) -> List<
   none
 }
 
+// Whether the alternatives hold in no possible case.
+pub fn rules_out(space: Space, alternatives: [Alternative]) -> Bool {
+  claim result == every case: List<Size> {
+    if space.is_possible(case) { not covers(alternatives, case) }
+  }
+
+  for at, alternative in alternatives {
+    invariant every case: List<Size> {
+      if space.is_possible(case) { not covers(alternatives[..at], case) }
+    }
+
+    // They're nearly always the space's own declarations, and those need no search.
+    if space.impossible.get(at) is some(declared) and alternative.is_copy_of(declared) { continue }
+    if space.find_gap(alternative, [], []) is not none { return false }
+  }
+
+  true
+}
+
 // Returns a wide alternative that holds in the case, and in no case where an obstacle does.
 fn clearing(space: Space, case: [Size], obstacles: [Alternative]) -> Alternative {
   proved require space.cases.has(case) and not covers(obstacles, case)

@@ -44,6 +44,13 @@ test "schemas that rule out the same cases in different steps are the same" {
   expect stepwise.always().compare(strict_shop().always()).is_same()
 }
 
+test "schemas that begin alike differ if a later declaration does" {
+  with_gifts = strict_shop().ruling_out(shop().parse("size is small and gift is no"))
+  without_gifts = strict_shop().ruling_out(shop().parse("size is small and gift is yes"))
+  expect with_gifts.always().compare(without_gifts.always()) fails :different_schemas
+  expect with_gifts.adopt(without_gifts.always()) fails :different_schemas
+}
+
 test "ruling out every case is refused" {
   gift = shop().one_of("gift", ["yes"])
   expect shop().ruling_out(gift).ruling_out(gift.not()) fails :nothing_possible
