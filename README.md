@@ -82,6 +82,7 @@ These hold for every schema and condition, on each call that returns.
 - `and`, `or`, `not`, `without`, `adopt`, `one_of` and `of_alternatives` give the right answer for
   every possible case, and fail only for different schemas or unknown names. `ruling_out` makes just
   the condition's cases impossible.
+- The alternatives that `without` leaves don't mention the attribute.
 - A case that `compare` supplies is possible, and only the stated side matches it. If it supplies
   none for a side, there is none. The same goes for `example`.
 - `matches` answers for every possible case and no other, and `alternatives()` describes the same
@@ -104,7 +105,6 @@ Most of these are tested on random conditions and texts, beside a model that tri
 - That a condition's text reads back as the very same alternatives, and not just the same meaning.
 - How short a result is, beyond having no alternative to spare: that no whole restriction can be
   dropped either, and NOTES.md's rules on rewording, spare values and writing with `not`.
-- That the result of `without` doesn't mention the attribute.
 - Which `Problem` a refused call gives, and a `ParseError`'s message and position.
 - That a text has no character that's unsafe to print.
 - That reading keeps a run of `and`s small as it goes. test/large.stet reads one under a CPU limit.

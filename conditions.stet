@@ -6,7 +6,7 @@
 pub module
 
 import scan
-import ./core/alternative { Alternative, covers }
+import ./core/alternative { Alternative, are_free_of, covers }
 import ./core/logic
 import ./core/region { Region }
 import ./core/search { Space }
@@ -205,6 +205,8 @@ fn Schema.simplified(self, alternatives: [Alternative]) -> Condition {
     if @is_possible(case) { result.accepts(case) == covers(alternatives, case) }
   }
 
+  claim simplify.mentions_no_more(result.simplest, alternatives)
+
   Condition { schema: self, simplest: simplify.simplified(@space, alternatives) }
 }
 
@@ -251,6 +253,15 @@ pub fn Condition.alternatives(self) -> List<List<Restriction>> {
   claim every at, each in result {
     every case: List<Size> {
       if @schema.is_possible(case) { @schema.meets(case, each) == @simplest[at].accepts(case) }
+    }
+  }
+
+  // It names only attributes that the condition restricts.
+  claim every each in result {
+    every restriction in each {
+      any number, attribute in @schema.attributes() {
+        attribute.name == restriction.attribute and @mentions(number)
+      }
     }
   }
 
@@ -312,6 +323,12 @@ pub fn Condition.without(self, attribute: Str) -> Condition fails Problem {
     }
   }
 
+  claim if succeeds {
+    every number, each in @schema.attributes() {
+      if each.name == attribute { not result.mentions(number) }
+    }
+  }
+
   number = @schema.names.attribute_number(attribute)
   @schema.simplified(logic.removal(@schema.space, @simplest, number))
 }
@@ -350,6 +367,10 @@ fn Schema.only_in(self, left: [Alternative], right: [Alternative]) -> Case? {
 // The claims above use these terms. In them a case is a list of numbers, as it is in core/.
 
 pub spec fn Condition.accepts(self, case: [Size]) -> Bool { covers(@simplest, case) }
+
+pub spec fn Condition.mentions(self, attribute: Int) -> Bool {
+  not are_free_of(@simplest, attribute)
+}
 
 pub spec fn Schema.is_possible(self, case: [Size]) -> Bool { @space.is_possible(case) }
 

@@ -138,6 +138,9 @@ fn Names.numbered_values(self, attribute: Size, values: [Text]) -> BitSet {
 
 pub fn Names.named_alternative(self, alternative: Alternative) -> List<Restriction> {
   claim @is_named_by(alternative, result)
+  claim every each in result {
+    any a, attribute in @attributes { attribute.name == each.attribute and alternative.mentions(a) }
+  }
 
   var named = List<Restriction>()
   for at, restriction in alternative.restrictions {

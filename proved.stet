@@ -44,6 +44,14 @@ pub fn a_removal_loses_nothing(condition: Condition, attribute: Str, case: Case)
   wider.matches(case) or not answer
 }
 
+// An attribute that was removed is gone from the alternatives, so a program can stop offering it.
+pub fn a_removed_attribute_is_gone(condition: Condition, attribute: Str) -> Bool {
+  claim succeeds and result
+
+  wider = condition.without(attribute) catch _ { return true }
+  wider.alternatives().all(each => each.all(restriction => restriction.attribute != attribute))
+}
+
 // Declaring more to be impossible never changes an answer that's still given.
 pub fn adopting_changes_no_answer(schema: Schema, condition: Condition, case: Case) -> Bool {
   claim succeeds and result

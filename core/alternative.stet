@@ -63,6 +63,8 @@ pub fn Alternative.narrow(edit self, attribute: Size, values: BitSet) {
     }
   }
 
+  claim every a: Size { @mentions(a) == ((old self).mentions(a) or a == attribute) }
+
   at = @restrictions.find_where(each => each.attribute >= attribute) else @restrictions.size
   if at < @restrictions.size and @restrictions[at].attribute == attribute {
     @restrictions[at].values.retain_all(values)
@@ -89,6 +91,8 @@ pub fn Alternative.widen(edit self, attribute: Size, values: BitSet) {
       @permits(a, v) == ((old self).permits(a, v) or a == attribute and values.has(v))
     }
   }
+
+  claim every a: Size { @mentions(a) == (old self).mentions(a) }
 
   if @restrictions.find_where(each => each.attribute == attribute) is some(at) {
     @restrictions[at].values.add_all(values)
@@ -122,6 +126,10 @@ pub fn Alternative.without(take self, attribute: Size) -> Alternative {
     }
   }
 
+  claim every a: Size {
+    result.mentions(a) == (a != attribute and (old self).mentions(a))
+  }
+
   if @restrictions.find_where(each => each.attribute == attribute) is some(at) {
     _ = @restrictions.remove(at)
   }
@@ -146,6 +154,14 @@ pub spec fn Alternative.accepts(self, case: [Size]) -> Bool {
 
 pub spec fn Alternative.accepts_apart_from(self, ignored: Int, case: [Size]) -> Bool {
   every attribute in 0..case.size { attribute == ignored or @permits(attribute, case[attribute]) }
+}
+
+pub spec fn Alternative.mentions(self, attribute: Int) -> Bool {
+  any each in @restrictions { each.attribute == attribute }
+}
+
+pub spec fn are_free_of(alternatives: [Alternative], attribute: Int) -> Bool {
+  every each in alternatives { not each.mentions(attribute) }
 }
 
 pub spec fn covers(alternatives: [Alternative], case: [Size]) -> Bool {

@@ -3,7 +3,7 @@
 //
 // The results aren't simplified, and may give any answer for an impossible case.
 import bitset { BitSet }
-import ./alternative { Alternative, all_permit, covers }
+import ./alternative { Alternative, all_permit, are_free_of, covers }
 import ./region { Region, missed_is_clear }
 import ./search { Space }
 
@@ -105,6 +105,8 @@ pub fn removal(space: Space, alternatives: [Alternative], attribute: Size) -> Li
       covers(result, case) == covers_a_neighbor(space, alternatives, attribute, case)
     }
   }
+
+  claim are_free_of(result, attribute)
 
   // There can be 2^n ways around n obstacles, so the alternatives that need none go first. They may
   // cover the rest.

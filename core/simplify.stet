@@ -1,6 +1,6 @@
 // Shortens a list of alternatives without changing its answer for any possible case.
 import bitset { BitSet }
-import ./alternative { Alternative, covers }
+import ./alternative { Alternative, are_free_of, covers }
 import ./search { Space }
 
 // Returns alternatives that mean the same, none of which can be removed. The result is never longer
@@ -9,6 +9,7 @@ pub fn simplified(space: Space, alternatives: [Alternative]) -> List<Alternative
   claim mean_the_same(space, result, alternatives)
   claim all_needed(space, result)
   claim result.size <= alternatives.size
+  claim mentions_no_more(result, alternatives)
 
   var best = drop_redundant(space, alternatives)
   loop {
@@ -43,6 +44,7 @@ fn drop_redundant(space: Space, take alternatives: List<Alternative>) -> List<Al
   claim mean_the_same(space, result, old alternatives)
   claim all_needed(space, result)
   claim result.size <= old alternatives.size
+  claim mentions_no_more(result, old alternatives)
 
   for at in reverse 0..alternatives.size {
     invariant every i in at..alternatives.size { is_needed(space, alternatives, i) }
@@ -61,6 +63,7 @@ fn drop_redundant(space: Space, take alternatives: List<Alternative>) -> List<Al
 // Widens each alternative, apart from those that the ones before it have grown to cover.
 fn widen_all(space: Space, alternatives: [Alternative]) -> List<Alternative> {
   claim mean_the_same(space, result, alternatives)
+  claim mentions_no_more(result, alternatives)
 
   var wide = List<Alternative>()
   for at, alternative in alternatives {
@@ -88,6 +91,8 @@ fn widened(
   claim if is_within(space, alternative, cover, more_cover) {
     is_within(space, result, cover, more_cover) and contains(space, result, alternative)
   }
+
+  claim every a: Size { alternative.mentions(a) or not result.mentions(a) }
 
   var wide = alternative
   for restriction in alternative.restrictions {
@@ -117,6 +122,7 @@ fn widened(
 fn trim_all(space: Space, take alternatives: List<Alternative>) -> List<Alternative> {
   claim mean_the_same(space, result, old alternatives)
   claim if all_needed(space, old alternatives) { all_needed(space, result) }
+  claim mentions_no_more(result, old alternatives)
 
   for at in 0..alternatives.size {
     // A case that only one alternative holds in is never trimmed away, so each stays needed.
@@ -146,6 +152,8 @@ fn trimmed(
       result.accepts(case) or covers(before, case) or covers(after, case)
     }
   }
+
+  claim every a: Size { alternative.mentions(a) or not result.mentions(a) }
 
   var narrow = alternative
   for restriction in alternative.restrictions {
@@ -210,6 +218,13 @@ fn add_values_near(edit values: BitSet, alternative: Alternative, case: [Size], 
 pub spec fn mean_the_same(space: Space, first: [Alternative], second: [Alternative]) -> Bool {
   every case: List<Size> {
     if space.is_possible(case) { covers(first, case) == covers(second, case) }
+  }
+}
+
+// The first list mentions no attribute that the second doesn't.
+pub spec fn mentions_no_more(first: [Alternative], second: [Alternative]) -> Bool {
+  every a: Size {
+    if are_free_of(second, a) { are_free_of(first, a) }
   }
 }
 
