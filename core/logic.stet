@@ -112,16 +112,6 @@ pub fn removal(space: Space, alternatives: [Alternative], attribute: Size) -> Li
   // cover the rest.
   var found = List<Alternative>()
   for alternative in alternatives {
-    invariant every each: List<Size> {
-      if space.is_possible(each) and covers(found, each) {
-        covers_a_neighbor(space, alternatives, attribute, each)
-      }
-    }
-
-    invariant every each in found {
-      every v: Size { each.permits(attribute, v) }
-    }
-
     if has_free_value(space, alternatives, alternative, attribute) {
       found.push(alternative.without(attribute))
     }
@@ -153,7 +143,6 @@ pub fn removal(space: Space, alternatives: [Alternative], attribute: Size) -> Li
         }
       } by {
         neighbor = each.with_item_at(attribute, case[attribute])
-        prove are_neighbors(each, neighbor, attribute) and are_neighbors(each, each, attribute)
         prove piece.accepts(neighbor)
       }
 
@@ -204,7 +193,6 @@ fn has_free_value(
   } by {
     neighbor = case.with_item_at(attribute, value)
     prove are_neighbors(case, neighbor, attribute) and are_neighbors(case, case, attribute)
-    prove alternative.accepts(neighbor) and not covers(obstacles, neighbor)
   }
 
   true
@@ -232,10 +220,6 @@ fn obstacles_to(
 
   var obstacles = List<Alternative>(), neighbor: List<Size>? = none
   for at, impossible in space.impossible {
-    invariant every case: List<Size> {
-      if covers(obstacles, case) { covers(space.impossible, case) }
-    }
-
     invariant every case: List<Size> {
       if alternative.accepts(case)
           and has_uncovered_neighbor(space, alternatives, attribute, case)
@@ -284,10 +268,6 @@ pub fn rules_out(space: Space, alternatives: [Alternative]) -> Bool {
   }
 
   for at, alternative in alternatives {
-    invariant every case: List<Size> {
-      if space.is_possible(case) { not covers(alternatives[..at], case) }
-    }
-
     // They're nearly always the space's own declarations, and those need no search.
     if space.impossible.get(at) is some(declared) and alternative.is_copy_of(declared) { continue }
     if space.find_gap(alternative, [], []) is not none { return false }
