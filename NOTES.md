@@ -6,6 +6,12 @@
   possible. It doesn't mean "every value would".
 - **How short is "simplest"?** The spec promises that no alternative can be removed, and not that no
   shorter condition exists. Finding the very shortest is far slower, so it isn't attempted.
+- **Should a saved filter remember what was impossible?** Its text doesn't. While large orders only go
+  north, `size is large and region is north` is saved as `size is large`. If that rule is lifted, the
+  text loads without complaint and selects more. To refuse it, the rules would be saved with it.
+- **Must a text with a short meaning be quick to read?** Here each group is worked out by itself, so
+  `not ((a or b) and (c or d) and …)` takes 2^n work for an answer of n alternatives. Moving each
+  `not` inward as it's read would suit that text, and slow down others.
 
 ## Rules that must always hold
 1. Simplifying never changes the answer for any possible combination.
@@ -31,6 +37,9 @@
 - `matches` needs a value for every attribute, even one that the condition doesn't mention or that
   `without` removed. It ignores other keys.
 - Names and keywords are compared exactly, with no folding of case or accents.
-- A keyword is always written in quotes when it's a name, but is read without them where it can only
-  be a name, as in `in is never`.
+- A keyword is always written in quotes when it's a name, but is read without them where that keyword
+  couldn't come next, as in `in is never`. So an attribute called `always`, `never` or `not` needs
+  them, and so does the value `not` straight after `is`.
+- A combining mark isn't a letter, so a name that has one needs quotes, as most do in Hindi.
+- A `Problem`'s message has names just as they were given, even with a control character in them.
 - Only ASCII whitespace separates words.

@@ -68,11 +68,15 @@ was dropped because of an impossible combination doesn't come back if you allow 
 
 ## Size and speed
 Nothing is limited, and nothing visits every case, so a thousand attributes or ten thousand values
-are fine. Simplifying takes about 20 ms for 100 alternatives, and a second or more for 1,000.
+are fine. Simplifying takes about 20 ms for 100 alternatives, and a second or more for 1,000. It's
+slower where they each allow hundreds of values: "these two attributes differ" takes about a second
+if they have 250 values each, and a minute if they have 1,000.
 
 Some answers can't be short: the opposite of n alternatives that each restrict two attributes of
-their own has 2^n. Comparing and simplifying are also as hard as SAT at worst. So if strangers write
-the conditions, give the calls a CPU limit with `tasks.isolated`.
+their own has 2^n. `parse` works out each group in parentheses by itself, so one that can't be short
+is slow even where the whole is short: `not ((a or b) and (c or d) and …)` takes seconds with eleven
+such pairs. Comparing, simplifying and removing are also as hard as SAT at worst. So if strangers
+write the conditions, give the calls a CPU limit with `tasks.isolated`.
 
 ## What's proved
 These hold for every schema and condition, on each call that returns.
@@ -107,6 +111,8 @@ Most of these are tested on random conditions and texts, beside a model that tri
   dropped either, and NOTES.md's rules on rewording, spare values and writing with `not`.
 - Which `Problem` a refused call gives, and a `ParseError`'s message and position.
 - That a text has no character that's unsafe to print.
-- That reading keeps a run of `and`s small as it goes. test/large.stet reads one under a CPU limit.
-  It checks the answers for other large conditions too, but only prints their times.
+- That reading keeps a run of `and`s small as it goes, that `without` isn't slowed by impossible
+  combinations that don't bear on it, and that checking a condition's schema is quick.
+  test/large.stet runs these under a CPU limit. It checks the answers for other large conditions
+  too, but only prints their times.
 - That every call ends, and doesn't panic. Indexes are checked as the code runs.

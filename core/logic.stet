@@ -198,9 +198,9 @@ fn has_free_value(
   true
 }
 
-// Returns the impossible combinations that matter to removing the attribute from one of the
-// alternatives. Each shares a case with it that has a possible neighbor which isn't covered
-// already.
+// Returns the impossible combinations that matter to removing the attribute from this alternative.
+// Each rules out one of its cases that has a possible neighbor, which none of `alternatives`
+// covers.
 fn obstacles_to(
   space: Space,
   alternatives: [Alternative],
