@@ -1,3 +1,5 @@
+import ./text/spelling { chars_of }
+
 // Why a call was refused. Where a case holds two texts, they're an attribute and a value.
 pub type Problem =
   | repeated_attribute(Text)
@@ -12,6 +14,9 @@ pub type Problem =
 
 pub Problem is Shown {
   fn text(self) -> Text {
+    // Names may come from strangers, and messages get printed.
+    claim every c in chars_of(result) { not c.is_unsafe_to_print() }
+
     match self {
       :repeated_attribute(name) => "there are two attributes called \"{name}\""
       :repeated_value(name, value) => "\"{name}\" has the value \"{value}\" twice"
