@@ -21,6 +21,7 @@
 4. And, or, not and the removal of an attribute give the answer that their names promise, for every
    possible combination.
 5. What I read is what the condition does: its text, read back, gives the same condition.
+6. No refusal's message has a character that's unsafe to print, whatever names it was given.
 
 ## Other rules that a user would notice
 - A condition isn't canonical. Two that mean the same may have different alternatives, in any order,
@@ -41,5 +42,4 @@
   couldn't come next, as in `in is never`. So an attribute called `always`, `never` or `not` needs
   them, and so does the value `not` straight after `is`.
 - A combining mark isn't a letter, so a name that has one needs quotes, as most do in Hindi.
-- A `Problem`'s message has names just as they were given, even with a control character in them.
 - Only ASCII whitespace separates words.

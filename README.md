@@ -52,7 +52,9 @@ A case is a `Map<Text, Text>` from each attribute's name to its value.
 | `a.alternatives()`, `"{a}"` | The simplified alternatives, as data or as text |
 
 `parse` fails with a `ParseError`, which has a line and a column. The other calls fail with a
-`Problem`, such as an unknown name or two conditions whose schemas differ.
+`Problem`, such as an unknown name or two conditions whose schemas differ. Their messages are safe to
+print: each name is in quotes, with the same escapes as in a condition's text. The names that a
+`Problem` holds as data are exactly as they were given.
 
 ## The text
     size is small            size in (small, medium)        always
@@ -99,6 +101,7 @@ These hold for every schema and condition, on each call that returns.
   whatever its names are.
 - So a saved text always loads, and `compare` calls the result the same. In another schema with the
   same attributes, it gives the same answer for each case that's possible in both.
+- A `Problem`'s message has no character that's unsafe to print, whatever names it holds.
 
 The proofs about text stop at two definitions, which say what a text means: text/grammar.stet, and
 text/spelling.stet for quotes and escapes. That those agree with "The text" above is only tested,
@@ -109,8 +112,9 @@ Most of these are tested on random conditions and texts, beside a model that tri
 - That a condition's text reads back as the very same alternatives, and not just the same meaning.
 - How short a result is, beyond having no alternative to spare: that no whole restriction can be
   dropped either, and NOTES.md's rules on rewording, spare values and writing with `not`.
-- Which `Problem` a refused call gives, and a `ParseError`'s message and position.
-- That a text has no character that's unsafe to print.
+- Which `Problem` a refused call gives, how its message spells a name, and a `ParseError`'s message
+  and position.
+- That a condition's text, or a `ParseError`'s message, has no character that's unsafe to print.
 - That reading keeps a run of `and`s small as it goes, that `without` isn't slowed by impossible
   combinations that don't bear on it, and that checking a condition's schema is quick.
   test/large.stet runs these under a CPU limit. It checks the answers for other large conditions

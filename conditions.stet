@@ -5,7 +5,6 @@
 
 pub module
 
-import scan
 import ./core/alternative { Alternative, are_free_of, covers }
 import ./core/logic
 import ./core/region { Region }
@@ -21,7 +20,7 @@ import ./text/writing
 pub type Attribute = names.Attribute
 pub type Restriction = names.Restriction
 pub type Problem = problem.Problem
-pub type ParseError = scan.ParseError
+pub type ParseError = problem.ParseError
 
 // One combination of values, which maps each attribute's name to its value.
 pub type Case = Map<Text, Text>

@@ -1,3 +1,4 @@
+import ./text/joining { quoted }
 import ./text/spelling { chars_of }
 
 // Why a call was refused. Where a case holds two texts, they're an attribute and a value.
@@ -18,15 +19,24 @@ pub Problem is Shown {
     claim every c in chars_of(result) { not c.is_unsafe_to_print() }
 
     match self {
-      :repeated_attribute(name) => "there are two attributes called \"{name}\""
-      :repeated_value(name, value) => "\"{name}\" has the value \"{value}\" twice"
-      :no_values(name) => "\"{name}\" has no values"
-      :unknown_attribute(name) => "there's no attribute called \"{name}\""
-      :unknown_value(name, value) => "\"{name}\" has no value called \"{value}\""
-      :missing_attribute(name) => "the case has no value for \"{name}\""
+      :repeated_attribute(name) => "there are two attributes called {quoted(name)}"
+      :repeated_value(name, value) => "{quoted(name)} has the value {quoted(value)} twice"
+      :no_values(name) => "{quoted(name)} has no values"
+      :unknown_attribute(name) => "there's no attribute called {quoted(name)}"
+      :unknown_value(name, value) => "{quoted(name)} has no value called {quoted(value)}"
+      :missing_attribute(name) => "the case has no value for {quoted(name)}"
       :impossible_case => "the case was declared impossible"
       :nothing_possible => "that would make every case impossible"
       :different_schemas => "the schemas differ in their attributes or in what's impossible"
     }
   }
+}
+
+// Why a text was refused, and where. The offset counts bytes, and the column counts characters.
+//
+// `scan.ParseError` has the same fields, but printing it would escape a name's codes a second time.
+pub data ParseError { message: Text, offset: Size, line: Int, column: Int }
+
+pub ParseError is Shown {
+  fn text(self) -> Text { "{@message}, on line {@line}, column {@column}" }
 }

@@ -34,6 +34,15 @@ pub fn joined(tokens: [Token]) -> Text {
   text_of(chars)
 }
 
+// Spells a name in quotes, whether or not it needs them.
+pub fn quoted(name: Str) -> Text {
+  claim every c in chars_of(result) { not c.is_unsafe_to_print() }
+
+  var chars = List<Char>()
+  add_token(edit chars, :quoted(name))
+  text_of(chars)
+}
+
 fn has_space_between(first: Token, second: Token) -> Bool {
   first is not :open and second is not :close | :comma
 }
@@ -134,6 +143,7 @@ spec fn escaped(c: Char) -> List<Char> {
 
 spec fn hex(number: u32) -> List<Char> {
   claim result.size > 0 and result[0] != '}'
+  claim every c in result { not c.is_unsafe_to_print() }
 
   (if number >= 16 { hex(number / 16) } else { [] }) + [hex_digit(number % 16)]
 }

@@ -6,7 +6,7 @@ import ../core/logic
 import ../core/search { Space }
 import ../core/simplify
 import ../names { Names }
-import ../problem { Problem }
+import ../problem { ParseError, Problem }
 import ./grammar {
   Facts, Part, allowed_values, closed, has_keyword, has_name, more_values, opposite, value_list,
 }
@@ -40,7 +40,7 @@ pub fn parsed(names: Names, space: Space, text: Str) -> List<Alternative> {
   }
 }
 
-fn error_in(text: Str, starts: [Size], mistake: Mistake) -> scan.ParseError {
+fn error_in(text: Str, starts: [Size], mistake: Mistake) -> ParseError {
   chars = text.char_list()
   flaw = match mistake {
     :unexpected(left, message) => Flaw {
@@ -50,7 +50,9 @@ fn error_in(text: Str, starts: [Size], mistake: Mistake) -> scan.ParseError {
     :misquoted(found) => found
   }
 
-  scan.new(text).error_at(chars[..flaw.at].sum(c => c.utf8_size()), flaw.message)
+  offset = chars[..flaw.at].sum(c => c.utf8_size())
+  position = scan.position(text, offset)
+  ParseError { message: flaw.message, offset, line: position.line, column: position.column }
 }
 
 // Each edit of a saved filter may wrap it in more parentheses, so the open groups are kept in a
