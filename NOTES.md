@@ -9,9 +9,6 @@
 - **Should a saved filter remember what was impossible?** Its text doesn't. While large orders only go
   north, `size is large and region is north` is saved as `size is large`. If that rule is lifted, the
   text loads without complaint and selects more. To refuse it, the rules would be saved with it.
-- **Must a text with a short meaning be quick to read?** Here each group is worked out by itself, so
-  `not ((a or b) and (c or d) and …)` takes 2^n work for an answer of n alternatives. Moving each
-  `not` inward as it's read would suit that text, and slow down others.
 
 ## Rules that must always hold
 1. Simplifying never changes the answer for any possible combination.

@@ -75,10 +75,22 @@ slower where they each allow hundreds of values: "these two attributes differ" t
 if they have 250 values each, and a minute if they have 1,000.
 
 Some answers can't be short: the opposite of n alternatives that each restrict two attributes of
-their own has 2^n. `parse` works out each group in parentheses by itself, so one that can't be short
-is slow even where the whole is short: `not ((a or b) and (c or d) and …)` takes seconds with eleven
-such pairs. Comparing, simplifying and removing are also as hard as SAT at worst. So if strangers
-write the conditions, give the calls a CPU limit with `tasks.isolated`.
+their own has 2^n, and so does a list of n checks, `(a or b) and (c or d) and …`. With eleven, that
+takes seconds.
+
+`not` before a group of `and`s is quick if each part is quick to negate, or if the group is quick to
+multiply out and then negate. It usually takes up to three times as long as the quicker of those, so
+`not (CHECKS)` takes about 10 ms with 50 checks. These texts are still slow, even if their meaning
+is short, because a part of them is worked out by itself:
+- Many checks with no `not` before them, that only a later part cuts down: `CHECKS and never`.
+- Many checks on one side of an `or`, even under a `not`: `not (x or (CHECKS))`.
+- `not` before many alternatives, when what cuts its answer down is outside the `not`:
+  `a and b and not ((a and b) or (c and d) or …)`.
+- A negated group that's slow both ways: `not (CHECKS and a and b and ((a and b) or (c and d) or …))`.
+  It's quick if the parts that cut each other down have parentheses of their own.
+
+Comparing, simplifying and removing are also as hard as SAT at worst. So if strangers write the
+conditions, give the calls a CPU limit with `tasks.isolated`.
 
 ## What's proved
 These hold for every schema and condition, on each call that returns.
@@ -119,4 +131,5 @@ Most of these are tested on random conditions and texts, beside a model that tri
   combinations that don't bear on it, and that checking a condition's schema is quick.
   test/large.stet runs these under a CPU limit. It checks the answers for other large conditions
   too, but only prints their times.
+- That `not` before a group of `and`s is quick, which test/negated_groups.stet runs under a CPU limit.
 - That every call ends, and doesn't panic. Indexes are checked as the code runs.

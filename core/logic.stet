@@ -36,11 +36,27 @@ pub fn conjunction(space: Space, left: [Alternative], right: [Alternative]) -> L
   products
 }
 
-// Grows an alternative around each case that's still missing. De Morgan's laws would be shorter to
-// write, but multiply out to a huge list even where the answer is small.
 pub fn negation(space: Space, alternatives: [Alternative]) -> List<Alternative> {
   claim every case: List<Size> {
     if space.is_possible(case) { covers(result, case) != covers(alternatives, case) }
+  }
+
+  negation_within(space, alternatives, Int.max_value()) else panic("no list is that long")
+}
+
+// Grows an alternative around each case that's still missing. De Morgan's laws would be shorter to
+// write, but multiply out to a huge list even where the answer is small.
+//
+// Returns none if that takes more alternatives than the limit.
+pub fn negation_within(
+  space: Space,
+  alternatives: [Alternative],
+  limit: Int,
+) -> List<Alternative>? {
+  claim if result is some(found) {
+    every case: List<Size> {
+      if space.is_possible(case) { covers(found, case) != covers(alternatives, case) }
+    }
   }
 
   var found = List<Alternative>(), unsearched: List<Alternative> = [Alternative.anything()]
@@ -56,6 +72,7 @@ pub fn negation(space: Space, alternatives: [Alternative]) -> List<Alternative> 
     }
 
     case = space.find_gap(part, alternatives, found) else continue
+    if found.size >= limit { return none }
     piece = clearing(space, case, alternatives)
 
     // Searching the whole part again would retrace all the ground that's been covered.

@@ -2,9 +2,8 @@
 import bitset { BitSet }
 import scan
 import ../core/alternative { Alternative, covers }
-import ../core/logic
 import ../core/search { Space }
-import ../core/simplify
+import ../core/term { Item, Operand, all_hold }
 import ../names { Names }
 import ../problem { ParseError, Problem }
 import ./grammar {
@@ -13,11 +12,13 @@ import ./grammar {
 import ./tokens { Flaw, Token, split }
 
 // What has been read inside one pair of parentheses, or outside them all. It means `finished` or
-// `term`, where `term` is the run of "and"s that's still being read.
+// its term, which is the run of "and"s that's still being read. The terms of all the open groups
+// are in one list of items, and this group's begins at `start`.
 type Group {
-  is_negated: Bool,
+  is_negated: Bool = false,
+  is_inside_not: Bool = false,
+  start: Size = 0,
   finished: List<Alternative> = [],
-  term: List<Alternative> = [Alternative.anything()],
 }
 
 // The tokens that haven't been read yet.
@@ -64,38 +65,41 @@ fn read_condition(names: Names, space: Space, tokens: [Token]) -> List<Alternati
     }
   }
 
-  var input = Input { rest: tokens }, group = Group { is_negated: false }, outer = List<Group>()
+  var input = Input { rest: tokens }, group = Group {}, outer = List<Group>(), items = List<Item>()
   loop {
+    invariant are_nested(outer, group.start) and group.start <= items.size
     invariant every case: List<Size> {
       if is_case_of(names, space, case) {
         facts = Facts.of(names, case)
-        facts.answer(tokens) == group.ending(facts, outer, facts.operand(input.rest))
+        facts.answer(tokens) == group.ending(facts, outer, items, facts.operand(input.rest))
       }
     }
 
     is_negated = input.read_nots()
     if input.eat(:open) {
-      outer.push(replace(edit group, Group { is_negated }))
+      items.push(:open)
+      is_inside_not = group.is_negated or group.is_inside_not
+      outer.push(replace(edit group, Group { is_negated, is_inside_not, start: items.size }))
       continue
     }
 
-    group.add_operand(space, input.read_test(names), is_negated)
+    items.push(:operand(Operand { alternatives: input.read_test(names), is_negated }))
     while input.eat(:close) {
+      invariant are_nested(outer, group.start) and group.start <= items.size
       invariant every case: List<Size> {
         if is_case_of(names, space, case) {
           facts = Facts.of(names, case)
           facts.answer(tokens)
-            == group.ending(facts, outer, Part { is_true: true, rest: input.rest })
+            == group.ending(facts, outer, items, Part { is_true: true, rest: input.rest })
         }
       }
 
       enclosing = outer.pop() else fail Mistake.unexpected(input.rest.size + 1, "this ) has no (")
-      inner = replace(edit group, enclosing)
-      group.add_operand(space, inner.finished + inner.term, inner.is_negated)
+      replace(edit group, enclosing).close(space, edit items)
     }
 
     if input.eat_keyword("or") {
-      group.finished.append(replace(edit group.term, [Alternative.anything()]))
+      group.finish_term(space, edit items)
     } else if not input.eat_keyword("and") {
       break
     }
@@ -103,23 +107,38 @@ fn read_condition(names: Names, space: Space, tokens: [Token]) -> List<Alternati
 
   if not outer.is_empty() { fail input.expected(`"and", "or" or )`) }
   if not input.rest.is_empty() { fail input.expected(`"and" or "or"`) }
-  group.finished + group.term
+  group.finish_term(space, edit items)
+  group.finished
 }
 
-fn Group.add_operand(edit self, space: Space, take operand: List<Alternative>, is_negated: Bool) {
-  claim @is_negated == old @is_negated and identical(@finished, old @finished)
+fn Group.finish_term(edit self, space: Space, edit items: List<Item>) {
+  require @start <= items.size
+  claim identical(self, Group { ..old self, finished: @finished })
+  claim identical(items, (old items)[..@start])
   claim every case: List<Size> {
-    if space.is_possible(case) {
-      covers(@term, case) == (covers(old @term, case) and covers(old operand, case) != is_negated)
-    }
+    if space.is_possible(case) { covers(@finished, case) == (old self).holds(old items, case) }
   }
 
-  if is_negated { operand = logic.negation(space, operand) }
-  can_multiply = @term.size > 1 and operand.size > 1
-  @term = logic.conjunction(space, @term, operand)
+  @finished.append(term.product(space, items[@start..]))
+  items.truncate(@start)
+}
 
-  // Simplifying any sooner could reword a text that's already in its simplest form.
-  if can_multiply { @term = simplify.simplified(space, @term) }
+// Makes the group a part of the term around it.
+fn Group.close(take self, space: Space, edit items: List<Item>) {
+  require 0 < @start <= items.size and items[@start - 1] is :open
+
+  // A plain run of "and"s isn't multiplied out yet, since a "not" further out may not need that.
+  if @finished.is_empty() and not @is_negated { return items.push(:close) }
+
+  operand = if @finished.is_empty() {
+    term.opposite(space, items[@start..], @is_inside_not)
+  } else {
+    @finish_term(space, edit items)
+    Operand { alternatives: @finished, is_negated: @is_negated }
+  }
+
+  items.truncate(@start - 1)
+  items.push(:operand(operand))
 }
 
 // Returns whether there's an odd number of them.
@@ -254,22 +273,37 @@ spec fn is_case_of(names: Names, space: Space, case: [Size]) -> Bool {
 
 // The grammar's answer for the whole text, if this group is open inside the outer ones, and its
 // term goes on with this operand.
-spec fn Group.ending(self, facts: Facts, outer: [Group], operand: Part?) -> Bool? {
+spec fn Group.ending(self, facts: Facts, outer: [Group], items: [Item], operand: Part?) -> Bool? {
   decreases outer.size
 
+  if @start > items.size { return none }
   next = try operand
-  term = try facts.more_operands(Part {
-    is_true: covers(@term, facts.case) and next.is_true,
+  run = try facts.more_operands(Part {
+    is_true: all_hold(items[@start..], facts.case) and next.is_true,
     rest: next.rest,
   })
 
   inside = try facts.more_terms(Part {
-    is_true: covers(@finished, facts.case) or term.is_true,
-    rest: term.rest,
+    is_true: covers(@finished, facts.case) or run.is_true,
+    rest: run.rest,
   })
 
   enclosing = outer.last() else return if inside.rest.size == 0 { inside.is_true } else { none }
-  enclosing.ending(facts, outer[..outer.size - 1], opposite_if(@is_negated, closed(inside)))
+  enclosing.ending(
+    facts,
+    outer[..outer.size - 1],
+    items[..max(@start - 1, 0)],
+    opposite_if(@is_negated, closed(inside)),
+  )
+}
+
+spec fn Group.holds(self, items: [Item], case: [Size]) -> Bool {
+  covers(@finished, case) or @start <= items.size and all_hold(items[@start..], case)
+}
+
+spec fn are_nested(outer: [Group], start: Int) -> Bool {
+  enclosing = outer.last() else return true
+  enclosing.start < start and are_nested(outer[..outer.size - 1], enclosing.start)
 }
 
 spec fn opposite_if(is_negated: Bool, found: Part?) -> Part? {
