@@ -1,14 +1,7 @@
 # Notes
 
 ## Open questions about the spec
-- **What does removing an attribute mean?** The spec doesn't say. Here the result matches a case if
-  some value of that attribute would have made the condition match, in a combination that's
-  possible. It doesn't mean "every value would".
-- **How short is "simplest"?** The spec promises that no alternative can be removed, and not that no
-  shorter condition exists. Finding the very shortest is far slower, so it isn't attempted.
-- **Should a saved filter remember what was impossible?** Its text doesn't. While large orders only go
-  north, `size is large and region is north` is saved as `size is large`. If that rule is lifted, the
-  text loads without complaint and selects more. To refuse it, the rules would be saved with it.
+None.
 
 ## Rules that must always hold
 1. Simplifying never changes the answer for any possible combination.
@@ -19,6 +12,8 @@
    possible combination.
 5. What I read is what the condition does: its text, read back, gives the same condition.
 6. No refusal's message has a character that's unsafe to print, whatever names it was given.
+7. A text keeps its meaning from one version of this package to the next, and the same texts are
+   accepted.
 
 ## Other rules that a user would notice
 - A condition isn't canonical. Two that mean the same may have different alternatives, in any order,

@@ -33,6 +33,9 @@ fn main() {
 
 demo/main.stet is a longer example.
 
+A condition is in its simplest form when no alternative can be removed. A shorter one that means
+the same may exist, and finding the very shortest isn't promised.
+
 ## The calls
 A case is a `Map<Text, Text>` from each attribute's name to its value.
 
@@ -50,6 +53,9 @@ A case is a `Map<Text, Text>` from each attribute's name to its value.
 | `a.matches(case)` | The answer for one case. It fails for an impossible case |
 | `a.example()` | A possible case that matches, if there is one |
 | `a.alternatives()`, `"{a}"` | The simplified alternatives, as data or as text |
+
+Removing an attribute asks whether some possible value of it would have matched, and not whether
+every value would.
 
 `parse` fails with a `ParseError`, which has a line and a column. The other calls fail with a
 `Problem`, such as an unknown name or two conditions whose schemas differ. Their messages are safe to
