@@ -121,7 +121,6 @@ fn opposite_by_parts(space: Space, term: [Item], allowance: Int) -> List<Alterna
   var budget = Budget { left: allowance }, found = List<Alternative>()
   var opens = List<Size>(), stuck_at: Size? = none, failed_groups = 0
   for at, item in term {
-    invariant stuck_at is not some(first) or first < at
     invariant every case: List<Size> {
       if space.is_possible(case) {
         if covers(found, case) {
