@@ -85,9 +85,9 @@ their own has 2^n, and so does a list of n checks, `(a or b) and (c or d) and â€
 takes seconds.
 
 `not` before a group of `and`s is quick if each part is quick to negate, or if the group is quick to
-multiply out and then negate. It usually takes up to three times as long as the quicker of those, so
-`not (CHECKS)` takes about 10 ms with 50 checks. These texts are still slow, even if their meaning
-is short, because a part of them is worked out by itself:
+multiply out and then negate. It tries both, and usually takes two to four times as long as the
+quicker one alone, so `not (CHECKS)` takes about 10 ms with 50 checks. These texts are still slow,
+even if their meaning is short, because a part of them is worked out by itself:
 - Many checks with no `not` before them, that only a later part cuts down: `CHECKS and never`.
 - Many checks on one side of an `or`, even under a `not`: `not (x or (CHECKS))`.
 - `not` before many alternatives, when what cuts its answer down is outside the `not`:
