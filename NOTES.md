@@ -14,6 +14,12 @@ None.
 6. No refusal's message has a character that's unsafe to print, whatever names it was given.
 7. A text keeps its meaning from one version of this package to the next, and the same texts are
    accepted.
+8. A move never decides a doubtful case. Where a case's origins all agree, narrow and wide both give
+   their answer. Where they disagree or there are none, only wide matches.
+9. A moved condition is in simplest form for the new schema, and keeps every rule that other
+   conditions do.
+10. What a move gives depends only on a condition's meaning, and never on its wording or on how a
+    schema's rules were declared.
 
 ## Other rules that a user would notice
 - A condition isn't canonical. Two that mean the same may have different alternatives, in any order,
@@ -35,3 +41,6 @@ None.
   them, and so does the value `not` straight after `is`.
 - A combining mark isn't a letter, so a name that has one needs quotes, as most do in Hindi.
 - Only ASCII whitespace separates words.
+- A move that lists the very same rename twice is refused, like any two that share a name. Renaming
+  an attribute to its own name changes nothing, and nor does loosening one that's retired.
+- If a move's description has several faults, the refusal names one of them.
