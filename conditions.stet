@@ -5,11 +5,16 @@
 
 pub module
 
+part moves
+
+import bitset { BitSet }
 import ./core/alternative { Alternative, are_free_of, covers }
+import ./core/link { Link }
 import ./core/logic
 import ./core/region { Region }
 import ./core/search { Space }
 import ./core/simplify
+import ./linking
 import ./names { Names }
 import ./problem
 import ./text/grammar { Facts }

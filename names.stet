@@ -117,7 +117,7 @@ pub fn Names.numbered_alternative(self, restrictions: [Restriction]) -> Alternat
   alternative
 }
 
-fn Names.numbered_values(self, attribute: Size, values: [Text]) -> BitSet {
+pub fn Names.numbered_values(self, attribute: Size, values: [Text]) -> BitSet {
   require attribute < @attributes.size
   claim succeeds == every value in values { @attributes[attribute].values.has(value) }
   claim if succeeds {

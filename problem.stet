@@ -12,6 +12,14 @@ pub type Problem =
   | impossible_case
   | nothing_possible
   | different_schemas
+  | unknown_old_attribute(Text)
+  | unknown_new_attribute(Text)
+  | unknown_old_value(Text, Text)
+  | unknown_new_value(Text, Text)
+  | repeated_old_name(Text)
+  | repeated_new_name(Text)
+  | repeated_sources(Text, Text)
+  | sources_in_added_attribute(Text, Text)
 
 pub Problem is Shown {
   fn text(self) -> Text {
@@ -28,6 +36,18 @@ pub Problem is Shown {
       :impossible_case => "the case was declared impossible"
       :nothing_possible => "that would make every case impossible"
       :different_schemas => "the schemas differ in their attributes or in what's impossible"
+      :unknown_old_attribute(name) => "the old schema has no attribute called {quoted(name)}"
+      :unknown_new_attribute(name) => "the new schema has no attribute called {quoted(name)}"
+      :unknown_old_value(name, value) =>
+        "the old schema's {quoted(name)} has no value called {quoted(value)}"
+      :unknown_new_value(name, value) =>
+        "the new schema's {quoted(name)} has no value called {quoted(value)}"
+      :repeated_old_name(name) => "{quoted(name)} is renamed twice"
+      :repeated_new_name(name) => "two attributes are renamed to {quoted(name)}"
+      :repeated_sources(name, value) =>
+        "{quoted(name)} has two lists of sources for {quoted(value)}"
+      :sources_in_added_attribute(name, value) =>
+        "{quoted(name)} was added, so its value {quoted(value)} can't have sources"
     }
   }
 }

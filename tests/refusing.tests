@@ -68,6 +68,24 @@ test "every message has its names in quotes as a text does" (start: Text, end: T
   expect "{Problem.missing_attribute(name)}" == "the case has no value for {a}"
 }
 
+test "a move's refusals have their names in quotes too" (start: Text, end: Text) {
+  name = start + awkward[each(0..awkward.size)]
+  value = name + end
+  a = in_quotes(name)
+  v = in_quotes(value)
+  expect "{Problem.unknown_old_attribute(name)}" == "the old schema has no attribute called {a}"
+  expect "{Problem.unknown_new_attribute(name)}" == "the new schema has no attribute called {a}"
+  expect "{Problem.unknown_old_value(name, value)}"
+    == "the old schema's {a} has no value called {v}"
+  expect "{Problem.unknown_new_value(name, value)}"
+    == "the new schema's {a} has no value called {v}"
+  expect "{Problem.repeated_old_name(name)}" == "{a} is renamed twice"
+  expect "{Problem.repeated_new_name(name)}" == "two attributes are renamed to {a}"
+  expect "{Problem.repeated_sources(name, value)}" == "{a} has two lists of sources for {v}"
+  expect "{Problem.sources_in_added_attribute(name, value)}"
+    == "{a} was added, so its value {v} can't have sources"
+}
+
 test "reading spells an unknown name as it was written" (start: Text, end: Text) {
   name = start + awkward[each(0..awkward.size)]
   a = in_quotes(name)
