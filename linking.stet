@@ -100,8 +100,7 @@ fn new_number(changes: Changes, after: Names, old_name: Str) -> Size? {
 
 fn link_of(changes: Changes, before: Names, after: Names, from: Size) -> Link {
   all = BitSet.new().complement(before.attributes[from].values.size)
-  to = new_number(changes, after, before.attributes[from].name)
-    else return Link { to: none, sources: [all] }
+  to = new_number(changes, after, before.attributes[from].name) else return Link.new(none, [all])
 
   var sources = after.attributes[to].values.map(value => {
     BitSet.of([before.value_number(from, value) catch _ { return copy all }])
@@ -112,5 +111,5 @@ fn link_of(changes: Changes, before: Names, after: Names, from: Size) -> Link {
     sources[after.value_number(to, listed.value)] = before.numbered_values(from, listed.from)
   }
 
-  Link { to, sources }
+  Link.new(to, sources)
 }

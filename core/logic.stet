@@ -294,7 +294,7 @@ pub fn rules_out(space: Space, alternatives: [Alternative]) -> Bool {
 }
 
 // Returns a wide alternative that holds in the case, and in no case where an obstacle does.
-fn clearing(space: Space, case: [Size], obstacles: [Alternative]) -> Alternative {
+pub fn clearing(space: Space, case: [Size], obstacles: [Alternative]) -> Alternative {
   proved require space.cases.has(case) and not covers(obstacles, case)
   claim result.accepts(case)
   claim every each: List<Size> {
