@@ -1,16 +1,6 @@
-import random { Rng }
-import ./worlds { any_holds, random_alternatives, random_world, restricting, world_of }
-
-// Each old attribute is retired, or goes to the new attribute that's as far from the other end.
-fn random_links(edit rng: Rng, old_counts: [Size], new_counts: [Size]) -> List<Link> {
-  List.filled_by(old_counts.size, from => {
-    all = BitSet.new().complement(old_counts[from])
-    if from >= new_counts.size or rng.below(4) == 0 { return Link.new(none, [all]) }
-    to = new_counts.size - 1 - from
-    Link.new(to, List.filled_by(new_counts[to], _ => {
-      BitSet.of([rng.below(old_counts[from])] + all.list().filter(_ => rng.below(3) == 0))
-    }))
-  })
+import random
+import ./worlds {
+  any_holds, random_alternatives, random_links, random_world, restricting, sources_of, world_of,
 }
 
 test "a case is always covered if each combination of its sources is" (seed: Int) {
@@ -24,7 +14,8 @@ test "a case is always covered if each combination of its sources is" (seed: Int
 
     gaps = before.possible.filter(case => not any_holds(alternatives, case))
     for case in after.possible {
-      sources = links.map(link => link.sources[link.to.map(to => case[to]) else 0])
+      sources = sources_of(links, case)
+      if sources.any(each => each.is_empty()) { continue }
       has_gap = gaps.any(gap => every a in 0..gap.size { sources[a].has(gap[a]) })
       expect any_holds(covered, case) != has_gap
     }

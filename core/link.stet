@@ -22,9 +22,16 @@ fn has_several(values: BitSet) -> Bool {
   values.first_from(0) is some(first) and values.first_from(first + 1) is not none
 }
 
+pub fn Link.sourceless(self) -> BitSet { @only_from(BitSet.new()) }
+
 // Returns the new values whose sources are all among these old ones.
 pub fn Link.only_from(self, old_values: BitSet) -> BitSet {
   values_where(@sources, each => old_values.has_all(each))
+}
+
+// Returns the new values that have a source among these old ones.
+pub fn Link.partly_from(self, old_values: BitSet) -> BitSet {
+  values_where(@sources, each => old_values.has_any(each))
 }
 
 // Returns the new values that have the same sources as this one.

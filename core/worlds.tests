@@ -2,6 +2,7 @@
 import bitset { BitSet }
 import random { Rng }
 import ./alternative { Alternative }
+import ./link { Link }
 import ./region { Region }
 import ./search { Space }
 
@@ -44,6 +45,23 @@ pub fn random_alternative(edit rng: Rng, value_counts: [Size]) -> Alternative {
 
 pub fn random_alternatives(edit rng: Rng, value_counts: [Size], most: Size) -> List<Alternative> {
   List.filled_by(rng.below(most + 1), _ => random_alternative(edit rng, value_counts))
+}
+
+// Each old attribute is retired, or goes to the new attribute that's as far from the other end.
+pub fn random_links(edit rng: Rng, old_counts: [Size], new_counts: [Size]) -> List<Link> {
+  List.filled_by(old_counts.size, from => {
+    all = BitSet.new().complement(old_counts[from])
+    if from >= new_counts.size or rng.below(4) == 0 { return Link.new(none, [all]) }
+    to = new_counts.size - 1 - from
+    Link.new(to, List.filled_by(new_counts[to], _ => {
+      if rng.below(10) == 0 { return BitSet.new() }
+      BitSet.of([rng.below(old_counts[from])] + all.list().filter(_ => rng.below(3) == 0))
+    }))
+  })
+}
+
+pub fn sources_of(links: [Link], case: [Size]) -> List<BitSet> {
+  links.map(link => link.sources[link.to.map(to => case[to]) else 0])
 }
 
 // Builds an alternative from pairs of an attribute and its values.
