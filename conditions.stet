@@ -7,10 +7,10 @@ pub module
 
 part moves
 
-import bitset { BitSet }
 import ./core/alternative { Alternative, are_free_of, covers }
-import ./core/link { Link }
+import ./core/lineage { Lineage }
 import ./core/logic
+import ./core/migration { Migration }
 import ./core/region { Region }
 import ./core/search { Space }
 import ./core/simplify

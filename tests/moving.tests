@@ -36,6 +36,131 @@ fn value_from(attribute: Str, value: Str, from: List<Text>) -> Sources {
   Sources { attribute, value, from }
 }
 
+// Narrow and wide mean what these texts do in the new schema.
+fn check(to: Schema, changes: Changes, text: Str, narrow: Str, wide: Str) {
+  check_from(orders(), to, changes, text, narrow, wide)
+}
+
+fn check_from(from: Schema, to: Schema, changes: Changes, text: Str, narrow: Str, wide: Str) {
+  moved = Move.new(from, to, changes).apply(from.parse(text))
+  expect moved.narrow.compare(to.parse(narrow)).is_same()
+  expect moved.wide.compare(to.parse(wide)).is_same()
+}
+
+fn with_plans(line: Str) -> Schema { schema_of([line, sizes, regions, gifts], large_goes_north) }
+
+fn plan_from(value: Str, from: List<Text>) -> Changes {
+  Changes { sources: [value_from("plan", value, from)] }
+}
+
+test "a value is added" {
+  to = with_plans("plan free pro team trial")
+  paid = "plan in (pro, team)"
+  north = "region is north"
+  check(to, Changes {}, "plan is not free", paid, "plan is not free")
+  check(to, Changes {}, north, north, north)
+  check(to, plan_from("trial", ["free"]), "plan is not free", paid, paid)
+  check(
+    to,
+    plan_from("trial", []),
+    north,
+    "{north} and plan is not trial",
+    "{north} or plan is trial",
+  )
+}
+
+test "an attribute is renamed, and a value is split" {
+  sources = ["southeast", "southwest"].map(value => value_from("zone", value, ["south"]))
+  both = "gift is yes and zone in (southeast, southwest)"
+  check(
+    zoned(),
+    Changes { renamed: [to_zone], sources },
+    "region is south and gift is yes",
+    both,
+    both,
+  )
+}
+
+test "two values swap" {
+  sources = [value_from("plan", "pro", ["team"]), value_from("plan", "team", ["pro"])]
+  check(orders(), Changes { sources }, "plan is pro", "plan is team", "plan is team")
+}
+
+test "two attributes swap, or one takes the name of another that's retired" {
+  schema = schema_of(["a yes no", "b yes no"], "never")
+  to_b = Rename { from: "a", to: "b" }
+  swapped = Changes { renamed: [to_b, Rename { from: "b", to: "a" }] }
+  text = "a is yes and b is no"
+  check_from(schema, schema, swapped, text, "b is yes and a is no", "b is yes and a is no")
+  check_from(schema, schema, Changes { renamed: [to_b] }, text, "never", "b is yes")
+}
+
+test "a value is retired, or merged into another" {
+  to = with_plans("plan free pro")
+  team_gifts = "plan is team and gift is yes"
+  merged = plan_from("pro", ["pro", "team"])
+  check(to, Changes {}, team_gifts, "never", "never")
+  check(to, merged, team_gifts, "never", "plan is pro and gift is yes")
+  check(to, merged, "plan is not free", "plan is pro", "plan is pro")
+}
+
+test "an attribute is retired" {
+  to = schema_of([plans, sizes, gifts], "never")
+  check(to, Changes {}, "region is north", "size is large", "always")
+  check(
+    to,
+    Changes {},
+    "region is south and gift is yes",
+    "never",
+    "size is not large and gift is yes",
+  )
+}
+
+test "a rule is lifted" {
+  to = schema_of([plans, sizes, regions, gifts], "never")
+  gift = "gift is yes"
+  bigger = "size is not small"
+  check(
+    to,
+    Changes {},
+    gift,
+    "gift is yes and (size is not large or region is north)",
+    "gift is yes or (size is large and region is not north)",
+  )
+
+  both = Changes { loosened: ["size", "region"] }
+  check(to, both, gift, gift, gift)
+  check(to, both, bigger, "size is medium or (size is large and region is north)", bigger)
+  check(to, Changes { loosened: ["region"] }, bigger, bigger, bigger)
+}
+
+test "a value is added under a rule" {
+  continents = "continent europe america"
+  misplaced = "country in (us, ca) and continent is europe or country not in (us, ca) and continent is america"
+  from = schema_of(["country de fr us ca", continents], misplaced)
+  to = schema_of(["country de fr us ca es", continents], misplaced)
+  europe = "continent is europe"
+  check_from(from, to, Changes {}, "country is us", "country is us", "country is us")
+  check_from(from, to, Changes {}, "country is de", "country is de", "country in (de, es)")
+  check_from(from, to, Changes {}, europe, europe, europe)
+  check_from(from, to, Changes {}, "country in (de, fr)", europe, europe)
+}
+
+test "a move only applies to a condition of the old schema, however that was declared" {
+  sources = ["southeast", "southwest"].map(value => value_from("zone", value, ["south"]))
+  move = zoned_by([to_zone], sources)
+  lines: List<Text> = [plans, sizes, regions, gifts]
+  expect move.apply(zoned().always()) fails :different_schemas
+  expect move.apply(schema_of(lines, "never").always()) fails :different_schemas
+  expect move.apply(
+    orders().ruling_out(orders().parse("gift is no")).always()
+  ) fails :different_schemas
+
+  half = schema_of(lines, "size is large and region is west")
+  stepwise = half.ruling_out(half.parse("size is large and region is south"))
+  expect "{move.apply(stepwise.parse("size is large and region is north")).wide}" == "size is large"
+}
+
 test "a move can't name what the schema in question lacks" {
   expect zoned_by([Rename { from: "colour", to: "zone" }]) fails :unknown_old_attribute("colour")
   expect zoned_by([Rename { from: "size", to: "region" }]) fails :unknown_new_attribute("region")
@@ -86,9 +211,6 @@ test "a value of an added attribute can't have sources, even none" {
 
 test "repeating a source or a loosened attribute is harmless" {
   sources = [value_from("zone", "southeast", ["south", "south"])]
-  _ = Move.new(orders(), zoned(), Changes {
-    renamed: [to_zone],
-    sources,
-    loosened: ["size", "size"],
-  })
+  changes = Changes { renamed: [to_zone], sources, loosened: ["size", "size"] }
+  check(zoned(), changes, "region is west", "zone is west", "zone in (west, southwest)")
 }
