@@ -1,0 +1,118 @@
+// Moves conditions between large schemas, under a CPU limit, and checks what comes back. Most take
+// some milliseconds, and would never end if they were worked out the wrong way.
+import conditions { Attribute, Changes, Condition, Move, Schema }
+import tasks
+
+data WrongMove { text: Text, why: Text }
+
+fn main() {
+  a_filter_with_a_long_opposite()
+  cities_in_countries()
+}
+
+const plans: List<Text> = ["free", "pro", "team"]
+const with_trial: List<Text> = ["free", "pro", "team", "trial"]
+
+// Its opposite has 2^50 alternatives.
+fn pairs(also: Str) -> Text { numbered(50, "(aN is yes and bN is yes{also})").join(" or ") }
+
+fn accounts(values: List<Text>) -> List<Attribute> {
+  [Attribute { name: "plan", values }] + flags(100, "aN") + flags(100, "bN")
+}
+
+fn a_filter_with_a_long_opposite() {
+  from = Schema.new(accounts(plans))
+  trial = described(from, Schema.new(accounts(with_trial)), Changes {}, 1s)
+  filter = "plan is pro or {pairs("")}"
+  trial.check(filter, filter, "plan in (pro, trial) or {pairs("")}")
+  if trial.move.apply(from.parse(filter)).wide.alternatives().size != 51 {
+    fail WrongMove { text: filter, why: "it was reworded" }
+  }
+
+  // Every alternative bears on the new plan.
+  trial.check(
+    "plan is not pro or {pairs(" and plan is pro")}",
+    "plan in (free, team) or {pairs("")}",
+    "plan is not pro or {pairs("")}",
+  )
+
+  fewer = Schema.new(accounts(plans).filter(each => not each.name.starts_with("b")))
+  retired = described(from, fewer, Changes {}, 1s)
+  retired.check(filter, "plan is pro", "plan is pro or {numbered(50, "aN is yes").join(" or ")}")
+}
+
+// Each of the ways to declare that a country has ten cities. Any city after those is in k0.
+type Wording = by_city | by_country | by_foreign_cities
+
+fn places(city_count: Size) -> List<Attribute> {
+  flags(1, "gift") + [
+    Attribute { name: "city", values: numbered(city_count, "cN") },
+    Attribute { name: "country", values: numbered(200, "kN") },
+  ]
+}
+
+fn geography(city_count: Size, wording: Wording) -> Schema {
+  cities = numbered(city_count, "cN")
+  var rules = List<Text>()
+  for k in 0..200 {
+    own = copy cities[10 * k..10 * k + 10] + cities[if k == 0 { 2000 } else { city_count }..]
+    match wording {
+      :by_city => rules.append(own.map(city => "city is {city} and country is not k{k}"))
+      :by_country => rules.push("city in ({own.join(", ")}) and country is not k{k}")
+      :by_foreign_cities => rules.push("city not in ({own.join(", ")}) and country is k{k}")
+    }
+  }
+
+  ruled(places(city_count), rules)
+}
+
+fn cities_in_countries() {
+  filter = "(city is c3 and gift is yes) or country is k7"
+  for wording in Wording.all {
+    from = geography(2000, wording)
+    added = described(from, geography(2001, wording), Changes {}, 5s)
+    added.check(filter, filter, "(city in (c3, c2000) and gift is yes) or country is k7")
+
+    no_cities = Schema.new(places(2000).filter(each => each.name != "city"))
+    retired = described(from, no_cities, Changes {}, 5s)
+    retired.check(filter, "country is k7", "(country is k0 and gift is yes) or country is k7")
+  }
+}
+
+fn numbered(count: Size, pattern: Str) -> List<Text> {
+  List.filled_by(count, number => pattern.replace("N", "{number}"))
+}
+
+fn flags(count: Size, pattern: Str) -> List<Attribute> {
+  numbered(count, pattern).map(name => Attribute { name, values: ["yes", "no"] })
+}
+
+fn ruled(attributes: [Attribute], rules: [Text]) -> Schema {
+  plain = Schema.new(attributes)
+  var schema = plain
+  for rule in rules { schema = schema.ruling_out(plain.parse(rule)) }
+  schema
+}
+
+// Describing the move, and each time that it's applied, may take this much CPU time.
+data Described { from: Schema, move: Move, limit: Duration }
+
+fn described(from: Schema, to: Schema, changes: Changes, limit: Duration) -> Described {
+  move = tasks.isolated(limits: limits(limit), () => Move.new(from, to, changes))
+  Described { from, move, limit }
+}
+
+fn Described.check(self, text: Str, narrow: Str, wide: Str) {
+  condition = @from.parse(text)
+  moved = tasks.isolated(limits: limits(@limit), () => @move.apply(condition))
+  check_same(text, moved.narrow, narrow)
+  check_same(text, moved.wide, wide)
+}
+
+fn limits(time: Duration) -> tasks.Limits { tasks.Limits { cpu: :total(time), memory: 256 << 20 } }
+
+fn check_same(text: Str, found: Condition, expected: Str) {
+  if not found.compare(found.schema.parse(expected)).is_same() {
+    fail WrongMove { text, why: "it gave {found}" }
+  }
+}
