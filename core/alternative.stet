@@ -44,6 +44,10 @@ pub fn Alternative.holds(self, case: [Size]) -> Bool {
   @restrictions.all(restriction => restriction.values.has(case[restriction.attribute]))
 }
 
+pub fn Alternative.mentions_any(self, attributes: BitSet) -> Bool {
+  @restrictions.any(restriction => attributes.has(restriction.attribute))
+}
+
 // A quick test, which may return false for two that mean the same.
 pub fn Alternative.is_copy_of(self, other: Alternative) -> Bool {
   claim every a: Size {

@@ -52,7 +52,7 @@ fn next_attribute(links: [Link], alternatives: [Alternative], offset: Size) -> S
   }
 
   restricted = List.filled_by(links.size, a => Size(a)).filter(a => counts[a] > 0)
-  restricted.min_by(a => if links[a].ambiguous.is_empty() { 0 } else { counts[a] })
+  restricted.min_by(a => if links[a].is_ambiguous() { counts[a] } else { 0 })
 }
 
 // The result holds where the alternatives would with each source in turn for the old attribute.

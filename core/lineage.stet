@@ -1,5 +1,6 @@
 // Answers questions about the origins of a new schema's cases. An origin is a possible old case
 // that has a source of each of the new case's values.
+import bitset { BitSet }
 import ./alternative { Alternative }
 import ./difference { Difference, union }
 import ./elimination
@@ -25,7 +26,7 @@ pub fn Lineage.where_all_hold(
   known: [Alternative],
 ) -> List<Alternative> {
   var differences = List<Difference>()
-  for wanted in @always_covered(copy @before.impossible + alternatives) {
+  for wanted in @always_covered(@rules_bearing_on(alternatives) + alternatives) {
     if @after.find_gap(wanted, orphans, []) is none { continue }
     differences.push(Difference.new(@after, wanted, orphans, known))
   }
@@ -74,7 +75,38 @@ fn Lineage.reach(self, alternative: Alternative) -> Alternative? {
 fn Lineage.where_never_holds(self, alternative: Alternative) -> List<Alternative> {
   region = @before.cases.within(alternative)
   outside = logic.negation(Space { cases: @before.cases, impossible: [] }, [alternative])
-  @always_covered(@before.impossible.filter(each => region.meets(each)) + outside)
+  @always_covered(@rules_bearing_on([alternative]).filter(each => region.meets(each)) + outside)
+}
+
+// The other impossible combinations only decide whether a case has origins at all.
+fn Lineage.rules_bearing_on(self, alternatives: [Alternative]) -> List<Alternative> {
+  tied = @tied_to(alternatives)
+  @before.impossible.filter(rule => rule.mentions_any(tied))
+}
+
+// Returns the old attributes whose values differ among a case's origins, and that the alternatives
+// restrict. It also has any such attribute that's in an impossible combination with one of those.
+pub fn Lineage.tied_to(self, alternatives: [Alternative]) -> BitSet {
+  var tied = BitSet.new()
+  for alternative in alternatives { _ = @add_ambiguous(edit tied, alternative) }
+  loop {
+    var has_grown = false
+    for rule in @before.impossible {
+      if rule.mentions_any(tied) and @add_ambiguous(edit tied, rule) { has_grown = true }
+    }
+
+    if not has_grown { return tied }
+  }
+}
+
+// Returns whether any of the attributes was new to the set.
+fn Lineage.add_ambiguous(self, edit attributes: BitSet, alternative: Alternative) -> Bool {
+  var has_grown = false
+  for each in alternative.restrictions {
+    if @links[each.attribute].is_ambiguous() and attributes.add(each.attribute) { has_grown = true }
+  }
+
+  has_grown
 }
 
 fn Lineage.always_covered(self, alternatives: [Alternative]) -> List<Alternative> {

@@ -22,6 +22,8 @@ fn has_several(values: BitSet) -> Bool {
   values.first_from(0) is some(first) and values.first_from(first + 1) is not none
 }
 
+pub fn Link.is_ambiguous(self) -> Bool { @ambiguous.first_from(0) is not none }
+
 pub fn Link.sourceless(self) -> BitSet { @only_from(BitSet.new()) }
 
 // Returns the new values whose sources are all among these old ones.

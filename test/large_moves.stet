@@ -8,6 +8,7 @@ data WrongMove { text: Text, why: Text }
 fn main() {
   a_filter_with_a_long_opposite()
   cities_in_countries()
+  lifted_rules_with_no_bearing()
 }
 
 const plans: List<Text> = ["free", "pro", "team"]
@@ -39,6 +40,31 @@ fn a_filter_with_a_long_opposite() {
   fewer = Schema.new(accounts(plans).filter(each => not each.name.starts_with("b")))
   retired = described(from, fewer, Changes {}, 1s)
   retired.check(filter, "plan is pro", "plan is pro or {numbered(50, "aN is yes").join(" or ")}")
+}
+
+// Sixty rules that tie a pair of flags to one of a depot's six values. There are 10^6 ways to rule
+// them all out.
+fn depot_rules() -> List<Text> {
+  List.filled_by(60, n => "depot is d{n % 6} and x{n} is yes and y{n} is yes")
+}
+
+fn pair_flags() -> List<Attribute> { flags(60, "xN") + flags(60, "yN") }
+
+fn depots(count: Size) -> List<Attribute> {
+  pair_flags() + [Attribute { name: "depot", values: numbered(count, "dN") }]
+}
+
+fn check_only_trial_matters(from: Schema, to: Schema, changes: Changes) {
+  filter = "plan is pro or {pairs("")}"
+  described(from, to, changes, 1s).check(filter, filter, "plan in (pro, trial) or {pairs("")}")
+}
+
+fn lifted_rules_with_no_bearing() {
+  to = Schema.new(accounts(with_trial) + pair_flags())
+  loosened = Changes { loosened: pair_flags().map(each => each.name) }
+  separate = ruled(accounts(plans) + pair_flags(), numbered(60, "xN is yes and yN is yes"))
+  check_only_trial_matters(separate, to, loosened)
+  check_only_trial_matters(ruled(accounts(plans) + depots(6), depot_rules()), to, loosened)
 }
 
 // Each of the ways to declare that a country has ten cities. Any city after those is in k0.
