@@ -27,12 +27,52 @@ pub fn always_covered(
     impossible: space.impossible,
   }
 
-  var left = alternatives.map(each => shifted(each, offset))
+  var left = unavoidable(old_cases, links, alternatives).map(each => shifted(each, offset))
   while next_attribute(links, left, offset) is some(attribute) {
     left = eliminated(joint, left, offset + attribute, links[attribute])
   }
 
   left
+}
+
+// Some old attributes, such as retired ones, can have any value whatever the new case is. If one
+// choice of those values avoids every alternative that restricts them, it can drop all of those.
+// A search finds that far sooner than taking the attributes out one at a time would.
+fn unavoidable(old_cases: Region, links: [Link], alternatives: [Alternative]) -> List<Alternative> {
+  var free = BitSet.new()
+  for attribute, link in links {
+    if link.sources.all(each => each.has_all(old_cases.values[attribute])) { free.add(attribute) }
+  }
+
+  space = Space { cases: old_cases, impossible: [] }
+  loop {
+    shadows = alternatives.filter(each => each.mentions_any(free)).map(each => shadow(each, free))
+    if space.find_gap(Alternative.anything(), shadows, []) is not none {
+      return alternatives.filter(each => not each.mentions_any(free))
+    }
+
+    for each in last_straw(space, shadows).restrictions { free.remove(each.attribute) }
+  }
+}
+
+// Keeps only the restrictions on these attributes.
+fn shadow(alternative: Alternative, attributes: BitSet) -> Alternative {
+  var kept = Alternative.anything()
+  for each in alternative.restrictions {
+    if attributes.has(each.attribute) { kept.narrow(each.attribute, each.values) }
+  }
+
+  kept
+}
+
+// Of some alternatives that leave no gap, returns the one that closes the last, shortest first.
+fn last_straw(space: Space, take alternatives: List<Alternative>) -> Alternative {
+  alternatives.sort_by(each => each.restrictions.size)
+  at = List.filled_by(alternatives.size, i => i).partition_point(i => {
+    space.find_gap(Alternative.anything(), alternatives[..i + 1], []) is not none
+  })
+
+  alternatives[at]
 }
 
 fn shifted(alternative: Alternative, offset: Size) -> Alternative {

@@ -1,6 +1,7 @@
 // Moves conditions between large schemas, under a CPU limit, and checks what comes back. Most take
 // some milliseconds, and would never end if they were worked out the wrong way.
 import conditions { Attribute, Changes, Condition, Move, Schema }
+import random
 import tasks
 
 data WrongMove { text: Text, why: Text }
@@ -9,6 +10,7 @@ fn main() {
   a_filter_with_a_long_opposite()
   cities_in_countries()
   lifted_rules_with_no_bearing()
+  a_web_of_rules_goes()
 }
 
 const plans: List<Text> = ["free", "pro", "team"]
@@ -65,6 +67,29 @@ fn lifted_rules_with_no_bearing() {
   separate = ruled(accounts(plans) + pair_flags(), numbered(60, "xN is yes and yN is yes"))
   check_only_trial_matters(separate, to, loosened)
   check_only_trial_matters(ruled(accounts(plans) + depots(6), depot_rules()), to, loosened)
+}
+
+// A thousand rules tie ninety attributes together, and those are all retired, or all loosened.
+fn a_web_of_rules_goes() {
+  var rng = random.new(1)
+  names = numbered(90, "wN")
+  web = names.map(name => Attribute { name, values: numbered(8, "vN") })
+  rules = List.filled_by(1000, _ => {
+    List.filled_by(3, third => "w{30 * third + rng.below(30)} is v{rng.below(8)}").join(" and ")
+  })
+
+  from = ruled(accounts(plans) + web, rules)
+  retired = Schema.new(accounts(with_trial))
+  check_only_trial_matters(from, retired, Changes {})
+  check_only_trial_matters(from, Schema.new(accounts(with_trial) + web), Changes {
+    loosened: names,
+  })
+
+  described(from, retired, Changes {}, 1s).check(
+    "(w5 is v0 and a0 is yes) or (w5 is not v0 and b0 is yes)",
+    "a0 is yes and b0 is yes",
+    "a0 is yes or b0 is yes",
+  )
 }
 
 // Each of the ways to declare that a country has ten cities. Any city after those is in k0.
