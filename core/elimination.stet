@@ -120,11 +120,37 @@ fn eliminated(
     sources = link.sources[value]
     partial =
       parts.filter(each => each.values.has_any(sources) and not each.values.has_all(sources))
-    start = link.restricted(Alternative.anything(), siblings) else continue
+    start = worth_searching(joint, found, link, siblings, sources, partial) else continue
     add_combined(edit found, joint, start, sources, partial)
   }
 
   found
+}
+
+// Returns the cases that have these new values, less the first few values for which the new schema
+// rules out every part that has some source. That's usual where a value keeps its source's rules,
+// and a search would only find it out after trying every combination for the other sources.
+fn worth_searching(
+  joint: Space,
+  found: [Alternative],
+  link: Link,
+  take values: BitSet,
+  sources: BitSet,
+  parts: [Part],
+) -> Alternative? {
+  loop {
+    start = try link.restricted(Alternative.anything(), values)
+    case = try joint.find_gap(start, found, [])
+    value = link.value_in(case)
+    here = try link.restricted(Alternative.anything(), BitSet.of([value]))
+    (_, missing) = combined_at(case, start, sources, parts)
+    is_hopeless = missing.list().any(source => {
+      logic.only_in(joint, logic.conjunction(joint, [here], having(parts, source)), found) is none
+    })
+
+    if not is_hopeless { return start }
+    values.remove(value)
+  }
 }
 
 // Adds the cases in `start` where the parts that hold have all the sources between them.
@@ -154,13 +180,14 @@ fn add_combined(
   }
 }
 
-// Narrows the piece to parts that hold in the case, and returns the sources that none of them has.
+// Narrows `start` to parts that hold in the case, and returns the sources that none of those has.
 fn combined_at(
   case: [Size],
-  take piece: Alternative,
-  take missing: BitSet,
+  start: Alternative,
+  sources: BitSet,
   parts: [Part],
 ) -> (Alternative, BitSet) {
+  var piece = start, missing = sources
   for part in parts {
     if not (part.values.has_any(missing) and part.rest.holds(case)) { continue }
     missing.remove_all(part.values)

@@ -22,6 +22,9 @@ fn has_several(values: BitSet) -> Bool {
   values.first_from(0) is some(first) and values.first_from(first + 1) is not none
 }
 
+// Returns the value that a new case has.
+pub fn Link.value_in(self, case: [Size]) -> Size { case[@to else return 0] }
+
 pub fn Link.is_ambiguous(self) -> Bool { @ambiguous.first_from(0) is not none }
 
 pub fn Link.sourceless(self) -> BitSet { @only_from(BitSet.new()) }

@@ -10,6 +10,7 @@ fn main() {
   a_filter_with_a_long_opposite()
   cities_in_countries()
   lifted_rules_with_no_bearing()
+  kept_rules_with_no_bearing()
   a_web_of_rules_goes()
 }
 
@@ -67,6 +68,19 @@ fn lifted_rules_with_no_bearing() {
   separate = ruled(accounts(plans) + pair_flags(), numbered(60, "xN is yes and yN is yes"))
   check_only_trial_matters(separate, to, loosened)
   check_only_trial_matters(ruled(accounts(plans) + depots(6), depot_rules()), to, loosened)
+}
+
+fn kept_rules_with_no_bearing() {
+  // The depot is loosened for the sake of just one of its rules.
+  from = ruled(accounts(plans) + depots(6), depot_rules() + ["depot is d0 and a99 is yes"])
+  to = ruled(accounts(with_trial) + depots(6), depot_rules())
+  check_only_trial_matters(from, to, Changes { loosened: ["depot", "a99"] })
+
+  // Each new depot has the rules of an old one.
+  shared =
+    depot_rules().map(rule => rule.replace("is d3", "in (d3, d6)").replace("is d5", "in (d5, d7)"))
+  more = ruled(accounts(with_trial) + depots(8), shared)
+  check_only_trial_matters(ruled(accounts(plans) + depots(6), depot_rules()), more, Changes {})
 }
 
 // A thousand rules tie ninety attributes together, and those are all retired, or all loosened.
