@@ -2,21 +2,25 @@
 import ./alternative { Alternative }
 import ./logic
 import ./search { Space }
+import ./simplify
 
-// The cases where `wanted` holds and no obstacle does.
-pub data Difference { wanted: Alternative, obstacles: List<Alternative> }
+// The cases where a wanted alternative holds and no obstacle does.
+pub data Difference { wanted: List<Alternative>, obstacles: List<Alternative> }
 
+// Returns the cases of `whole` that are in `within` and not in `unwanted`.
+//
 // There can be 2^n ways around n obstacles, so this leaves out each one that would only cut out
 // cases that are impossible, or that `known` has anyway.
 pub fn Difference.new(
   space: Space,
-  wanted: Alternative,
+  whole: Alternative,
+  within: [Alternative],
   unwanted: [Alternative],
   known: [Alternative],
 ) -> Difference {
-  overlaps = logic.conjunction(space, [wanted], unwanted)
+  overlaps = logic.conjunction(space, [whole], unwanted)
   Difference {
-    wanted,
+    wanted: logic.conjunction(space, [whole], within),
     obstacles: overlaps.filter(each => space.find_gap(each, known, []) is not none),
   }
 }
@@ -24,18 +28,33 @@ pub fn Difference.new(
 // The result holds where one of the differences does, or one of the known alternatives.
 pub fn union(space: Space, differences: [Difference], known: [Alternative]) -> List<Alternative> {
   // Those with no obstacles go first, since they may cover what the others would have to go around.
-  var found = differences.filter(each => each.obstacles.is_empty()).map(each => each.wanted)
+  var found = List<Alternative>()
   for each in differences {
-    if not each.obstacles.is_empty() { found.append(pieces(space, each, found + known)) }
+    if each.obstacles.is_empty() { found.extend(each.wanted) }
+  }
+
+  for each in differences {
+    if not each.obstacles.is_empty() { found.append(pieces(space, each, found, known)) }
   }
 
   found + known
 }
 
-// The result may give any answer for a case that's known.
-fn pieces(space: Space, difference: Difference, known: [Alternative]) -> List<Alternative> {
-  wanted = difference.wanted
-  unknown = Space { cases: space.cases.within(wanted), impossible: copy space.impossible + known }
-  obstacles = difference.obstacles.filter(each => unknown.find_gap(each, [], []) is not none)
-  logic.conjunction(space, [wanted], logic.negation(unknown, obstacles))
+// The result may give any answer for a case that's been found or is known.
+fn pieces(
+  space: Space,
+  difference: Difference,
+  found: [Alternative],
+  known: [Alternative],
+) -> List<Alternative> {
+  var unknown = Space { cases: space.cases, impossible: copy space.impossible + found + known }
+  var clear = List<Alternative>()
+  for wanted in difference.wanted {
+    unknown.cases = space.cases.within(wanted)
+    obstacles = difference.obstacles.filter(each => unknown.find_gap(each, [], []) is not none)
+    clear.append(logic.conjunction(space, [wanted], logic.negation(unknown, obstacles)))
+  }
+
+  // Many pieces often come down to one, and that's far quicker to find before the others join them.
+  if difference.wanted.size > 1 { simplify.simplified(space, clear) } else { clear }
 }

@@ -28,7 +28,7 @@ pub fn Lineage.where_all_hold(
   var differences = List<Difference>()
   for wanted in @always_covered(@rules_bearing_on(alternatives) + alternatives) {
     if @after.find_gap(wanted, orphans, []) is none { continue }
-    differences.push(Difference.new(@after, wanted, orphans, known))
+    differences.push(Difference.new(@after, wanted, [Alternative.anything()], orphans, known))
   }
 
   union(@after, differences, known)
@@ -47,14 +47,12 @@ pub fn Lineage.where_any_holds(
     reach = @reach(alternative) else continue
     if @after.find_gap(reach, known, []) is none {
       // This adds nothing, but keeps the alternatives in the order that their author gave them.
-      differences.push(Difference { wanted: reach, obstacles: [] })
+      differences.push(Difference { wanted: [reach], obstacles: [] })
       continue
     }
 
     unwanted = @where_never_holds(alternative) + orphans
-    for wanted in logic.conjunction(@after, [reach], within) {
-      differences.push(Difference.new(@after, wanted, unwanted, known))
-    }
+    differences.push(Difference.new(@after, reach, within, unwanted, known))
   }
 
   union(@after, differences, known)

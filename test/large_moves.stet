@@ -9,6 +9,7 @@ data WrongMove { text: Text, why: Text }
 fn main() {
   a_filter_with_a_long_opposite()
   cities_in_countries()
+  cities_are_loosened()
   lifted_rules_with_no_bearing()
   kept_rules_with_no_bearing()
   a_web_of_rules_goes()
@@ -110,7 +111,7 @@ fn a_web_of_rules_goes() {
 type Wording = by_city | by_country | by_foreign_cities
 
 fn places(city_count: Size) -> List<Attribute> {
-  flags(1, "gift") + [
+  flags(1, "gift") + flags(50, "aN") + [
     Attribute { name: "city", values: numbered(city_count, "cN") },
     Attribute { name: "country", values: numbered(200, "kN") },
   ]
@@ -142,6 +143,20 @@ fn cities_in_countries() {
     retired = described(from, no_cities, Changes {}, 5s)
     retired.check(filter, "country is k7", "(country is k0 and gift is yes) or country is k7")
   }
+}
+
+// A city that's now in the wrong country could have been any of that country's own.
+fn cities_are_loosened() {
+  loosened = Changes { loosened: ["city"] }
+  lifted = described(geography(2000, :by_country), Schema.new(places(2000)), loosened, 5s)
+  wide = List.filled_by(50, k => {
+    others = List.filled_by(9, n => "c{10 * k + n + 1}").join(", ")
+    "(country is k{k} and city not in ({others}) and a{k} is yes)"
+  })
+
+  filter =
+    List.filled_by(50, k => "(city is c{10 * k} and country is k{k} and a{k} is yes)").join(" or ")
+  lifted.check(filter, filter, wide.join(" or "))
 }
 
 fn numbered(count: Size, pattern: Str) -> List<Text> {
