@@ -19,7 +19,7 @@ pub data Moved { narrow: Condition, wide: Condition }
 pub fn Move.new(from: Schema, to: Schema, changes: Changes = Changes {}) -> Move fails Problem {
   links = linking.links_of(changes, from.names, to.names)
   loosened = linking.loosened_numbers(changes, from.names)
-  lineage = Lineage { before: from.space, after: to.space, links }
+  lineage = Lineage.new(from.space, to.space, links)
   Move { from, to, migration: Migration.new(lineage, loosened) }
 }
 

@@ -45,6 +45,8 @@ pub fn Alternative.holds(self, case: [Size]) -> Bool {
 }
 
 pub fn Alternative.mentions_any(self, attributes: BitSet) -> Bool {
+  claim result == @involves(attributes)
+
   @restrictions.any(restriction => attributes.has(restriction.attribute))
 }
 
@@ -164,10 +166,21 @@ pub spec fn Alternative.mentions(self, attribute: Int) -> Bool {
   any each in @restrictions { each.attribute == attribute }
 }
 
+pub spec fn Alternative.involves(self, attributes: BitSet) -> Bool {
+  any each in @restrictions { attributes.has(each.attribute) }
+}
+
 pub spec fn are_free_of(alternatives: [Alternative], attribute: Int) -> Bool {
   every each in alternatives { not each.mentions(attribute) }
 }
 
 pub spec fn covers(alternatives: [Alternative], case: [Size]) -> Bool {
   any each in alternatives { each.accepts(case) }
+}
+
+pub proof fn uninvolved_is_permitted(alternative: Alternative, attributes: BitSet) {
+  require not alternative.involves(attributes)
+  claim every a: Size {
+    every v: Size { alternative.permits(a, v) or not attributes.has(a) }
+  }
 }

@@ -1,5 +1,5 @@
 // Joins up alternatives that each have some cases cut out of them.
-import ./alternative { Alternative }
+import ./alternative { Alternative, covers }
 import ./logic
 import ./search { Space }
 import ./simplify
@@ -18,6 +18,13 @@ pub fn Difference.new(
   unwanted: [Alternative],
   known: [Alternative],
 ) -> Difference {
+  claim every case: List<Size> {
+    if space.is_possible(case) and not covers(known, case) {
+      result.holds(case)
+        == (whole.accepts(case) and covers(within, case) and not covers(unwanted, case))
+    }
+  }
+
   overlaps = logic.conjunction(space, [whole], unwanted)
   Difference {
     wanted: logic.conjunction(space, [whole], within),
@@ -27,13 +34,32 @@ pub fn Difference.new(
 
 // The result holds where one of the differences does, or one of the known alternatives.
 pub fn union(space: Space, differences: [Difference], known: [Alternative]) -> List<Alternative> {
+  claim every case: List<Size> {
+    if space.is_possible(case) {
+      covers(result, case) == (covers(known, case) or any_holds(differences, case))
+    }
+  }
+
   // Those with no obstacles go first, since they may cover what the others would have to go around.
   var found = List<Alternative>()
-  for each in differences {
+  for at, each in differences {
+    invariant every case: List<Size> {
+      covers(found, case)
+        == any done in differences[..at] { done.obstacles.size == 0 and done.holds(case) }
+    }
+
     if each.obstacles.is_empty() { found.extend(each.wanted) }
   }
 
-  for each in differences {
+  for at, each in differences {
+    invariant every case: List<Size> {
+      if space.is_possible(case) and not covers(known, case) {
+        covers(found, case) == any i, done in differences {
+          (i < at or done.obstacles.size == 0) and done.holds(case)
+        }
+      }
+    }
+
     if not each.obstacles.is_empty() { found.append(pieces(space, each, found, known)) }
   }
 
@@ -47,9 +73,23 @@ fn pieces(
   found: [Alternative],
   known: [Alternative],
 ) -> List<Alternative> {
+  claim every case: List<Size> {
+    if space.is_possible(case) and not covers(found, case) and not covers(known, case) {
+      covers(result, case) == difference.holds(case)
+    }
+  }
+
   var unknown = Space { cases: space.cases, impossible: copy space.impossible + found + known }
   var clear = List<Alternative>()
-  for wanted in difference.wanted {
+  for at, wanted in difference.wanted {
+    invariant identical(unknown.impossible, space.impossible + found + known)
+    invariant every case: List<Size> {
+      if space.is_possible(case) and not covers(found, case) and not covers(known, case) {
+        covers(clear, case)
+          == (covers(difference.wanted[..at], case) and not covers(difference.obstacles, case))
+      }
+    }
+
     unknown.cases = space.cases.within(wanted)
     obstacles = difference.obstacles.filter(each => unknown.find_gap(each, [], []) is not none)
     clear.append(logic.conjunction(space, [wanted], logic.negation(unknown, obstacles)))
@@ -57,4 +97,12 @@ fn pieces(
 
   // Many pieces often come down to one, and that's far quicker to find before the others join them.
   if difference.wanted.size > 1 { simplify.simplified(space, clear) } else { clear }
+}
+
+pub spec fn Difference.holds(self, case: [Size]) -> Bool {
+  covers(@wanted, case) and not covers(@obstacles, case)
+}
+
+pub spec fn any_holds(differences: [Difference], case: [Size]) -> Bool {
+  any each in differences { each.holds(case) }
 }

@@ -3,9 +3,11 @@
 // It works on joint cases, which have the new attributes and then the old ones, and takes the old
 // attributes out of the alternatives one at a time. That never negates the alternatives, and only
 // combines those that restrict the same old attribute.
+part elimination_lemmas
+
 import bitset { BitSet }
-import ./alternative { Alternative }
-import ./link { Link }
+import ./alternative { Alternative, Restriction, all_permit, covers, uninvolved_is_permitted }
+import ./link { Link, covers_all_linked, is_linked, spliced, are_within }
 import ./logic
 import ./region { Region }
 import ./search { Space }
@@ -21,15 +23,50 @@ pub fn always_covered(
   links: [Link],
   alternatives: [Alternative],
 ) -> List<Alternative> {
+  proved require are_within(links, old_cases)
+  claim every case: List<Size> {
+    every old_case: List<Size> {
+      if space.is_possible(case) and is_linked(links, case, old_case) {
+        covers(result, case) == covers_all_linked(links, alternatives, case)
+      }
+    }
+  }
+
   offset = space.cases.values.size
   joint = Space {
     cases: Region { values: copy space.cases.values + old_cases.values },
     impossible: space.impossible,
   }
 
-  var left = unavoidable(old_cases, links, alternatives).map(each => shifted(each, offset))
+  var left = all_shifted(unavoidable(old_cases, links, alternatives), offset)
   while next_attribute(links, left, offset) is some(attribute) {
+    invariant every case: List<Size> {
+      if space.is_possible(case) {
+        covers_all_joint(links, left, case) == covers_all_linked(links, alternatives, case)
+      }
+    }
+
+    spec before = left
     left = eliminated(joint, left, offset + attribute, links[attribute])
+    prove every case: List<Size> {
+      if space.is_possible(case) {
+        covers_all_joint(links, left, case) == covers_all_joint(links, before, case)
+      }
+    } by {
+      prove every old_case: List<Size> {
+        if is_linked(links, case, old_case) { joint.is_possible(case + old_case) }
+      } by {
+        joint_is_possible(old_cases, space, joint, links, case, old_case)
+      }
+
+      a_step_keeps_the_answer(joint, links, before, left, attribute, case)
+    }
+  }
+
+  prove every case: List<Size> {
+    every old_case: List<Size> {
+      if case.size == offset { covers(left, case + old_case) == covers(left, case) }
+    }
   }
 
   left
@@ -39,16 +76,36 @@ pub fn always_covered(
 // choice of those values avoids every alternative that restricts them, it can drop all of those.
 // A search finds that far sooner than taking the attributes out one at a time would.
 fn unavoidable(old_cases: Region, links: [Link], alternatives: [Alternative]) -> List<Alternative> {
+  proved require are_within(links, old_cases)
+  claim every case: List<Size> {
+    covers_all_linked(links, result, case) == covers_all_linked(links, alternatives, case)
+  }
+
   var free = BitSet.new()
   for attribute, link in links {
+    invariant are_free(links, old_cases, free)
+
     if link.sources.all(each => each.has_all(old_cases.values[attribute])) { free.add(attribute) }
   }
 
   space = Space { cases: old_cases, impossible: [] }
   loop {
+    invariant are_free(links, old_cases, free)
+
     shadows = alternatives.filter(each => each.mentions_any(free)).map(each => shadow(each, free))
-    if space.find_gap(Alternative.anything(), shadows, []) is not none {
-      return alternatives.filter(each => not each.mentions_any(free))
+    if space.find_gap(Alternative.anything(), shadows, []) is some(choice) {
+      kept = alternatives.filter(each => not each.mentions_any(free))
+      prove every each in alternatives {
+        if each.involves(free) { not holds_on(each, free, choice) } else { kept.has(each) }
+      }
+
+      prove every case: List<Size> {
+        if covers_all_linked(links, alternatives, case) { covers_all_linked(links, kept, case) }
+      } by {
+        avoided_ones_can_go(old_cases, links, alternatives, kept, free, choice, case)
+      }
+
+      return kept
     }
 
     for each in last_straw(space, shadows).restrictions { free.remove(each.attribute) }
@@ -57,8 +114,21 @@ fn unavoidable(old_cases: Region, links: [Link], alternatives: [Alternative]) ->
 
 // Keeps only the restrictions on these attributes.
 fn shadow(alternative: Alternative, attributes: BitSet) -> Alternative {
+  claim every a: Size {
+    every v: Size {
+      result.permits(a, v) == (alternative.permits(a, v) or not attributes.has(a))
+    }
+  }
+
   var kept = Alternative.anything()
-  for each in alternative.restrictions {
+  for at, each in alternative.restrictions {
+    invariant every a: Size {
+      every v: Size {
+        kept.permits(a, v)
+          == (all_permit(alternative.restrictions[..at], a, v) or not attributes.has(a))
+      }
+    }
+
     if attributes.has(each.attribute) { kept.narrow(each.attribute, each.values) }
   }
 
@@ -75,23 +145,75 @@ fn last_straw(space: Space, take alternatives: List<Alternative>) -> Alternative
   alternatives[at]
 }
 
+// Renumbers the old attributes as a joint case has them.
+fn all_shifted(alternatives: [Alternative], offset: Size) -> List<Alternative> {
+  claim every case: List<Size> {
+    every old_case: List<Size> {
+      if case.size == offset {
+        covers(result, case + old_case) == covers(alternatives, old_case)
+      }
+    }
+  }
+
+  alternatives.map(each => shifted(each, offset))
+}
+
 fn shifted(alternative: Alternative, offset: Size) -> Alternative {
+  claim every case: List<Size> {
+    every old_case: List<Size> {
+      if case.size == offset {
+        result.accepts(case + old_case) == alternative.accepts(old_case)
+      }
+    }
+  }
+
   var joint = Alternative.anything()
-  for each in alternative.restrictions { joint.narrow(offset + each.attribute, each.values) }
+  for at, each in alternative.restrictions {
+    invariant every a: Size {
+      every v: Size {
+        joint.permits(a, v) == all_permit(alternative.restrictions[..at], a - offset, v)
+      }
+    }
+
+    joint.narrow(offset + each.attribute, each.values)
+  }
+
   joint
 }
 
 // Returns an old attribute that's still restricted. Those that need no alternatives to be combined
 // go first, so that the new schema's rules can cut down the combinations for the others.
 fn next_attribute(links: [Link], alternatives: [Alternative], offset: Size) -> Size? {
-  var counts = List.filled(links.size, 0)
-  for alternative in alternatives {
-    for each in alternative.restrictions {
+  claim if result is some(attribute) {
+    attribute < links.size
+  } else {
+    every alternative in alternatives {
+      every each in alternative.restrictions { each.attribute < offset }
+    }
+  }
+
+  var counts = List.filled(links.size, Size(0))
+  for i, alternative in alternatives {
+    invariant counts.size == links.size
+    invariant every done in alternatives[..i] { are_counted(done.restrictions, counts, offset) }
+
+    for j, each in alternative.restrictions {
+      invariant counts.size == links.size
+      invariant every done in alternatives[..i] { are_counted(done.restrictions, counts, offset) }
+      invariant are_counted(alternative.restrictions[..j], counts, offset)
+
       if each.attribute >= offset { counts[each.attribute - offset] += 1 }
     }
   }
 
-  restricted = List.filled_by(links.size, a => Size(a)).filter(a => counts[a] > 0)
+  var restricted = List<Size>()
+  for a, count in counts {
+    invariant every each in restricted { each < a }
+    invariant restricted.size > 0 or every b in 0..a { counts[b] == 0 }
+
+    if count > 0 { restricted.push(a) }
+  }
+
   restricted.min_by(a => if links[a].is_ambiguous() { counts[a] } else { 0 })
 }
 
@@ -102,29 +224,94 @@ fn eliminated(
   attribute: Size,
   link: Link,
 ) -> List<Alternative> {
+  claim every case: List<Size> {
+    if joint.is_possible(case)
+        and attribute < case.size
+        and link.comes_from(case, case[attribute]) {
+      covers(result, case) == covers_each_source(link, old alternatives, attribute, case)
+    }
+  }
+
   var found = List<Alternative>(), parts = List<Part>()
-  for alternative in take alternatives {
+  for at, alternative in take alternatives {
+    invariant every case: List<Size> {
+      every s: Size {
+        if attribute < case.size {
+          covers((old alternatives)[..at], case.with_item_at(attribute, s))
+            == (covers(found, case) or has_source(parts, s, case))
+        }
+      }
+    }
+
     if alternative.values_of(attribute) is some(values) {
-      part = Part { values, rest: alternative.without(attribute) }
-      if link.restricted(part.rest, link.only_from(values)) is some(whole) { found.push(whole) }
-      parts.push(part)
+      parts.push(Part { values, rest: alternative.without(attribute) })
     } else {
       found.push(alternative)
     }
   }
 
+  add_covered(edit found, joint, link, parts)
+  found
+}
+
+// Adds the cases where the parts that hold have all of the new value's sources between them.
+fn add_covered(edit found: List<Alternative>, joint: Space, link: Link, parts: [Part]) {
+  claim every case: List<Size> {
+    every s: Size {
+      if joint.is_possible(case) and link.comes_from(case, s) {
+        covers(found, case) == (covers(old found, case) or has_own_sources(parts, link, case))
+      }
+    }
+  }
+
+  for at, part in parts {
+    invariant every case: List<Size> {
+      if link.fits(case) {
+        covers(found, case) == (covers(old found, case) or one_has_all(parts[..at], link, case))
+      }
+    }
+
+    if link.restricted(part.rest, link.only_from(part.values)) is some(whole) { found.push(whole) }
+  }
+
   var ambiguous = copy link.ambiguous
   while ambiguous.first_from(0) is some(value) {
+    invariant every case: List<Size> {
+      if joint.is_possible(case) and link.fits(case) {
+        if covers(found, case) {
+          covers(old found, case) or has_own_sources(parts, link, case)
+        } else {
+          not covers(old found, case)
+            and not one_has_all(parts, link, case)
+            and (ambiguous.has(link.value_of(case))
+              or not link.ambiguous.has(link.value_of(case))
+              or not has_own_sources(parts, link, case))
+        }
+      }
+    }
+
     siblings = link.siblings(value)
     ambiguous.remove_all(siblings)
     sources = link.sources[value]
-    partial =
-      parts.filter(each => each.values.has_any(sources) and not each.values.has_all(sources))
+    partial = partly_having(parts, sources)
     start = worth_searching(joint, found, link, siblings, sources, partial) else continue
     add_combined(edit found, joint, start, sources, partial)
   }
+}
 
-  found
+// Returns the parts that have some of the sources, but not all.
+fn partly_having(parts: [Part], sources: BitSet) -> List<Part> {
+  claim every case: List<Size> {
+    if has_sources(result, sources, case) { has_sources(parts, sources, case) }
+  }
+
+  claim every case: List<Size> {
+    if has_sources(parts, sources, case) {
+      has_sources(result, sources, case) or any part in parts { part.has_all(sources, case) }
+    }
+  }
+
+  parts.filter(each => each.values.has_any(sources) and not each.values.has_all(sources))
 }
 
 // Returns the cases that have these new values, less the first few values for which the new schema
@@ -138,19 +325,59 @@ fn worth_searching(
   sources: BitSet,
   parts: [Part],
 ) -> Alternative? {
+  claim every case: List<Size> {
+    if joint.is_possible(case) and link.fits(case) {
+      if result is some(start) and start.accepts(case) {
+        (old values).has(link.value_of(case))
+      } else {
+        covers(found, case)
+          or not (old values).has(link.value_of(case))
+          or not has_sources(parts, sources, case)
+      }
+    }
+  }
+
   loop {
+    invariant every v: Size { (old values).has(v) or not values.has(v) }
+    invariant every each: List<Size> {
+      if joint.is_possible(each) and link.fits(each) and (old values).has(link.value_of(each)) {
+        values.has(link.value_of(each))
+          or covers(found, each)
+          or not has_sources(parts, sources, each)
+      }
+    }
+
     start = try link.restricted(Alternative.anything(), values)
     case = try joint.find_gap(start, found, [])
     value = link.value_in(case)
     here = try link.restricted(Alternative.anything(), BitSet.of([value]))
     (_, missing) = combined_at(case, start, sources, parts)
-    is_hopeless = missing.list().any(source => {
-      logic.only_in(joint, logic.conjunction(joint, [here], having(parts, source)), found) is none
-    })
-
-    if not is_hopeless { return start }
+    if not lacks_one(joint, found, here, missing, parts) { return start }
     values.remove(value)
   }
+}
+
+// Whether one of the sources is only in parts that add nothing to what's been found in this area.
+fn lacks_one(
+  joint: Space,
+  found: [Alternative],
+  area: Alternative,
+  sources: BitSet,
+  parts: [Part],
+) -> Bool {
+  claim every case: List<Size> {
+    if result and joint.is_possible(case) and area.accepts(case) {
+      covers(found, case) or not has_sources(parts, sources, case)
+    }
+  }
+
+  areas = [area]
+  for source in sources.list() {
+    needed = logic.conjunction(joint, areas, having(parts, source))
+    if logic.only_in(joint, needed, found) is none { return true }
+  }
+
+  false
 }
 
 // Adds the cases in `start` where the parts that hold have all the sources between them.
@@ -164,9 +391,28 @@ fn add_combined(
   sources: BitSet,
   parts: [Part],
 ) {
+  claim every case: List<Size> {
+    if joint.is_possible(case) {
+      covers(found, case)
+        == (covers(old found, case) or start.accepts(case) and has_sources(parts, sources, case))
+    }
+  }
+
   rarest_first = sources.list().sorted_by(source => parts.count(each => each.values.has(source)))
   var unsearched: List<Alternative> = [start], lacking = List<Alternative>()
   while unsearched.pop() is some(area) {
+    invariant every each: List<Size> {
+      if joint.is_possible(each) {
+        if covers(old found, each) {
+          covers(found, each)
+        } else if start.accepts(each) and has_sources(parts, sources, each) {
+          not covers(lacking, each) and (covers(found, each) or covers(unsearched, each))
+        } else {
+          not covers(found, each)
+        }
+      }
+    }
+
     case = joint.find_gap(area, found, lacking) else continue
     (piece, missing) = combined_at(case, start, sources, parts)
     if rarest_first.first_where(each => missing.has(each)) is some(source) {
@@ -187,8 +433,32 @@ fn combined_at(
   sources: BitSet,
   parts: [Part],
 ) -> (Alternative, BitSet) {
+  claim every s: Size {
+    if result.1.has(s) { sources.has(s) and not has_source(parts, s, case) }
+  }
+
+  claim every each: List<Size> {
+    if result.0.accepts(each) {
+      start.accepts(each) and every s: Size {
+        if sources.has(s) { result.1.has(s) or has_source(parts, s, each) }
+      }
+    }
+  }
+
   var piece = start, missing = sources
-  for part in parts {
+  for at, part in parts {
+    invariant every s: Size {
+      if missing.has(s) { sources.has(s) and not has_source(parts[..at], s, case) }
+    }
+
+    invariant every each: List<Size> {
+      if piece.accepts(each) {
+        start.accepts(each) and every s: Size {
+          if sources.has(s) { missing.has(s) or has_source(parts, s, each) }
+        }
+      }
+    }
+
     if not (part.values.has_any(missing) and part.rest.holds(case)) { continue }
     missing.remove_all(part.values)
     piece.intersect(part.rest)
@@ -198,5 +468,7 @@ fn combined_at(
 }
 
 fn having(parts: [Part], source: Size) -> List<Alternative> {
+  claim every case: List<Size> { covers(result, case) == has_source(parts, source, case) }
+
   parts.filter_map(each => if each.values.has(source) { each.rest } else { none })
 }

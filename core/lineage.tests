@@ -7,7 +7,7 @@ test "each answer about origins is what listing them gives" (seed: Int) {
     before = random_world(edit rng)
     after = random_world(edit rng)
     links = random_links(edit rng, before.value_counts, after.value_counts)
-    lineage = Lineage { before: Frozen.of(before.space), after: Frozen.of(after.space), links }
+    lineage = Lineage.new(Frozen.of(before.space), Frozen.of(after.space), links)
     alternatives = random_alternatives(edit rng, before.value_counts, 8)
     within = random_alternatives(edit rng, after.value_counts, 4)
     known = random_alternatives(edit rng, after.value_counts, 2)
