@@ -16,6 +16,7 @@ import ./core/search { Space }
 import ./core/simplify
 import ./linking
 import ./names { Names }
+import ./origins
 import ./problem
 import ./text/grammar { Facts }
 import ./text/reading

@@ -124,8 +124,13 @@ pub fn Names.numbered_values(self, attribute: Size, values: [Text]) -> BitSet {
     every v, value in @attributes[attribute].values { result.has(v) == values.has(value) }
   }
 
+  claim if succeeds {
+    every v: Size { v < @attributes[attribute].values.size or not result.has(v) }
+  }
+
   var numbers = BitSet.new()
   for at, value in values {
+    invariant every v: Size { v < @attributes[attribute].values.size or not numbers.has(v) }
     invariant every v, each in @attributes[attribute].values {
       numbers.has(v) == values[..at].has(each)
     }

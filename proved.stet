@@ -3,7 +3,7 @@
 // says that no other call fails.
 //
 // This file has no "pub module" line, so the package's users can't import it.
-import ./conditions { Case, Condition, Schema }
+import ./conditions { Case, Changes, Condition, Move, Schema, unchanged_is_its_own_origin }
 
 // Someone who tries the case that a comparison supplied sees the difference for themselves.
 pub fn a_supplied_case_shows_the_difference(first: Condition, second: Condition) -> Bool {
@@ -77,4 +77,42 @@ pub fn a_saved_filter_always_loads(condition: Condition) -> Bool {
   claim succeeds and result
 
   condition.schema.parse("{condition}").compare(condition).is_same()
+}
+
+// Keeping the narrow form never selects anyone whom the wide form would leave out.
+pub fn narrow_is_inside_wide(move: Move, condition: Condition, case: Case) -> Bool {
+  claim succeeds and result
+
+  moved = move.apply(condition) catch _ { return true }
+  answer = moved.narrow.matches(case) catch _ { return true }
+  moved.wide.matches(case) or not answer
+}
+
+// A move takes no side. If a filter and its opposite are both moved, a case is left out of one's
+// narrow form just when it's in the other's wide form.
+pub fn a_move_takes_no_side(move: Move, condition: Condition, case: Case) -> Bool {
+  claim succeeds and result
+
+  moved = move.apply(condition) catch _ { return true }
+  answer = moved.narrow.matches(case) catch _ { return true }
+  move.apply(condition.not()).wide.matches(case) != answer
+}
+
+// A move that only changes the rules asks about nobody who's possible both before and after it.
+pub fn new_rules_change_no_answer(
+  condition: Condition,
+  schema: Schema,
+  loosened: List<Text>,
+  case: Case,
+) -> Bool {
+  claim succeeds and result
+
+  if schema.attributes() != condition.schema.attributes() { return true }
+  changes = Changes { loosened }
+  move = Move.new(condition.schema, schema, changes) catch _ { return true }
+  answer = condition.matches(case) catch _ { return true }
+  _ = schema.always().matches(case) catch _ { return true }
+  proof unchanged_is_its_own_origin(condition.schema, schema, changes)
+  moved = move.apply(condition)
+  moved.narrow.matches(case) == answer and moved.wide.matches(case) == answer
 }

@@ -96,7 +96,11 @@ fn unavoidable(old_cases: Region, links: [Link], alternatives: [Alternative]) ->
     if space.find_gap(Alternative.anything(), shadows, []) is some(choice) {
       kept = alternatives.filter(each => not each.mentions_any(free))
       prove every each in alternatives {
-        if each.involves(free) { not holds_on(each, free, choice) } else { kept.has(each) }
+        if each.involves(free) {
+          not holds_on(each, free, choice)
+        } else {
+          any same in kept { identical(same, each) }
+        }
       }
 
       prove every case: List<Size> {

@@ -154,7 +154,11 @@ proof fn avoided_ones_can_go(
 ) {
   require are_free(links, old_cases, free), old_cases.has(choice)
   require every each in alternatives {
-    if each.involves(free) { not holds_on(each, free, choice) } else { kept.has(each) }
+    if each.involves(free) {
+      not holds_on(each, free, choice)
+    } else {
+      any same in kept { identical(same, each) }
+    }
   }
 
   require covers_all_linked(links, alternatives, case)
@@ -166,11 +170,13 @@ proof fn avoided_ones_can_go(
     other = spliced(free, choice, old_case)
     prove is_linked(links, case, other)
     prove every each in alternatives {
-      if each.accepts(other) { covers(kept, old_case) }
+      if each.accepts(other) { not each.involves(free) and each.accepts(old_case) }
     } by {
       prove holds_on(each, free, choice)
       uninvolved_is_permitted(each, free)
-      prove each.accepts(old_case)
+      prove every a in 0..old_case.size { each.permits(a, old_case[a]) } by {
+        prove each.permits(a, other[a])
+      }
     }
   }
 }
