@@ -56,7 +56,6 @@ pub fn loosened_numbers(changes: Changes, before: Names) -> BitSet {
 
   var numbers = BitSet.new()
   for at, name in changes.loosened {
-    invariant every each in changes.loosened[..at] { has_name(before.attributes, each) }
     invariant every a, attribute in before.attributes {
       numbers.has(a) == changes.loosened[..at].has(attribute.name)
     }
@@ -180,8 +179,6 @@ fn link_of(changes: Changes, before: Names, after: Names, from: Size) -> Link {
     }
 
     if listed.attribute != now.name { continue }
-    prove is_valid_list(changes, listed, before.attributes, after.attributes)
-    prove every source in listed.from { was.values.has(source) }
     sources[after.value_number(to, listed.value)] = before.numbered_values(from, listed.from)
   }
 

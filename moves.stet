@@ -134,17 +134,10 @@ internal proof fn unchanged_is_its_own_origin(from: Schema, to: Schema, changes:
     }
   }
 
-  attributes = to.names.attributes
   prove every case: List<Size> {
     every origin: List<Size> {
       if from.is_possible(case) and to.is_possible(case) {
         could_be(from, to, changes, [], case, origin) == (origin == case)
-      }
-    }
-  } by {
-    prove every a, each in from.names.attributes {
-      every v, value in each.values {
-        origins.is_from(changes, each, value, attributes, case) == (v == case[a])
       }
     }
   }
@@ -175,11 +168,6 @@ proof fn links_follow_names(
         and migration.strict.links[a].fits(case)
         and migration.strict.links[a].comes_from(case, origin[a])
           == origins.is_from(changes, was, was.values[origin[a]], to.names.attributes, case)
-    }
-
-    prove every a, was in from.names.attributes {
-      migration.loose.links[a].comes_from(case, origin[a])
-        == (changes.loosened.has(was.name) or migration.strict.links[a].comes_from(case, origin[a]))
     }
   }
 }

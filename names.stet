@@ -130,7 +130,6 @@ pub fn Names.numbered_values(self, attribute: Size, values: [Text]) -> BitSet {
 
   var numbers = BitSet.new()
   for at, value in values {
-    invariant every v: Size { v < @attributes[attribute].values.size or not numbers.has(v) }
     invariant every v, each in @attributes[attribute].values {
       numbers.has(v) == values[..at].has(each)
     }

@@ -177,10 +177,3 @@ pub spec fn are_free_of(alternatives: [Alternative], attribute: Int) -> Bool {
 pub spec fn covers(alternatives: [Alternative], case: [Size]) -> Bool {
   any each in alternatives { each.accepts(case) }
 }
-
-pub proof fn uninvolved_is_permitted(alternative: Alternative, attributes: BitSet) {
-  require not alternative.involves(attributes)
-  claim every a: Size {
-    every v: Size { alternative.permits(a, v) or not attributes.has(a) }
-  }
-}

@@ -42,12 +42,7 @@ pub fn union(space: Space, differences: [Difference], known: [Alternative]) -> L
 
   // Those with no obstacles go first, since they may cover what the others would have to go around.
   var found = List<Alternative>()
-  for at, each in differences {
-    invariant every case: List<Size> {
-      covers(found, case)
-        == any done in differences[..at] { done.obstacles.size == 0 and done.holds(case) }
-    }
-
+  for each in differences {
     if each.obstacles.is_empty() { found.extend(each.wanted) }
   }
 
@@ -82,7 +77,6 @@ fn pieces(
   var unknown = Space { cases: space.cases, impossible: copy space.impossible + found + known }
   var clear = List<Alternative>()
   for at, wanted in difference.wanted {
-    invariant identical(unknown.impossible, space.impossible + found + known)
     invariant every case: List<Size> {
       if space.is_possible(case) and not covers(found, case) and not covers(known, case) {
         covers(clear, case)

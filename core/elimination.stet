@@ -6,7 +6,7 @@
 part elimination_lemmas
 
 import bitset { BitSet }
-import ./alternative { Alternative, Restriction, all_permit, covers, uninvolved_is_permitted }
+import ./alternative { Alternative, Restriction, all_permit, covers }
 import ./link { Link, covers_all_linked, is_linked, spliced, are_within }
 import ./logic
 import ./region { Region }
@@ -53,12 +53,6 @@ pub fn always_covered(
         covers_all_joint(links, left, case) == covers_all_joint(links, before, case)
       }
     } by {
-      prove every old_case: List<Size> {
-        if is_linked(links, case, old_case) { joint.is_possible(case + old_case) }
-      } by {
-        joint_is_possible(old_cases, space, joint, links, case, old_case)
-      }
-
       a_step_keeps_the_answer(joint, links, before, left, attribute, case)
     }
   }
@@ -90,8 +84,6 @@ fn unavoidable(old_cases: Region, links: [Link], alternatives: [Alternative]) ->
 
   space = Space { cases: old_cases, impossible: [] }
   loop {
-    invariant are_free(links, old_cases, free)
-
     shadows = alternatives.filter(each => each.mentions_any(free)).map(each => shadow(each, free))
     if space.find_gap(Alternative.anything(), shadows, []) is some(choice) {
       kept = alternatives.filter(each => not each.mentions_any(free))
@@ -198,21 +190,15 @@ fn next_attribute(links: [Link], alternatives: [Alternative], offset: Size) -> S
 
   var counts = List.filled(links.size, Size(0))
   for i, alternative in alternatives {
-    invariant counts.size == links.size
     invariant every done in alternatives[..i] { are_counted(done.restrictions, counts, offset) }
 
-    for j, each in alternative.restrictions {
-      invariant counts.size == links.size
-      invariant every done in alternatives[..i] { are_counted(done.restrictions, counts, offset) }
-      invariant are_counted(alternative.restrictions[..j], counts, offset)
-
+    for each in alternative.restrictions {
       if each.attribute >= offset { counts[each.attribute - offset] += 1 }
     }
   }
 
   var restricted = List<Size>()
   for a, count in counts {
-    invariant every each in restricted { each < a }
     invariant restricted.size > 0 or every b in 0..a { counts[b] == 0 }
 
     if count > 0 { restricted.push(a) }
@@ -450,11 +436,7 @@ fn combined_at(
   }
 
   var piece = start, missing = sources
-  for at, part in parts {
-    invariant every s: Size {
-      if missing.has(s) { sources.has(s) and not has_source(parts[..at], s, case) }
-    }
-
+  for part in parts {
     invariant every each: List<Size> {
       if piece.accepts(each) {
         start.accepts(each) and every s: Size {

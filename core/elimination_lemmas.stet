@@ -65,24 +65,6 @@ spec fn holds_on(alternative: Alternative, attributes: BitSet, case: [Size]) -> 
   every a in 0..case.size { alternative.permits(a, case[a]) or not attributes.has(a) }
 }
 
-proof fn joint_is_possible(
-  old_cases: Region,
-  space: Space,
-  joint: Space,
-  links: [Link],
-  case: [Size],
-  old_case: [Size],
-) {
-  require are_within(links, old_cases), space.is_possible(case), is_linked(links, case, old_case)
-  require identical(joint.cases.values, space.cases.values + old_cases.values)
-  require identical(joint.impossible, space.impossible)
-  claim joint.is_possible(case + old_case)
-
-  prove old_cases.has(old_case)
-  prove joint.cases.has(case + old_case)
-  prove every each in space.impossible { each.accepts(case) or not each.accepts(case + old_case) }
-}
-
 proof fn a_step_keeps_the_answer(
   joint: Space,
   links: [Link],
@@ -109,22 +91,6 @@ proof fn a_step_keeps_the_answer(
 
   link = links[attribute]
   at = case.size + attribute
-  prove every old_case: List<Size> {
-    if is_linked(links, case, old_case) {
-      covers(after, case + old_case) == covers_each_source(link, before, at, case + old_case)
-    }
-  } by {
-    prove link.comes_from(case + old_case, (case + old_case)[at])
-  }
-
-  prove every old_case: List<Size> {
-    if is_linked(links, case, old_case) and covers_all_joint(links, after, case) {
-      covers(before, case + old_case)
-    }
-  } by {
-    prove link.comes_from(case + old_case, old_case[attribute])
-    prove (case + old_case).with_item_at(at, old_case[attribute]) == case + old_case
-  }
 
   prove every old_case: List<Size> {
     if is_linked(links, case, old_case) and covers_all_joint(links, before, case) {
@@ -138,7 +104,6 @@ proof fn a_step_keeps_the_answer(
     } by {
       other = old_case.with_item_at(attribute, s)
       prove is_linked(links, case, other)
-      prove (case + old_case).with_item_at(at, s) == case + other
     }
   }
 }
@@ -173,10 +138,6 @@ proof fn avoided_ones_can_go(
       if each.accepts(other) { not each.involves(free) and each.accepts(old_case) }
     } by {
       prove holds_on(each, free, choice)
-      uninvolved_is_permitted(each, free)
-      prove every a in 0..old_case.size { each.permits(a, old_case[a]) } by {
-        prove each.permits(a, other[a])
-      }
     }
   }
 }

@@ -3,7 +3,7 @@
 part lineage_lemmas
 
 import bitset { BitSet }
-import ./alternative { Alternative, Restriction, covers, uninvolved_is_permitted }
+import ./alternative { Alternative, Restriction, covers }
 import ./difference { Difference, union }
 import ./elimination
 import ./link { Link, are_within, covers_all_linked, is_linked, spliced }
@@ -140,10 +140,6 @@ fn Lineage.reach(self, alternative: Alternative) -> Alternative? {
 
   var reach = Alternative.anything()
   for each in alternative.restrictions {
-    invariant every case: List<Size> {
-      if @reaches(alternative, case) { reach.accepts(case) }
-    }
-
     link = @links[each.attribute]
     reach = try link.restricted(reach, link.partly_from(each.values))
   }
@@ -189,9 +185,6 @@ fn Lineage.where_never_holds(self, alternative: Alternative) -> List<Alternative
       if is_linked(@links, case, old_case) and not covers(failing, old_case) {
         @reaches(alternative, case)
       }
-    } by {
-      prove @before.cases.has(old_case)
-      prove @has_origin_like([alternative], case, old_case)
     }
   }
 
@@ -268,12 +261,7 @@ fn Lineage.add_ambiguous(self, edit attributes: BitSet, alternative: Alternative
   }
 
   var has_grown = false
-  for at, each in alternative.restrictions {
-    invariant is_decided_by(@links, attributes, alternative.restrictions[..at])
-    invariant every a: Size {
-      if (old attributes).has(a) { attributes.has(a) } else { has_grown or not attributes.has(a) }
-    }
-
+  for each in alternative.restrictions {
     if @links[each.attribute].is_ambiguous() and attributes.add(each.attribute) { has_grown = true }
   }
 

@@ -56,7 +56,6 @@ pub proof fn splicing_gives_an_origin(
   claim covers(alternatives, spliced(tied, old_case, origin)) == covers(alternatives, old_case)
 
   both = spliced(tied, old_case, origin)
-  prove is_linked(lineage.links, case, both)
   prove lineage.before.cases.has(both)
   prove every each in alternatives { each.accepts(both) == each.accepts(old_case) } by {
     decided_alike(lineage.links, tied, each, case, both, old_case)
@@ -65,9 +64,6 @@ pub proof fn splicing_gives_an_origin(
   prove every rule in lineage.before.impossible { not rule.accepts(both) } by {
     if rule.involves(tied) {
       decided_alike(lineage.links, tied, rule, case, both, old_case)
-    } else {
-      uninvolved_is_permitted(rule, tied)
-      prove not rule.accepts(origin)
     }
   }
 }
@@ -84,12 +80,4 @@ proof fn decided_alike(
   require is_linked(links, case, first), is_linked(links, case, second)
   require every a in 0..links.size { first[a] == second[a] or not tied.has(a) }
   claim alternative.accepts(first) == alternative.accepts(second)
-
-  prove every each in alternative.restrictions {
-    each.attribute >= links.size or first[each.attribute] == second[each.attribute]
-  }
-
-  prove every a in 0..links.size {
-    alternative.permits(a, first[a]) == alternative.permits(a, second[a])
-  }
 }

@@ -156,6 +156,5 @@ proof fn loosening_changes_nothing(
   } by {
     splicing_gives_an_origin(loose, alternatives, tied, case, other, origin)
     prove is_linked(strict.links, case, spliced(tied, other, origin))
-    prove strict.is_origin(case, spliced(tied, other, origin))
   }
 }
