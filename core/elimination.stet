@@ -11,6 +11,7 @@ import ./link { Link, covers_all_linked, is_linked, spliced, are_within }
 import ./logic
 import ./region { Region }
 import ./search { Space }
+import ./simplify
 
 // An alternative that restricts the old attribute to these values, and its other restrictions.
 data Part { values: BitSet, rest: Alternative }
@@ -254,6 +255,7 @@ fn add_covered(edit found: List<Alternative>, joint: Space, link: Link, parts: [
     }
   }
 
+  first_added = found.size
   for at, part in parts {
     invariant every case: List<Size> {
       if link.fits(case) {
@@ -264,6 +266,7 @@ fn add_covered(edit found: List<Alternative>, joint: Space, link: Link, parts: [
     if link.restricted(part.rest, link.only_from(part.values)) is some(whole) { found.push(whole) }
   }
 
+  first_combined = found.size
   var ambiguous = copy link.ambiguous
   while ambiguous.first_from(0) is some(value) {
     invariant every case: List<Size> {
@@ -287,6 +290,18 @@ fn add_covered(edit found: List<Alternative>, joint: Space, link: Link, parts: [
     start = worth_searching(joint, found, link, siblings, sources, partial) else continue
     add_combined(edit found, joint, start, sources, partial)
   }
+
+  // A combination often just adds a value to an alternative. Left apart, the two would double again
+  // for each of its other attributes.
+  if found.size > first_combined { shorten_from(edit found, joint, first_added) }
+}
+
+fn shorten_from(edit alternatives: List<Alternative>, joint: Space, at: Size) {
+  require at <= alternatives.size
+  claim simplify.mean_the_same(joint, alternatives, old alternatives)
+
+  rest = alternatives.split_off(at)
+  alternatives.append(simplify.simplified(joint, rest))
 }
 
 // Returns the parts that have some of the sources, but not all.

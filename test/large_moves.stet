@@ -8,6 +8,7 @@ data WrongMove { text: Text, why: Text }
 
 fn main() {
   a_filter_with_a_long_opposite()
+  many_attributes_gain_a_value()
   cities_in_countries()
   cities_are_loosened()
   lifted_rules_with_no_bearing()
@@ -105,6 +106,24 @@ fn a_web_of_rules_goes() {
     "a0 is yes and b0 is yes",
     "a0 is yes or b0 is yes",
   )
+}
+
+// A trip has fifty stops, and each can now be in Spain.
+fn many_attributes_gain_a_value() {
+  continents =
+    numbered(50, "continentN").map(name => Attribute { name, values: ["europe", "america"] })
+  rules = numbered(50, "countryN in (us, ca) and continentN is europe")
+    + numbered(50, "countryN not in (us, ca) and continentN is america")
+
+  from = ruled(stops(["de", "fr", "us", "ca"]) + continents, rules)
+  to = ruled(stops(["de", "fr", "us", "ca", "es"]) + continents, rules)
+  europe = numbered(50, "continentN is europe").join(" and ")
+  filter = numbered(50, "countryN in (de, fr)").join(" and ")
+  described(from, to, Changes {}, 2s).check(filter, europe, europe)
+}
+
+fn stops(values: List<Text>) -> List<Attribute> {
+  numbered(50, "countryN").map(name => Attribute { name, values })
 }
 
 // Each of the ways to declare that a country has ten cities. Any city after those is in k0.
