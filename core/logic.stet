@@ -304,6 +304,7 @@ pub fn clearing(space: Space, case: [Size], obstacles: [Alternative]) -> Alterna
   var region = Region { values: case.map(value => BitSet.of([value])) }
 
   // Whole attributes are freed first, since adding a value to one can stop another being freed.
+  mentioned = attributes_of(obstacles)
   var is_restricted = List<Bool>()
   for attribute in 0..case.size {
     invariant region.has(case) and misses_all(region, obstacles)
@@ -313,7 +314,7 @@ pub fn clearing(space: Space, case: [Size], obstacles: [Alternative]) -> Alterna
     }
 
     narrow = replace(edit region.values[attribute], space.cases.values[attribute])
-    is_blocked = obstacles.any(obstacle => region.meets(obstacle))
+    is_blocked = mentioned.has(attribute) and obstacles.any(obstacle => region.meets(obstacle))
     if is_blocked { region.values[attribute] = narrow }
     is_restricted.push(is_blocked)
   }
@@ -341,6 +342,19 @@ pub fn clearing(space: Space, case: [Size], obstacles: [Alternative]) -> Alterna
   }
 
   clear
+}
+
+fn attributes_of(alternatives: [Alternative]) -> BitSet {
+  claim every alternative in alternatives {
+    every each in alternative.restrictions { result.has(each.attribute) }
+  }
+
+  var attributes = BitSet.new()
+  for alternative in alternatives {
+    for each in alternative.restrictions { attributes.add(each.attribute) }
+  }
+
+  attributes
 }
 
 // Gives the attribute all of these values that keep the region away from the obstacles.
