@@ -53,6 +53,8 @@ A case is a `Map<Text, Text>` from each attribute's name to its value.
 | `a.matches(case)` | The answer for one case. It fails for an impossible case |
 | `a.example()` | A possible case that matches, if there is one |
 | `a.alternatives()`, `"{a}"` | The simplified alternatives, as data or as text |
+| `Move.new(from, to, changes)` | A move from an old schema to a new one. `changes` may be left out |
+| `move.apply(a)` | `narrow` and `wide`, two conditions of the new schema |
 
 Removing an attribute asks whether some possible value of it would have matched, and not whether
 every value would.
@@ -73,6 +75,79 @@ Inside quotes, write `\"`, `\\` or a code such as `\u{a}`.
 To save a condition, save its text. It only keeps its meaning for the cases that were possible when
 it was written: `size is not small` will take in a size that you add later, and a restriction that
 was dropped because of an impossible combination doesn't come back if you allow that combination.
+So when a schema changes, move its saved texts.
+
+## Moving to a changed schema
+Describe the move once. Then read each saved text **with the old schema**, apply the move, and save
+the text of the result. So keep the old schema until every text has been moved.
+
+```stet
+import local/conditions { Attribute, Changes, Move, Rename, Schema, Sources }
+
+fn main() {
+  before = Schema.new([
+    Attribute { name: "plan", values: ["free", "pro", "team"] },
+    Attribute { name: "region", values: ["north", "south"] },
+  ])
+
+  after = Schema.new([
+    Attribute { name: "plan", values: ["free", "pro", "team", "trial"] },
+    Attribute { name: "zone", values: ["north", "southeast", "southwest"] },
+  ])
+
+  move = Move.new(before, after, Changes {
+    renamed: [Rename { from: "region", to: "zone" }],
+    sources: [
+      Sources { attribute: "zone", value: "southeast", from: ["south"] },
+      Sources { attribute: "zone", value: "southwest", from: ["south"] },
+    ],
+  })
+
+  for saved in ["region is south", "plan is not free"] {
+    moved = move.apply(before.parse(saved))
+    if moved.wide.compare(moved.narrow).only_first is some(case) {
+      // ask about trial: plan in (pro, team), or plan is not free
+      Console.print("ask about {case["plan"]}: {moved.narrow}, or {moved.wide}")
+    } else {
+      Console.print("save: {moved.narrow}")  // save: zone is not north
+    }
+  }
+}
+```
+
+Attributes and values are matched by name, in any order. An old attribute with no match is retired,
+and a new one with none is added. `Changes` has three lists, each of which may be left out:
+- `renamed` has attributes' old and new names. Neither end is then matched by its name, so two can
+  swap.
+- `sources` has the old values that a new value comes from, which covers renaming, splitting and
+  merging. It goes by the new names for the attribute and the value, and `from` may be empty. A
+  value that isn't listed comes from the old one with its name, or if there's none, from them all.
+- `loosened` has the old names of the attributes whose rules you lifted.
+
+A possible new case's *origins* are the possible old cases that it could have been. In an origin,
+each matched attribute has a source of the new case's value, and a retired one has any value. Added
+attributes don't count. Only for a case that this leaves with no origin, all the loosened attributes
+may have any value too. It may still have none.
+
+| The old condition matched | `narrow` | `wide` |
+|-|-|-|
+| All of the case's origins | matches | matches |
+| None of them | doesn't | doesn't |
+| Only some, or the case has no origin | doesn't | matches |
+
+If the two are the same, the filter needs no attention. Otherwise `compare` supplies a case to ask
+its author about, and you keep either one.
+
+**Only a condition's meaning counts,** never its wording, or how a schema's rules were declared. If
+the rules tie countries to continents, a filter that listed every European country means the same as
+`continent is europe`. So it takes in a new European country, in both forms, and nobody is asked. If
+you want to be asked, give the new country an empty list of sources, which makes it doubtful for
+every filter unless its attribute is loosened.
+
+`Move.new` fails if the changes name an attribute or a value that the schema in question lacks, if
+two renames share an old or a new name, or if they list one value's sources twice or list any for a
+value of an added attribute. Repeating a source or a loosened attribute is harmless. `apply` only
+fails if the condition's schema isn't the same as the old one.
 
 ## Size and speed
 Nothing is limited, and nothing visits every case, so a thousand attributes or ten thousand values
@@ -95,8 +170,29 @@ even if their meaning is short, because a part of them is worked out by itself:
 - A negated group that's slow both ways: `not (CHECKS and a and b and ((a and b) or (c and d) or …))`.
   It's quick if the parts that cut each other down have parentheses of their own.
 
-Comparing, simplifying and removing are also as hard as SAT at worst. So if strangers write the
-conditions, give the calls a CPU limit with `tasks.isolated`.
+A move doesn't visit every case or work out a filter's opposite. One with 50 alternatives over 200
+attributes takes a few milliseconds. Adding one to 2,000 cities that rules tie to 200 countries
+takes from 10 ms to 2 s to describe, by how the rules were declared, and about as long for each
+filter that restricts the city. Retiring the level between 10,000 streets and 100 countries takes 5
+s.
+
+Describing a move finds the cases that have no origin. Applying it then only works through the rules
+that are tied to the filter by attributes that are retired or loosened, or that have a value with
+several sources. These moves are still slow, mostly because narrow or wide has to be long:
+- Many separate rules are lifted, and their attributes aren't loosened. Narrow has to avoid them
+  all, so n rules on two attributes each give it 2^n alternatives, and eleven take seconds. If they
+  are loosened, that only happens to a filter that one of those attributes bears on. But there every
+  lifted rule counts, since breaking any of them frees all the loosened attributes.
+- An attribute is retired or loosened, or a value has several sources, and each of those old values
+  has many rules or alternatives of its own. With ten for each of six values there are 10^6
+  combinations. If rules alone do that, even describing the move is slow, whatever the filters are.
+  It's quick if one of the values has none, or if the new schema keeps one's rules for the new
+  value.
+- Many such attributes are tied to each other, by the filter or by rules. They're worked through one
+  at a time, so that can be slow even where the answer is short.
+
+Comparing, simplifying, removing and moving are also as hard as SAT at worst. So if strangers write
+the conditions, give the calls a CPU limit with `tasks.isolated`.
 
 ## What's proved
 These hold for every schema and condition, on each call that returns.
@@ -119,11 +215,19 @@ These hold for every schema and condition, on each call that returns.
   whatever its names are.
 - So a saved text always loads, and `compare` calls the result the same. In another schema with the
   same attributes, it gives the same answer for each case that's possible in both.
+- `Move.new` refuses just the descriptions that are listed above, and `apply` just a condition whose
+  schema differs. For every possible new case, narrow and wide give the answers in the table.
+  They're conditions of the new schema, so all of this list holds for them too.
+- So narrow never matches a case that wide doesn't, and a case is outside a filter's narrow form
+  just when it's in the wide form of the filter's opposite. A move that only changes the rules, and
+  lists no renames or sources, keeps the answer for each case that's possible before and after it.
 - A `Problem`'s message has no character that's unsafe to print, whatever names it holds.
 
 The proofs about text stop at two definitions, which say what a text means: text/grammar.stet, and
 text/spelling.stet for quotes and escapes. That those agree with "The text" above is only tested,
-and so is which characters are whitespace or can be in a bare name.
+and so is which characters are whitespace or can be in a bare name. In the same way, the proofs
+about moves stop at origins.stet and the end of moves.stet, which define a valid description and a
+case's origins. That those agree with the words above is only tested.
 
 ## What's only tested
 Most of these are tested on random conditions and texts, beside a model that tries every case.
@@ -138,4 +242,5 @@ Most of these are tested on random conditions and texts, beside a model that tri
   test/large.stet runs these under a CPU limit. It checks the answers for other large conditions
   too, but only prints their times.
 - That `not` before a group of `and`s is quick, which test/negated_groups.stet runs under a CPU limit.
+- That moves between large schemas are quick, which test/large_moves.stet runs under a CPU limit.
 - That every call ends, and doesn't panic. Indexes are checked as the code runs.

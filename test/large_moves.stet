@@ -31,7 +31,8 @@ fn a_filter_with_a_long_opposite() {
   trial = described(from, Schema.new(accounts(with_trial)), Changes {}, 1s)
   filter = "plan is pro or {pairs("")}"
   trial.check(filter, filter, "plan in (pro, trial) or {pairs("")}")
-  if trial.move.apply(from.parse(filter)).wide.alternatives().size != 51 {
+  moved = trial.move.apply(from.parse(filter))
+  if moved.narrow.alternatives().size != 51 or moved.wide.alternatives().size != 51 {
     fail WrongMove { text: filter, why: "it was reworded" }
   }
 

@@ -144,6 +144,30 @@ test "a value is added under a rule" {
   check_from(from, to, Changes {}, "country is de", "country is de", "country in (de, es)")
   check_from(from, to, Changes {}, europe, europe, europe)
   check_from(from, to, Changes {}, "country in (de, fr)", europe, europe)
+
+  asking = Changes { sources: [value_from("country", "es", [])] }
+  check_from(from, to, asking, "country in (de, fr)", "country in (de, fr)", europe)
+}
+
+test "a saved text is carried through a move, as README.md shows" {
+  from = schema_of([plans, "region north south"], "never")
+  to = schema_of(["plan free pro team trial", "zone north southeast southwest"], "never")
+  sources = ["southeast", "southwest"].map(value => value_from("zone", value, ["south"]))
+  move = Move.new(from, to, Changes { renamed: [to_zone], sources })
+
+  south = move.apply(from.parse("region is south"))
+  expect south.wide.compare(south.narrow).is_same() and "{south.narrow}" == "zone is not north"
+
+  paid = move.apply(from.parse("plan is not free"))
+  expect "{paid.narrow}" == "plan in (pro, team)" and "{paid.wide}" == "plan is not free"
+  expect paid.wide.compare(paid.narrow).only_first is some(case) and case["plan"] == "trial"
+}
+
+test "a schema with no attributes can be moved to and from" {
+  empty = Schema.new([])
+  check(empty, Changes {}, "gift is yes", "never", "always")
+  check_from(empty, orders(), Changes {}, "always", "always", "always")
+  check_from(empty, orders(), Changes {}, "never", "never", "never")
 }
 
 test "a move only applies to a condition of the old schema, however that was declared" {
