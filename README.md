@@ -170,11 +170,11 @@ even if their meaning is short, because a part of them is worked out by itself:
 - A negated group that's slow both ways: `not (CHECKS and a and b and ((a and b) or (c and d) or …))`.
   It's quick if the parts that cut each other down have parentheses of their own.
 
-A move doesn't visit every case or work out a filter's opposite. One with 50 alternatives over 200
-attributes takes a few milliseconds. Adding one to 2,000 cities that rules tie to 200 countries
-takes from 10 ms to 2 s to describe, by how the rules were declared, and about as long for each
-filter that restricts the city. Retiring the level between 10,000 streets and 100 countries takes 5
-s.
+A move doesn't visit every case or work out a filter's opposite, so a filter of 50 alternatives over
+200 attributes moves in a few milliseconds. Where rules tie 2,000 cities to 200 countries, adding a
+city takes from 10 ms to 2 s to describe, depending on how the rules were declared. A short filter
+that restricts the city takes about as long again, and one of 50 alternatives takes up to 5 s. It
+also takes 5 s to retire the city from between 10,000 streets and 100 countries.
 
 Describing a move finds the cases that have no origin. Applying it then only works through the rules
 that are tied to the filter by attributes that are retired or loosened, or that have a value with
