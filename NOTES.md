@@ -1,7 +1,10 @@
 # Notes
 
 ## Open questions about the spec
-None.
+- What should `18-25` mean in a list, if the attribute has a value with that very name? The ticket on
+  ranges doesn't say, and such texts were already accepted and written. Rules 5 and 7 outrank it, so
+  the word still means that value. A run of the numbers 18 to 25 is then written out one by one, and
+  counts as eight items.
 
 ## Rules that must always hold
 1. Simplifying never changes the answer for any possible combination.
@@ -12,23 +15,27 @@ None.
    possible combination.
 5. What I read is what the condition does: its text, read back, gives the same condition.
 6. No refusal's message has a character that's unsafe to print, whatever names it was given.
-7. A text keeps its meaning from one version of this package to the next, and the same texts are
-   accepted.
+7. A text that one version of this package accepts is accepted by the next, with the same meaning.
 8. A move never decides a doubtful case. Where a case's origins all agree, narrow and wide both give
    their answer. Where they disagree or there are none, only wide matches.
 9. A moved condition is in simplest form for the new schema, and keeps every rule that other
    conditions do.
 10. What a move gives depends only on a condition's meaning, and never on its wording or on how a
     schema's rules were declared.
+11. A range selects just what listing its numbers would.
 
 ## Other rules that a user would notice
 - A condition isn't canonical. Two that mean the same may have different alternatives, in any order,
   so only `compare` says whether they're the same.
 - Alternatives are only reworded if that makes them shorter: fewer alternatives, then fewer
-  restrictions, then fewer values to list.
+  restrictions, then fewer values to list. That's the values that a restriction allows or those that
+  it doesn't, whichever are fewer, and each number counts even if it's written in a range.
 - A value that widening added is taken out again if it adds no possible case, unless the restriction
-  would then be longer to write.
-- A restriction is written with `not` when that lists fewer values.
+  would then have more values to list, counted in that way.
+- A restriction is written with `not` when that takes fewer items, a range counting as one, or as
+  many items and fewer values.
+- A range's numbers may have any number of digits. One that runs backwards is refused for that, even
+  if it also has a number that's missing.
 - A schema is refused if it repeats an attribute, repeats one attribute's value, has an attribute
   with no values, or rules out every case. It may have no attributes.
 - Two schemas are the same if they have the same attributes and values in the same order, and the
