@@ -73,6 +73,13 @@ pub fn Names.value_number(self, attribute: Size, value: Str) -> Size {
     else fail Problem.unknown_value(@attributes[attribute].name, value)
 }
 
+pub fn Names.has_value_called(self, attribute: Size, value: Str) -> Bool {
+  require attribute < @attributes.size
+  claim result == @attributes[attribute].values.has(value)
+
+  @value_numbers[attribute].has(value)
+}
+
 pub fn Names.numbered_case(self, case: Map<Text, Text>) -> List<Size> {
   claim if succeeds { @is_numbering(case, result) }
   claim every numbers: List<Size> {

@@ -6,7 +6,8 @@
 //     operand   = "not" operand | "(" condition ")" | test
 //     test      = "always" | "never"
 //               | attribute "is" [ "not" ] value
-//               | attribute [ "not" ] "in" "(" [ value { "," value } ] ")"
+//               | attribute [ "not" ] "in" "(" [ item { "," item } ] ")"
+//     item      = value | range
 //
 // Each function reads its part from the start of the tokens, and returns none if it isn't there.
 import ../names { Attribute, Names }
@@ -107,7 +108,7 @@ pub spec fn value_list(values: [Text], actual: Int, tokens: [Token]) -> Part? {
 
   if tokens.first() is not some(:open) { return none }
   if tokens.get(1) is some(:close) { return Part { is_true: false, rest: tokens[2..] } }
-  closed(more_values(values, actual, try value(values, actual, tokens[1..])))
+  closed(more_values(values, actual, try item(values, actual, tokens[1..])))
 }
 
 pub spec fn more_values(values: [Text], actual: Int, so_far: Part) -> Part? {
@@ -115,8 +116,47 @@ pub spec fn more_values(values: [Text], actual: Int, so_far: Part) -> Part? {
   claim if result is some(part) { part.rest.size <= so_far.rest.size }
 
   if so_far.rest.first() is not some(:comma) { return so_far }
-  next = try value(values, actual, so_far.rest[1..])
+  next = try item(values, actual, so_far.rest[1..])
   more_values(values, actual, Part { is_true: so_far.is_true or next.is_true, rest: next.rest })
+}
+
+// A value that's named like a range, such as 18-25, is still that value.
+pub spec fn item(values: [Text], actual: Int, tokens: [Token]) -> Part? {
+  claim if result is some(part) { part.rest.size < tokens.size }
+
+  value(values, actual, tokens) else range(values, actual, tokens)
+}
+
+pub spec fn range(values: [Text], actual: Int, tokens: [Token]) -> Part? {
+  claim if result is some(part) { part.rest.size < tokens.size }
+
+  some(:word(word)) = tokens.first() else return none
+  (before, after) = word.bytes.cut('-')
+  first = try whole_number(before)
+  last = try whole_number(try after)
+  if first > last or not has_numbers(values, first, last) { return none }
+  Part { is_true: is_between(values, actual, first, last), rest: tokens[1..] }
+}
+
+// Each number from the first to the last is one of the values.
+pub spec fn has_numbers(values: [Text], first: Int, last: Int) -> Bool {
+  every number in first..=last { has_number(values, number) }
+}
+
+pub spec fn has_number(values: [Text], number: Int) -> Bool {
+  any each in values { whole_number(each) == number }
+}
+
+pub spec fn is_between(values: [Text], actual: Int, first: Int, last: Int) -> Bool {
+  0 <= actual < values.size
+    and whole_number(values[actual]) is some(number)
+    and first <= number <= last
+}
+
+// ASCII digits, with no leading zero unless it's just 0.
+pub spec fn whole_number(text: [u8]) -> Int? {
+  if text.size == 0 or text.size > 1 and text[0] == '0' { return none }
+  if every c in text { '0' <= c <= '9' } { value_of_digits(text, 10) } else { none }
 }
 
 pub spec fn opposite(found: Part?) -> Part? {

@@ -9,6 +9,7 @@ import ../problem { ParseError, Problem }
 import ./grammar {
   Facts, Part, allowed_values, closed, has_keyword, has_name, more_values, opposite, value_list,
 }
+import ./numbers { Range, count_up }
 import ./tokens { Flaw, Token, split }
 
 // What has been read inside one pair of parentheses, or outside them all. It means `finished` or
@@ -199,7 +200,7 @@ fn Input.read_list(edit self, names: Names, attribute: Size) -> BitSet {
   var values = BitSet.new()
   if not @eat(:open) { fail @expected("`(`") }
   if @eat(:close) { return values }
-  values.add(@read_value(names, attribute))
+  @read_item(names, attribute, edit values)
   while @eat(:comma) {
     invariant every actual: Size {
       all = names.attributes[attribute].values
@@ -207,11 +208,43 @@ fn Input.read_list(edit self, names: Names, attribute: Size) -> BitSet {
         == closed(more_values(all, actual, Part { is_true: values.has(actual), rest: @rest }))
     }
 
-    values.add(@read_value(names, attribute))
+    @read_item(names, attribute, edit values)
   }
 
   if not @eat(:close) { fail @expected("a comma or )") }
   values
+}
+
+// Reads a value or a range, and adds what it stands for to the values.
+fn Input.read_item(edit self, names: Names, attribute: Size, edit values: BitSet) {
+  require attribute < names.attributes.size
+
+  // A saved text may list a value that's named like a range, and has to keep its meaning.
+  if @rest.first() is some(:word(word))
+      and Range.of(word) is some(range)
+      and not names.has_value_called(attribute, word) {
+    add_range(edit values, names, attribute, range) catch Problem(problem) {
+      message = if range.runs_backwards() { "this range runs backwards" } else { "{problem}" }
+      fail Mistake.unexpected(@rest.size, message)
+    }
+
+    @rest = @rest[1..]
+  } else {
+    values.add(@read_value(names, attribute))
+  }
+}
+
+// Fails at the lowest number that's missing, so it never counts further than there are values. A
+// range that runs backwards fails too, since counting never reaches its last number.
+fn add_range(edit values: BitSet, names: Names, attribute: Size, range: Range) {
+  require attribute < names.attributes.size
+
+  var number: Text = range.first
+  loop {
+    values.add(names.value_number(attribute, number))
+    if number == range.last { return }
+    count_up(edit number)
+  }
 }
 
 fn Input.read_attribute(edit self, names: Names) -> Size {

@@ -1,0 +1,95 @@
+// Worked examples of reading and writing ranges of numbers.
+import conditions { Attribute, Restriction, Schema }
+
+fn numbers(first: Int, last: Int) -> List<Text> {
+  List.filled_by(last - first + 1, at => "{first + at}")
+}
+
+fn building() -> Schema {
+  floors: List<Text> = ["basement"] + numbers(1, 12) + numbers(14, 20) + ["roof"]
+  Schema.new([
+    Attribute { name: "hour", values: numbers(0, 23) },
+    Attribute { name: "age", values: numbers(0, 99) },
+    Attribute { name: "month", values: List.filled_by(12, at => (at + 1).zero_pad(2)) },
+    Attribute { name: "floor", values: floors },
+  ])
+}
+
+// Its one attribute is n.
+fn schema_of(values: Str) -> Schema {
+  Schema.new([Attribute { name: "n", values: values.words().map(word => "{word}") }])
+}
+
+// The values that a text allows, or why it's refused.
+fn read_in(schema: Schema, text: Str) -> Text {
+  condition = schema.parse(text) catch e { return "{e.line}:{e.column} {e.message}" }
+  [[only]] = condition.alternatives() else panic("the text has one restriction")
+  only.values.join(" ")
+}
+
+test "a range is the same as listing its numbers" {
+  schema = building()
+  hours = schema.parse("hour in (9-17)")
+  expect hours.compare(schema.parse("hour in (9, 10, 11, 12, 13, 14, 15, 16, 17)")).is_same()
+  expect hours.alternatives() == [[Restriction { attribute: "hour", values: numbers(9, 17) }]]
+
+  (hour, is_inside) = each(("8", false), ("9", true), ("17", true), ("18", false))
+  case = Map<Text, Text>.of_pairs([("hour", hour), ("age", "0"), ("month", "01"), ("floor", "1")])
+  expect hours.matches(case) == is_inside
+}
+
+fn read(text: Str) -> Text { read_in(building(), text) }
+
+test read {
+  "hour in (9-9)"                       => "9"
+  "hour in (22, 23, 0-5, 3-6)"          => "0 1 2 3 4 5 6 22 23"
+  "hour not in (2-21)"                  => "0 1 22 23"
+  "floor in (roof, 18-20)"              => "18 19 20 roof"
+  "month in (10-12)"                    => "10 11 12"
+
+  "floor in (10-16)"                    => `1:11 "floor" has no value called "13"`
+  "floor in (1-3,\n  0-30)"             => `2:3 "floor" has no value called "0"`
+  "month in (01-03)"                    => `1:11 "month" has no value called "01-03"`
+  "month in (9-12)"                     => `1:11 "month" has no value called "9"`
+  "hour in (17-9)"                      => "1:10 this range runs backwards"
+  "hour in (100-99)"                    => "1:10 this range runs backwards"
+  "hour in (99999999999999999999999-0)" => "1:10 this range runs backwards"
+  "hour in (20-30)"                     => `1:10 "hour" has no value called "24"`
+  "hour in (0-99999999999999999999999)" => `1:10 "hour" has no value called "24"`
+  "hour is 9-17"                        => `1:9 "hour" has no value called "9-17"`
+  "hour is not 9-17"                    => `1:13 "hour" has no value called "9-17"`
+  `hour in ("9-17")`                    => `1:10 "hour" has no value called "9-17"`
+  `hour in ("9"-"17")`                  => "1:13 expected a comma or )"
+  "hour in (9 - 17)"                    => "1:12 expected a comma or )"
+  "hour in (9- 17)"                     => `1:10 "hour" has no value called "9-"`
+}
+
+test "the calls that take values as data know nothing of ranges" {
+  schema = building()
+  expect schema.one_of("hour", ["9-17"]) fails :unknown_value("hour", "9-17")
+  expect schema.of_alternatives([
+    [Restriction { attribute: "hour", values: ["9-17"] }],
+  ]) fails :unknown_value("hour", "9-17")
+}
+
+fn read_among(values: Str, text: Str) -> Text { read_in(schema_of(values), text) }
+
+test read_among {
+  // The schema's order doesn't matter.
+  "5 4 3 2 1 0", "n in (3-5)"           => "5 4 3"
+  "1 7 x 3 02 2", "n in (1-3)"          => "1 3 2"
+
+  // A value that's named like a range is read as it always was.
+  "0-17 18-65 66-99", "n in (18-65)"    => "18-65"
+  "1 2 3 4 1-3", "n in (1-3)"           => "1-3"
+  "1 2 3 4 1-3", "n not in (1-3)"       => "1 2 3 4"
+  "1 2 3 4 1-3", "n in (1-2, 1-3, 4-4)" => "1 2 4 1-3"
+  "1-0 2-1 3-1", "n in (2-1, 1-0)"      => "1-0 2-1"
+}
+
+test "a range's numbers may be too large for an Int" {
+  long = "99999999999999999998 99999999999999999999 100000000000000000000"
+  expect read_among("{long} x", "n in (99999999999999999998-100000000000000000000)") == long
+  expect read_among("{long} x", "n in (99999999999999999998-100000000000000000005)")
+    == `1:7 "n" has no value called "100000000000000000001"`
+}
