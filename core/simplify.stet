@@ -32,8 +32,8 @@ fn length(space: Space, alternatives: [Alternative]) -> (Int, Int, Int) {
   (alternatives.size, restrictions, values)
 }
 
-// A restriction is written as the values that it allows or those that it doesn't, whichever are
-// fewer.
+// A restriction can be written as the values that it allows or those that it doesn't, so this
+// counts whichever are fewer. Ranges only shorten the text, and don't bear on the alternatives.
 fn listed_count(space: Space, attribute: Size, values: BitSet) -> Int {
   allowed = values.count()
   min(allowed, space.cases.values[attribute].count() - allowed)

@@ -1,5 +1,5 @@
 // Worked examples of reading and writing ranges of numbers.
-import conditions { Attribute, Restriction, Schema }
+import conditions { Attribute, Move, Restriction, Schema }
 
 fn numbers(first: Int, last: Int) -> List<Text> {
   List.filled_by(last - first + 1, at => "{first + at}")
@@ -92,4 +92,69 @@ test "a range's numbers may be too large for an Int" {
   expect read_among("{long} x", "n in (99999999999999999998-100000000000000000000)") == long
   expect read_among("{long} x", "n in (99999999999999999998-100000000000000000005)")
     == `1:7 "n" has no value called "100000000000000000001"`
+}
+
+// A text is also checked to load as the very same alternatives.
+fn written_in(schema: Schema, text: Str) -> Text {
+  condition = schema.parse(text)
+  expect schema.parse("{condition}").alternatives() == condition.alternatives()
+  "{condition}"
+}
+
+fn written(text: Str) -> Text { written_in(building(), text) }
+
+test written {
+  "hour in (9-17)"                              => "hour in (9-17)"
+  "hour in (9, 10, 11, 12, 13, 14, 15, 16, 17)" => "hour in (9-17)"
+  "hour in (9-17) and age in (18-65)"           => "hour in (9-17) and age in (18-65)"
+  "hour in (9-17) and hour not in (12-13)"      => "hour in (9-11, 14-17)"
+  "hour in (9-10)"                              => "hour in (9, 10)"
+  "hour in (9-9)"                               => "hour is 9"
+  "hour in (0-23)"                              => "always"
+
+  "floor in (16, 15, 14, 12, 11, 10)"           => "floor in (10-12, 14-16)"
+  "floor in (roof, 18-20)"                      => "floor in (18-20, roof)"
+  "month in (01, 02, 03)"                       => "month in (01, 02, 03)"
+  "month in (10-12)"                            => "month in (10-12)"
+  "month in (09, 10, 11)"                       => "month in (09, 10, 11)"
+
+  // The side with fewer items is listed, then the one with fewer values, and then the allowed one.
+  "hour in (22, 23, 0-5, 3-6)"                  => "hour not in (7-21)"
+  "not hour in (22, 23, 0-5, 3-6)"              => "hour in (7-21)"
+  "hour not in (0, 1)"                          => "hour in (2-23)"
+  "hour in (0, 1)"                              => "hour not in (2-23)"
+  "hour in (1-23)"                              => "hour is not 0"
+  "age in (18-99)"                              => "age not in (0-17)"
+  "hour not in (0-11)"                          => "hour in (12-23)"
+}
+
+fn written_among(values: Str, text: Str) -> Text { written_in(schema_of(values), text) }
+
+test written_among {
+  // A range is of neighbors in the list, which needn't be neighbors in the schema.
+  "5 4 3 2 1 0", "n in (3-5)"            => "n in (5, 4, 3)"
+  "1 a 2 b 3 c", "n in (1-3)"            => "n in (1-3)"
+  "1 a 2 3 v w x y z", "n in (1-3, a)"   => "n in (1, a, 2, 3)"
+  "-1 0 1 2 x y z", "n in (-1, 0-2)"     => "n in (-1, 0-2)"
+
+  // A range is never written if it would be read as the value with that name.
+  "1 2 3 4 1-3 x y", "n in (1-3)"        => "n is 1-3"
+  "1 2 3 4 1-3 x y", "n in (1, 2, 3)"    => "n in (1, 2, 3)"
+  "1 2 3 4 1-3 x y", "n in (1, 2, 3, 4)" => "n in (1-4)"
+  "1 2 3 4 1-3 x y", "n in (1-3, x)"     => "n in (1-3, x)"
+  "1 2 3 1-3", "n in (1, 2, 3)"          => "n is not 1-3"
+}
+
+test "a range of numbers too large for an Int is written too" {
+  values = "99999999999999999998 99999999999999999999 100000000000000000000 x y"
+  text = "n in (99999999999999999998-100000000000000000000)"
+  expect written_among(values, text) == text
+}
+
+test "a moved range is written for the new schema" {
+  var attributes = copy building().attributes()
+  attributes[0].values.push("24")
+  moved = Move.new(building(), Schema.new(attributes)).apply(building().parse("hour in (9-17)"))
+  expect "{moved.narrow}" == "hour in (9-17)"
+  expect "{moved.wide}" == "hour in (9-17, 24)"
 }

@@ -105,7 +105,7 @@ test tidied_without {
   "a is 3 and b is 0", "a in (3, 5) and b is 0"         => "a is 5 and b is 0"
   "a in (2, 3, 5) and b is 0", "a in (1, 4) and b is 0" => "a is not 0 and b is 0"
 
-  // Where the two are as long as each other, the user's own words are kept.
-  "a in (2, 3)", "a in (0, 1)"                          => "a in (0, 1)"
-  "a in (2, 3)", "a not in (4, 5)"                      => "a not in (4, 5)"
+  // Where the two have as many values to list, the user's own values are kept.
+  "a in (2, 3)", "a in (0, 1)"                          => "a not in (2-5)"
+  "a in (2, 3)", "a not in (4, 5)"                      => "a in (0-3)"
 }

@@ -10,6 +10,8 @@ pub fn Range.of(word: Str) -> Range? {
   if is_whole(first) and is_whole(last) { Range { first, last } } else { none }
 }
 
+pub fn range_word(first: Str, last: Str) -> Text { "{first}-{last}" }
+
 pub fn Range.runs_backwards(self) -> Bool { (@first.size, @first) > (@last.size, @last) }
 
 pub fn is_whole(text: Str) -> Bool {

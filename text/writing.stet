@@ -5,7 +5,9 @@ import bitset { BitSet }
 import ../core/alternative { Alternative, Restriction, all_permit, covers }
 import ../names { Names, are_distinct }
 import ./grammar { Facts, Part, allowed_values, closed, has_keyword, more_values, value_list }
+import ./items { Item, any_selects, items_of }
 import ./joining { are_writable, is_writable, joined, name_token }
+import ./numbers { range_word }
 import ./tokens { Token, split }
 
 pub fn written(names: Names, alternatives: [Alternative]) -> Text {
@@ -72,57 +74,71 @@ fn restriction_tokens(names: Names, restriction: Restriction) -> List<Token> {
   claim are_writable(result)
   claim says_one(names, result, restriction)
 
-  attribute = names.attributes[restriction.attribute]
-  [name_token(attribute.name)] + allowed_tokens(attribute.values, restriction.values)
+  name = name_token(names.attributes[restriction.attribute].name)
+  [name] + allowed_tokens(names, restriction.attribute, restriction.values)
 }
 
-// Lists the values that aren't allowed, if there are fewer of those.
-fn allowed_tokens(values: [Text], numbers: BitSet) -> List<Token> {
-  proved require are_distinct(values)
+// Lists the values that aren't allowed, if that takes fewer items, or as many and fewer values.
+fn allowed_tokens(names: Names, attribute: Size, numbers: BitSet) -> List<Token> {
+  require attribute < names.attributes.size
   claim are_writable(result)
-  claim every actual in 0..values.size {
+  claim every actual in 0..names.attributes[attribute].values.size {
     every after: After {
-      allowed_values(values, actual, result + after.tokens)
+      allowed_values(names.attributes[attribute].values, actual, result + after.tokens)
         == Part { is_true: numbers.has(actual), rest: after.tokens }
     }
   }
 
+  values = names.attributes[attribute].values
   allowed = numbers.list()
   others = numbers.complement(values.size).list()
-  is_negated = 0 < others.size < allowed.size
-  match (is_negated, if is_negated { others } else { allowed }) {
-    (false, [only]) => [:word("is"), value_token(values, only)]
-    (true, [only]) => [:word("is"), :word("not"), value_token(values, only)]
+  allowed_items = items_of(names, attribute, allowed)
+  other_items = items_of(names, attribute, others)
+  is_negated =
+    others.size > 0 and (other_items.size, others.size) < (allowed_items.size, allowed.size)
+
+  match (is_negated, if is_negated { other_items } else { allowed_items }) {
+    (false, [:value(only)]) => [:word("is"), value_token(values, only)]
+    (true, [:value(only)]) => [:word("is"), :word("not"), value_token(values, only)]
     (false, listed) => [Token.word("in")] + list_tokens(values, listed)
     (true, listed) => [Token.word("not"), :word("in")] + list_tokens(values, listed)
   }
 }
 
-fn list_tokens(values: [Text], numbers: [Size]) -> List<Token> {
+fn list_tokens(values: [Text], items: [Item]) -> List<Token> {
   proved require are_distinct(values)
   claim are_writable(result)
   claim every actual in 0..values.size {
     every after: After {
       value_list(values, actual, result + after.tokens)
-        == Part { is_true: numbers.has(actual), rest: after.tokens }
+        == Part { is_true: any_selects(values, items, actual), rest: after.tokens }
     }
   }
 
-  if numbers.is_empty() { return [:open, :close] }
+  if items.is_empty() { return [:open, :close] }
 
   var tokens = List<Token>()
-  for at, number in numbers {
-    // Once it's begun, the list names the values so far, and lacks only its ")".
-    invariant if at == 0 { tokens.size == 0 } else { begins_list(values, tokens, numbers[..at]) }
+  for at, item in items {
+    // Once it's begun, the list has the items so far, and lacks only its ")".
+    invariant if at == 0 { tokens.size == 0 } else { begins_list(values, tokens, items[..at]) }
 
-    value = value_token(values, number)
-    proof one_more_value(values, tokens, value, numbers, at)
+    token = item_token(values, item)
+    proof one_more_item(values, tokens, token, items, at)
     tokens.push(if at == 0 { :open } else { :comma })
-    tokens.push(value)
+    tokens.push(token)
   }
 
-  proof list_closes(values, tokens, numbers)
+  proof list_closes(values, tokens, items)
   tokens + [:close]
+}
+
+fn item_token(values: [Text], item: Item) -> Token {
+  proved require are_distinct(values)
+
+  match item {
+    :value(number) => value_token(values, number)
+    :range(first, last) => :word(range_word(values[first], values[last]))
+  }
 }
 
 fn value_token(values: [Text], number: Size) -> Token {

@@ -27,8 +27,10 @@ spec fn says_one(names: Names, tokens: [Token], restriction: Restriction) -> Boo
   }
 }
 
-spec fn begins_list(values: [Text], tokens: [Token], numbers: [Size]) -> Bool {
-  every actual in 0..values.size { is_open_list(values, actual, tokens, numbers.has(actual)) }
+spec fn begins_list(values: [Text], tokens: [Token], items: [Item]) -> Bool {
+  every actual in 0..values.size {
+    is_open_list(values, actual, tokens, any_selects(values, items, actual))
+  }
 }
 
 // Any tokens that could come after a part of the text.
@@ -73,6 +75,12 @@ spec fn is_open_list(values: [Text], actual: Int, tokens: [Token], is_true: Bool
 spec fn is_value(values: [Text], actual: Int, token: Token, is_true: Bool) -> Bool {
   every after: After {
     grammar.value(values, actual, [token] + after.tokens) == Part { is_true, rest: after.tokens }
+  }
+}
+
+spec fn is_item(values: [Text], actual: Int, token: Token, is_true: Bool) -> Bool {
+  every after: After {
+    grammar.item(values, actual, [token] + after.tokens) == Part { is_true, rest: after.tokens }
   }
 }
 
@@ -140,20 +148,23 @@ proof fn one_more_restriction(
   }
 }
 
-proof fn one_more_value(values: [Text], tokens: [Token], token: Token, numbers: [Size], at: Int) {
-  require 0 <= at < numbers.size, token is :word(_) | :quoted(_)
-  require every actual: Int { is_value(values, actual, token, numbers[at] == actual) }
-  require at == 0 or begins_list(values, tokens, numbers[..at])
+proof fn one_more_item(values: [Text], tokens: [Token], token: Token, items: [Item], at: Int) {
+  require 0 <= at < items.size, token is :word(_) | :quoted(_)
+  require every actual: Int {
+    is_item(values, actual, token, items[at].selects(values, actual))
+  }
+
+  require at == 0 or begins_list(values, tokens, items[..at])
 
   spec all = if at == 0 { [Token.open, token] } else { tokens + [Token.comma, token] }
-  claim begins_list(values, all, numbers[..at + 1])
+  claim begins_list(values, all, items[..at + 1])
 
   prove every actual in 0..values.size {
-    is_open_list(values, actual, all, numbers[..at + 1].has(actual))
+    is_open_list(values, actual, all, any_selects(values, items[..at + 1], actual))
   } by {
-    before = numbers[..at].has(actual)
+    before = any_selects(values, items[..at], actual)
     if at > 0 {
-      list_grows(values, actual, tokens, before, token, numbers[at] == actual)
+      list_grows(values, actual, tokens, before, token, items[at].selects(values, actual))
     }
   }
 }
@@ -223,7 +234,7 @@ proof fn parentheses_keep(facts: Facts, term: [Token], is_true: Bool) {
 }
 
 proof fn list_grows(values: [Text], actual: Int, list: [Token], a: Bool, token: Token, b: Bool) {
-  require is_open_list(values, actual, list, a), is_value(values, actual, token, b)
+  require is_open_list(values, actual, list, a), is_item(values, actual, token, b)
   claim is_open_list(values, actual, list + [Token.comma, token], a or b)
 
   prove every after: After {
@@ -237,18 +248,18 @@ proof fn list_grows(values: [Text], actual: Int, list: [Token], a: Bool, token: 
   }
 }
 
-proof fn list_closes(values: [Text], list: [Token], numbers: [Size]) {
-  require begins_list(values, list, numbers)
+proof fn list_closes(values: [Text], list: [Token], items: [Item]) {
+  require begins_list(values, list, items)
   claim every actual in 0..values.size {
     every after: After {
       value_list(values, actual, list + [Token.close] + after.tokens)
-        == Part { is_true: numbers.has(actual), rest: after.tokens }
+        == Part { is_true: any_selects(values, items, actual), rest: after.tokens }
     }
   } by {
     next = After { tokens: [Token.close] + after.tokens }
     prove value_list(values, actual, list + next.tokens)
       == closed(more_values(values, actual, Part {
-        is_true: numbers.has(actual),
+        is_true: any_selects(values, items, actual),
         rest: next.tokens,
       }))
   }
