@@ -8,13 +8,19 @@ pub type Item = value(Size) | range(Size, Size)
 
 const shortest_range = 3
 
-// `listed` has the positions of some of the attribute's values.
-pub fn items_of(names: Names, attribute: Size, listed: [Size]) -> List<Item> {
+// `listed` has the positions of some of the attribute's values. It stops early once it has `limit`
+// items or more.
+pub fn items_of(
+  names: Names,
+  attribute: Size,
+  listed: [Size],
+  limit: Int = Int.max_value(),
+) -> List<Item> {
   require attribute < names.attributes.size
 
   values = names.attributes[attribute].values
   var items = List<Item>(), start = 0
-  while start < listed.size {
+  while start < listed.size and items.size < limit {
     end = start + run_size(values, listed[start..])
     (first, last) = (listed[start], listed[end - 1])
 

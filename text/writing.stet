@@ -92,12 +92,17 @@ fn allowed_tokens(names: Names, attribute: Size, numbers: BitSet) -> List<Token>
   values = names.attributes[attribute].values
   allowed = numbers.list()
   others = numbers.complement(values.size).list()
-  allowed_items = items_of(names, attribute, allowed)
-  other_items = items_of(names, attribute, others)
-  is_negated =
-    others.size > 0 and (other_items.size, others.size) < (allowed_items.size, allowed.size)
+  var is_negated = 0 < others.size < allowed.size
+  var items = items_of(names, attribute, if is_negated { others } else { allowed })
 
-  match (is_negated, if is_negated { other_items } else { allowed_items }) {
+  // The other side may have thousands of values, so it's given up once it can't be shorter.
+  rival = items_of(names, attribute, if is_negated { allowed } else { others }, limit: items.size)
+  if 0 < rival.size < items.size {
+    is_negated = not is_negated
+    items = rival
+  }
+
+  match (is_negated, items) {
     (false, [:value(only)]) => [:word("is"), value_token(values, only)]
     (true, [:value(only)]) => [:word("is"), :word("not"), value_token(values, only)]
     (false, listed) => [Token.word("in")] + list_tokens(values, listed)
