@@ -13,6 +13,7 @@ fn main() {
   exploding_negation()
   many_attributes()
   many_values()
+  long_ranges()
   long_texts()
   removals_among_impossible_pairs()
   many_impossible(edit rng)
@@ -75,6 +76,28 @@ fn many_values() {
   tangle = List.filled_by(2000, at => alternative_of([(0, 5 * at)]))
   merged = timed("simplify 2,000", () => schema.of_alternatives(tangle))
   check("simplify", merged.alternatives() is [[only]] and only.values.size == 2000)
+}
+
+fn long_ranges() {
+  Console.print("The numbers 0 to 9,999")
+  schema = Schema.new([Attribute { name: "n", values: List.filled_by(10_000, n => "{n}") }])
+  text = "n in (100-8999)"
+  range = repeated("read and write a range", () => {
+    condition = schema.parse(text)
+    check("write a range", "{condition}" == text)
+    condition
+  })
+
+  check("read a range", range.alternatives() is [[only]] and only.values.size == 8900)
+
+  _ = limited("refuse a range of a million digits", () => {
+    _ = schema.parse("n in (0-{"9".repeat(1_000_000)})") catch error {
+      check("refuse a range", error.message == `"n" has no value called "10000"`)
+      return range
+    }
+
+    fail WrongAnswer { job: "refuse a range" }
+  })
 }
 
 // Multiplied out, the run would have 4^60 alternatives, so it's read under limits.
