@@ -131,11 +131,15 @@ pub spec fn range(values: [Text], actual: Int, tokens: [Token]) -> Part? {
   claim if result is some(part) { part.rest.size < tokens.size }
 
   some(:word(word)) = tokens.first() else return none
-  (before, after) = word.bytes.cut('-')
-  first = try whole_number(before)
-  last = try whole_number(try after)
+  (first, last) = try range_ends(word)
   if first > last or not has_numbers(values, first, last) { return none }
   Part { is_true: is_between(values, actual, first, last), rest: tokens[1..] }
+}
+
+// Two whole numbers joined by "-".
+pub spec fn range_ends(word: [u8]) -> (Int, Int)? {
+  (before, after) = word.cut('-')
+  (try whole_number(before), try whole_number(try after))
 }
 
 // Each number from the first to the last is one of the values.

@@ -7,9 +7,10 @@ import ../core/term { Item, Operand, all_hold }
 import ../names { Names }
 import ../problem { ParseError, Problem }
 import ./grammar {
-  Facts, Part, allowed_values, closed, has_keyword, has_name, more_values, opposite, value_list,
+  Facts, Part, allowed_values, closed, has_keyword, has_name, has_numbers, is_between, more_values,
+  opposite, value_list, whole_number,
 }
-import ./numbers { Range, count_up }
+import ./numbers { Range, a_number_has_one_name, count_up }
 import ./tokens { Flaw, Token, split }
 
 // What has been read inside one pair of parentheses, or outside them all. It means `finished` or
@@ -218,6 +219,14 @@ fn Input.read_list(edit self, names: Names, attribute: Size) -> BitSet {
 // Reads a value or a range, and adds what it stands for to the values.
 fn Input.read_item(edit self, names: Names, attribute: Size, edit values: BitSet) {
   require attribute < names.attributes.size
+  claim every actual: Size {
+    match grammar.item(names.attributes[attribute].values, actual, old @rest) {
+      some(item) => succeeds
+        and @rest == item.rest
+        and values.has(actual) == ((old values).has(actual) or item.is_true)
+      none => fails
+    }
+  }
 
   // A saved text may list a value that's named like a range, and has to keep its meaning.
   if @rest.first() is some(:word(word))
@@ -238,12 +247,38 @@ fn Input.read_item(edit self, names: Names, attribute: Size, edit values: BitSet
 // range that runs backwards fails too, since counting never reaches its last number.
 fn add_range(edit values: BitSet, names: Names, attribute: Size, range: Range) {
   require attribute < names.attributes.size
+  proved require whole_number(range.first) is not none and whole_number(range.last) is not none
+
+  spec all = names.attributes[attribute].values
+  spec first = whole_number(range.first) else 0
+  spec last = whole_number(range.last) else 0
+  claim succeeds == (first <= last and has_numbers(all, first, last))
+  claim if succeeds {
+    every actual: Size {
+      values.has(actual) == ((old values).has(actual) or is_between(all, actual, first, last))
+    }
+  }
 
   var number: Text = range.first
+  spec var next = first
   loop {
+    invariant whole_number(number) == next and first <= next and not first <= last < next
+    invariant has_numbers(all, first, next - 1)
+    invariant every actual: Size {
+      values.has(actual) == ((old values).has(actual) or is_between(all, actual, first, next - 1))
+    }
+
+    proof a_number_has_one_name(number, range.last)
+    prove every each in all {
+      if whole_number(each) == next { each == number }
+    } by {
+      a_number_has_one_name(each, number)
+    }
+
     values.add(names.value_number(attribute, number))
     if number == range.last { return }
     count_up(edit number)
+    spec next += 1
   }
 }
 

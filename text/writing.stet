@@ -111,7 +111,7 @@ fn allowed_tokens(names: Names, attribute: Size, numbers: BitSet) -> List<Token>
 }
 
 fn list_tokens(values: [Text], items: [Item]) -> List<Token> {
-  proved require are_distinct(values)
+  proved require are_distinct(values), every item in items { item.is_valid(values) }
   claim are_writable(result)
   claim every actual in 0..values.size {
     every after: After {
@@ -138,7 +138,11 @@ fn list_tokens(values: [Text], items: [Item]) -> List<Token> {
 }
 
 fn item_token(values: [Text], item: Item) -> Token {
-  proved require are_distinct(values)
+  proved require are_distinct(values), item.is_valid(values)
+  claim is_writable(result) and result is :word(_) | :quoted(_)
+  claim every actual: Int {
+    is_item(values, actual, result, item.selects(values, actual))
+  }
 
   match item {
     :value(number) => value_token(values, number)
