@@ -3,7 +3,13 @@
 // says that no other call fails.
 //
 // This file has no "pub module" line, so the package's users can't import it.
-import ./conditions { Case, Changes, Condition, Move, Schema, unchanged_is_its_own_origin }
+import ./conditions {
+  Attribute, Case, Changes, Condition, Move, Schema, unchanged_is_its_own_origin,
+}
+import ./text/grammar { Facts }
+import ./text/joining { are_writable, joined, name_token }
+import ./text/range_lemmas { a_range_means_its_numbers }
+import ./text/tokens { Token }
 
 // Someone who tries the case that a comparison supplied sees the difference for themselves.
 pub fn a_supplied_case_shows_the_difference(first: Condition, second: Condition) -> Bool {
@@ -77,6 +83,50 @@ pub fn a_saved_filter_always_loads(condition: Condition) -> Bool {
   claim succeeds and result
 
   condition.schema.parse("{condition}").compare(condition).is_same()
+}
+
+// Shortening "hour in (9, 10, 11)" to "hour in (9-11)" never changes what a filter selects, and the
+// range is refused just when the list would be. A value with the range's name is the one exception.
+pub fn a_range_selects_what_its_numbers_would(
+  schema: Schema,
+  attribute: Size,
+  first: Size,
+  last: Size,
+) -> Bool {
+  require attribute < schema.attributes().size, first <= last
+  claim succeeds and result
+
+  Attribute { name, values } = schema.attributes()[attribute]
+  word = "{first}-{last}"
+  if values.has(word) { return true }
+
+  numbers = List.filled_by(last - first + 1, at => "{first + at}")
+  tokens: List<Token> = [name_token(name), :word("in"), :open, :word(copy word), :close]
+  proof a_range_means_its_numbers(
+    schema.attributes(),
+    attribute,
+    first,
+    last,
+    word,
+    numbers,
+    tokens,
+  )
+  ranged = spelled_and_parsed(schema, tokens)
+  listed = schema.one_of(name, numbers) catch _ { return ranged is none }
+  ranged is some(condition) and condition.compare(listed).is_same()
+}
+
+fn spelled_and_parsed(schema: Schema, tokens: [Token]) -> Condition? {
+  proved require are_writable(tokens)
+  claim if result is some(condition) { identical(condition.schema, schema) }
+  claim every case: List<Size> {
+    if schema.is_possible(case) {
+      Facts { attributes: schema.attributes(), case }.answer(tokens)
+        == if result is some(condition) { condition.accepts(case) } else { none }
+    }
+  }
+
+  schema.parse(joined(tokens)) catch _ { none }
 }
 
 // Keeping the narrow form never selects anyone whom the wide form would leave out.
