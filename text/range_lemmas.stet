@@ -37,7 +37,6 @@ pub proof fn a_range_means_its_numbers(
   } by {
     facts = Facts { attributes, case }
     selected_if_listed(values, case[attribute], numbers, first, last)
-    prove attributes.find_where(each => has_name(tokens, each.name)) == attribute
     part = if has_numbers(values, first, last) {
       some(Part { is_true: is_between(values, case[attribute], first, last), rest: [] })
     } else {
@@ -48,8 +47,6 @@ pub proof fn a_range_means_its_numbers(
     prove facts.simple_test(tokens) == part
   }
 
-  named_in_decimal(signed_decimal(first), first)
-  named_in_decimal(signed_decimal(last), last)
   prove range_ends(word) == (first, last)
   known_if_listed(values, numbers, first, last)
 }
@@ -60,10 +57,6 @@ proof fn known_if_listed(values: [Text], numbers: [Text], first: Int, last: Int)
 
   prove every at, number in numbers { values.has(number) == has_number(values, first + at) } by {
     known_by_name(values, first + at, number)
-  }
-
-  prove every number in first..=last {
-    has_number(values, number) == values.has(numbers[number - first])
   }
 }
 
@@ -80,10 +73,8 @@ proof fn selected_if_listed(values: [Text], actual: Int, numbers: [Text], first:
   require are_printed(numbers, first, last), 0 <= actual < values.size
   claim is_between(values, actual, first, last) == numbers.has(values[actual])
 
-  if numbers.find(values[actual]) is some(at) { named_in_decimal(values[actual], first + at) }
   if whole_number(values[actual]) is some(number) and first <= number <= last {
     named_in_decimal(values[actual], number)
-    prove numbers[number - first] == values[actual]
   }
 }
 
@@ -92,7 +83,6 @@ proof fn named_in_decimal(text: [u8], number: Int) {
   claim (whole_number(text) == number) == (text == signed_decimal(number))
 
   one_decimal(text)
-  decimal_back(number)
 }
 
 // The texts are the numbers from the first to the last.
