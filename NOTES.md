@@ -1,10 +1,10 @@
 # Notes
 
 ## Open questions about the spec
-- What should `18-25` mean in a list, if the attribute has a value with that very name? The ticket on
-  ranges doesn't say, and such texts were already accepted and written. Rules 5 and 7 outrank it, so
-  the word still means that value. A run of the numbers 18 to 25 is then written out one by one, and
-  counts as eight items.
+- What should `18-25` mean in a list, if the attribute has a value with that very name? The ticket
+  on ranges doesn't say, and such texts were already accepted and written. Rules 5 and 7 outrank it,
+  so the word still means that value. A run of the numbers 18 to 25 is then written out one by one,
+  and counts as eight items.
 
 ## Rules that must always hold
 1. Simplifying never changes the answer for any possible combination.

@@ -67,10 +67,31 @@ print: each name is in quotes, with the same escapes as in a condition's text. T
 ## The text
     size is small            size in (small, medium)        always
     size is not small        size not in (small, medium)    never
+    hour in (9-17)           floor not in (1-3, 7, roof)
 
 Join these with `not`, `and` and `or`, which bind in that order, and with parentheses. Put a name in
 double quotes if it's one of these words, or has anything but letters, digits, `_`, `-` and `.`.
 Inside quotes, write `\"`, `\\` or a code such as `\u{a}`.
+
+In a list, an item may be a range: two whole numbers joined by `-`, with no spaces or quotes. A
+whole number is ASCII digits, with no leading zero unless it's just `0`. A range stands for each
+number from the first to the last, whatever order the schema has them in, and items may overlap.
+It's refused if it runs backwards, or if one of its numbers isn't a value of the attribute. There
+are no ranges after `is`, or in the calls that take or give values as data.
+
+Values are written in the schema's order, and three or more neighbors in the list that count up by
+one are written as a range. `not` is used if that takes fewer items, or as many items and fewer
+values. With the hours 0 to 23:
+
+| You type | It's written |
+|-|-|
+| `hour in (9, 10, 11, 12, 13, 14, 15, 16, 17)` | `hour in (9-17)` |
+| `hour in (9-17) and hour not in (12-13)` | `hour in (9-11, 14-17)` |
+| `hour in (9-10)` | `hour in (9, 10)` |
+| `hour in (22, 23, 0-5, 3-6)` | `hour not in (7-21)` |
+
+**A value's name comes before a range.** If an attribute has a value called `18-25`, then `18-25`
+means that value, and a run of the numbers 18 to 25 is written out one by one.
 
 To save a condition, save its text. It only keeps its meaning for the cases that were possible when
 it was written: `size is not small` will take in a size that you add later, and a restriction that
@@ -155,6 +176,9 @@ are fine. Simplifying takes about 20 ms for 100 alternatives, and a second or mo
 slower where they each allow hundreds of values: "these two attributes differ" takes about a second
 if they have 250 values each, and a minute if they have 1,000.
 
+A range is read by counting through its numbers, which for `100-8999` takes under a millisecond.
+Counting stops at the first number that's missing, however large the last one is.
+
 Some answers can't be short: the opposite of n alternatives that each restrict two attributes of
 their own has 2^n, and so does a list of n checks, `(a or b) and (c or d) and …`. With eleven, that
 takes seconds.
@@ -210,7 +234,11 @@ These hold for every schema and condition, on each call that returns.
 - `Schema.new` refuses a repeated name, a repeated value or an attribute with no values, and nothing
   else. Every schema has a possible case.
 - `parse` accepts just the texts in the grammar whose names are in the schema, however deeply they
-  nest. Its result matches a possible case just when the text is true of that case.
+  nest, and whose ranges run forwards and lack no number. Its result matches a possible case just
+  when the text is true of that case.
+- A range selects just what listing its numbers would, and is refused if one of them is missing,
+  unless a value has the range's name. The grammar says so of any range in any list. As a check on
+  the grammar, it's also proved to agree with `one_of`, for one range of numbers up to 2^56.
 - A condition's text is in that grammar, and is true of just the possible cases that it matches,
   whatever its names are.
 - So a saved text always loads, and `compare` calls the result the same. In another schema with the
@@ -234,13 +262,14 @@ Most of these are tested on random conditions and texts, beside a model that tri
 - That a condition's text reads back as the very same alternatives, and not just the same meaning.
 - How short a result is, beyond having no alternative to spare: that no whole restriction can be
   dropped either, and NOTES.md's rules on rewording, spare values and writing with `not`.
+- Which runs of numbers are written as ranges.
 - Which `Problem` a refused call gives, how its message spells a name, and a `ParseError`'s message
   and position.
 - That a condition's text, or a `ParseError`'s message, has no character that's unsafe to print.
 - That reading keeps a run of `and`s small as it goes, that `without` isn't slowed by impossible
-  combinations that don't bear on it, and that checking a condition's schema is quick.
-  test/large.stet runs these under a CPU limit. It checks the answers for other large conditions
-  too, but only prints their times.
+  combinations that don't bear on it, and that checking a condition's schema is quick, as are long
+  ranges. test/large.stet runs these under a CPU limit. It checks the answers for other large
+  conditions too, but only prints their times.
 - That `not` before a group of `and`s is quick, which test/negated_groups.stet runs under a CPU limit.
 - That moves between large schemas are quick, which test/large_moves.stet runs under a CPU limit.
 - That every call ends, and doesn't panic. Indexes are checked as the code runs.
