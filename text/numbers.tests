@@ -1,4 +1,6 @@
 fn next(number: Str) -> Text {
+  require is_whole(number)
+
   var digits: Text = number
   count_up(edit digits)
   digits
