@@ -177,7 +177,8 @@ slower where they each allow hundreds of values: "these two attributes differ" t
 if they have 250 values each, and a minute if they have 1,000.
 
 A range is read by counting through its numbers, which for `100-8999` takes under a millisecond.
-Counting stops at the first number that's missing, however large the last one is.
+Counting stops at the first number that's missing, however large the last one is. Ranges that
+overlap are each counted, so a list that repeats that one 10,000 times takes about 3 s.
 
 Some answers can't be short: the opposite of n alternatives that each restrict two attributes of
 their own has 2^n, and so does a list of n checks, `(a or b) and (c or d) and …`. With eleven, that
