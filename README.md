@@ -220,7 +220,7 @@ Comparing, simplifying, removing and moving are also as hard as SAT at worst. So
 the conditions, give the calls a CPU limit with `tasks.isolated`.
 
 ## What's proved
-These hold for every schema and condition, on each call that returns.
+These hold for every schema and condition, whenever a call ends. None says how long that takes.
 - Simplifying never changes the answer for a possible case, and never adds to the number of
   alternatives.
 - No alternative can be removed from any condition without changing its answer for a possible case.
@@ -234,29 +234,33 @@ These hold for every schema and condition, on each call that returns.
   cases.
 - `Schema.new` refuses a repeated name, a repeated value or an attribute with no values, and nothing
   else. Every schema has a possible case.
-- `parse` accepts just the texts in the grammar whose names are in the schema, however deeply they
-  nest, and whose ranges run forwards and lack no number. Its result matches a possible case just
-  when the text is true of that case.
-- A range selects just what listing its numbers would, and is refused if one of them is missing,
-  unless a value has the range's name. The grammar says so of any range in any list. As a check on
-  the grammar, it's also proved to agree with `one_of`, for one range of numbers up to 2^56.
-- A condition's text is in that grammar, and is true of just the possible cases that it matches,
-  whatever its names are.
-- So a saved text always loads, and `compare` calls the result the same. In another schema with the
-  same attributes, it gives the same answer for each case that's possible in both.
+- `parse` accepts just the texts that follow the grammar and use the schema's names, however deeply
+  they nest. Its result matches a possible case just when the text is true of that case.
+- A range selects just what listing its numbers would, and is refused if it runs backwards or one of
+  them is missing. But if a value has the range's name, it means that value.
+- A condition's text follows the grammar, and is true of just the possible cases that the condition
+  matches, whatever its names are.
+- So a saved text always loads in its own schema, and `compare` calls the result the same. It also
+  loads in a schema that differs only in what's ruled out, and gives the same answer for each case
+  that's possible in both. If attributes or values have changed, use a move.
 - `Move.new` refuses just the descriptions that are listed above, and `apply` just a condition whose
-  schema differs. For every possible new case, narrow and wide give the answers in the table.
-  They're conditions of the new schema, so all of this list holds for them too.
+  schema differs. For every possible new case, narrow and wide give the answers in the table under
+  "Moving to a changed schema". They're conditions of the new schema, so all of this list holds for
+  them too.
 - So narrow never matches a case that wide doesn't, and a case is outside a filter's narrow form
   just when it's in the wide form of the filter's opposite. A move that only changes the rules, and
   lists no renames or sources, keeps the answer for each case that's possible before and after it.
-- A `Problem`'s message has no character that's unsafe to print, whatever names it holds.
+- A `Problem`'s message has no character that's unsafe to print, such as a control character, a line
+  break or a mark that changes the text's direction, whatever names it holds.
 
-The proofs about text stop at two definitions, which say what a text means: text/grammar.stet, and
-text/spelling.stet for quotes and escapes. That those agree with "The text" above is only tested,
-and so is which characters are whitespace or can be in a bare name. In the same way, the proofs
-about moves stop at origins.stet and the end of moves.stet, which define a valid description and a
-case's origins. That those agree with the words above is only tested.
+What this list says about alternatives is proved of those that `alternatives()` returns. That a
+condition's text shows just those alternatives is only tested.
+
+The proofs rest on definitions that are written in code. text/grammar.stet is the grammar, and
+text/spelling.stet defines quotes and escapes. origins.stet and the end of moves.stet define a valid
+move and a case's origins. That these agree with the words on this page is only tested, and so is
+which characters are whitespace or can be in a bare name. One check on the grammar is proved: a
+single range, of numbers up to 2^56, agrees with `one_of` on those numbers.
 
 ## What's only tested
 Most of these are tested on random conditions and texts, beside a model that tries every case.
