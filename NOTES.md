@@ -1,10 +1,7 @@
 # Notes
 
 ## Open questions about the spec
-- What should `18-25` mean in a list, if the attribute has a value with that very name? The ticket
-  on ranges doesn't say, and such texts were already accepted and written. Rules 5 and 7 outrank it,
-  so the word still means that value. A run of the numbers 18 to 25 is then written out one by one,
-  and counts as eight items.
+None.
 
 ## Rules that must always hold
 1. Simplifying never changes the answer for any possible combination.
@@ -34,6 +31,8 @@
   would then have more values to list, counted in that way.
 - A restriction is written with `not` when that takes fewer items, a range counting as one, or as
   many items and fewer values.
+- A run of numbers that's written out one by one, because a value has its range's name, counts as
+  that many items.
 - A range's numbers may have any number of digits. One that runs backwards is refused for that, even
   if it also has a number that's missing.
 - A schema is refused if it repeats an attribute, repeats one attribute's value, has an attribute

@@ -91,7 +91,9 @@ values. With the hours 0 to 23:
 | `hour in (22, 23, 0-5, 3-6)` | `hour not in (7-21)` |
 
 **A value's name comes before a range.** If an attribute has a value called `18-25`, then `18-25`
-means that value, and a run of the numbers 18 to 25 is written out one by one.
+means that value, and a run of the numbers 18 to 25 is written out one by one. So **adding a value
+called `18-25` changes what a saved `age in (18-25)` selects,** unless you move the text. It still
+loads, but it then matches the new value and none of those ages.
 
 To save a condition, save its text. It only keeps its meaning for the cases that were possible when
 it was written: `size is not small` will take in a size that you add later, and a restriction that

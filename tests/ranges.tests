@@ -158,3 +158,12 @@ test "a moved range is written for the new schema" {
   expect "{moved.narrow}" == "hour in (9-17)"
   expect "{moved.wide}" == "hour in (9-17, 24)"
 }
+
+test "a saved range only survives a new value with its name if it's moved" {
+  before = schema_of("1 2 3 4 5 6")
+  after = schema_of("1 2 3 4 5 6 1-3")
+  expect read_in(after, "n in (1-3)") == "1-3"
+
+  moved = Move.new(before, after).apply(before.parse("n in (1-3)"))
+  expect read_in(after, "{moved.narrow}") == "1 2 3"
+}
