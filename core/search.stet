@@ -2,7 +2,8 @@
 //
 // Every other question comes down to this one: whether an alternative can be widened or dropped,
 // what a negation still lacks, and where two conditions differ. It's as hard as SAT, so the search
-// branches where it has the fewest choices, and skips the branches that would fail the same way.
+// branches where it has the fewest choices, and skips the branches that would fail the same way, or
+// that have failed before.
 import bitset { BitSet }
 import ./alternative { Alternative, Restriction, covers }
 import ./region { Region }
@@ -14,6 +15,11 @@ pub data Space { cases: Region, impossible: List<Alternative> }
 // contains the region and is itself covered. That's often much wider than the region, and then
 // saves searching the rest of it.
 type Outcome = gap(List<Size>) | covered(Alternative)
+
+// For an attribute and a value, the reason that was found when the search last tried them. Many
+// ways can lead to one dead end, as they do along a chain of rules, and this saves searching it
+// again.
+type Reasons = Map<(Size, Size), Alternative>
 
 // Returns a possible case where `within` holds and nothing in `cover` or `more_cover` does, or none
 // if there's no such case. The cover comes in two parts so that a caller needn't join them.
@@ -45,7 +51,8 @@ pub fn Space.find_gap(
   add_meeting(edit live, region, @impossible)
 
   if guess_gap(region, live) is some(case) { return case }
-  match take search(edit region, live) {
+  var reasons = Reasons()
+  match take search(edit region, live, edit reasons) {
     :gap(case) => case
     :covered(_) => none
   }
@@ -95,7 +102,7 @@ fn unmet_count(region: Region, alternative: Alternative) -> Size {
 
 // Searches a region that isn't empty, and leaves it as it was. Each level of recursion settles one
 // attribute, so it goes no deeper than there are attributes.
-fn search(edit region: Region, live: [read Alternative]) -> Outcome {
+fn search(edit region: Region, live: [read Alternative], edit reasons: Reasons) -> Outcome {
   claim identical(region, old region)
   claim is_right(result, region, live)
 
@@ -108,7 +115,7 @@ fn search(edit region: Region, live: [read Alternative]) -> Outcome {
   values = copy region.values[unmet.attribute]
 
   // allow(may-not-terminate): the attribute is left with one value, and so is never unmet again.
-  outcome = search_values(edit region, live, unmet, values)
+  outcome = search_values(edit region, live, edit reasons, unmet, values)
   region.values[unmet.attribute] = values
   outcome
 }
@@ -117,6 +124,7 @@ fn search(edit region: Region, live: [read Alternative]) -> Outcome {
 fn search_values(
   edit region: Region,
   live: [read Alternative],
+  edit reasons: Reasons,
   unmet: Restriction,
   values: BitSet,
 ) -> Outcome {
@@ -145,7 +153,7 @@ fn search_values(
     }
 
     region.values[attribute] = BitSet.of([value])
-    match take search(edit region, allowing(live, attribute, value)) {
+    match take search_value(edit region, live, edit reasons, attribute, value) {
       :gap(case) => return :gap(case)
       :covered(found) => {
         // A reason that holds for all the values makes the other branches needless.
@@ -162,6 +170,23 @@ fn search_values(
   :covered(reason.narrowed(attribute, settled))
 }
 
+// Searches a region that has just this value for the attribute, unless the last reason still holds.
+fn search_value(
+  edit region: Region,
+  live: [read Alternative],
+  edit reasons: Reasons,
+  attribute: Size,
+  value: Size,
+) -> Outcome {
+  if reasons.get((attribute, value)) is some(last) and unmet_count(region, last) == 0 {
+    return :covered(last)
+  }
+
+  outcome = search(edit region, allowing(live, attribute, value), edit reasons)
+  if outcome is :covered(reason) { reasons[(attribute, value)] = reason }
+  outcome
+}
+
 // Prefers a value that the nearest alternative doesn't allow, since a gap is likelier there.
 fn next_value(untried: BitSet, allowed: BitSet) -> Size? {
   claim if result is some(value) {
@@ -173,6 +198,8 @@ fn next_value(untried: BitSet, allowed: BitSet) -> Size? {
   untried.iter().first_where(value => not allowed.has(value)) else untried.first_from(0)
 }
 
+// Those that restrict the attribute come first, so that the search follows a chain of rules from
+// one end. Working in from both ends would give it a dead end to remember for each pair of values.
 fn allowing(live: [read Alternative], attribute: Size, value: Size) -> List<read Alternative> {
   claim every case: List<Size> {
     if is_covered(result, case) { is_covered(live, case) }
@@ -184,7 +211,16 @@ fn allowing(live: [read Alternative], attribute: Size, value: Size) -> List<read
     }
   }
 
-  live.filter(each => each.allows(attribute, value))
+  var tied = List<read Alternative>(), others = List<read Alternative>()
+  for each in live {
+    match each.values_of(attribute) {
+      some(values) => if values.has(value) { tied.push(each) }
+      none => others.push(each)
+    }
+  }
+
+  tied.append(others)
+  tied
 }
 
 pub spec fn Space.is_possible(self, case: [Size]) -> Bool {

@@ -66,3 +66,17 @@ test "the one value that's left out of a thousand is found" {
   space = Space { cases: Region.whole([1000]), impossible: [] }
   expect space.find_gap(Alternative.anything(), cover, []) == [missing]
 }
+
+// No value is below the one before it. There are over 10^10 ways to go up from 1 in twenty steps.
+test "a dead end isn't searched again, however many ways lead to it" {
+  var impossible = List<Alternative>()
+  for at in 1..20 {
+    for value in 1..20 {
+      impossible.push(restricting([(at - 1, [value]), (at, List.filled_by(value, lower => lower))]))
+    }
+  }
+
+  space = Space { cases: Region.whole(List.filled(20, Size(20))), impossible }
+  expect space.find_gap(restricting([(0, [1]), (19, [0])]), [], []) is none
+  expect space.find_gap(restricting([(0, [9]), (19, [9])]), [], []) == List.filled(20, Size(9))
+}
