@@ -1,13 +1,14 @@
 // Small jobs with short answers, in schemas that have many rules. Each call has a CPU limit, and
 // would take minutes if it were worked out the wrong way.
-import conditions { Attribute, Schema }
-import ./support/trials { expect_text, in_time, numbered, ruled }
+import conditions { Attribute, Changes, Move, Schema }
+import ./support/trials { expect_same, expect_text, in_time, numbered, ruled }
 
 // The order in which the rules are declared.
 data Order { is_reversed: Bool }
 
 fn main() {
   for is_reversed in [false, true] { numbers_in_order(Order { is_reversed }) }
+  one_city_changes_country()
 }
 
 fn Order.schema(self, attributes: [Attribute], rules: List<Text>) -> Schema {
@@ -40,4 +41,33 @@ fn numbers_in_order(order: Order) {
   hours = order.rising(12, 24)
   route = "t0 is 1 and t11 is 2"
   expect_text("read hours", in_time("read hours", () => hours.parse(route)), route)
+}
+
+// Each country has 25 cities, in order, except that c24 is in the given one.
+fn geography(country_of_c24: Size) -> Schema {
+  attributes = [
+    Attribute { name: "city", values: numbered(5000, "cN") },
+    Attribute { name: "country", values: numbered(200, "kN") },
+  ]
+
+  ruled(attributes, List.filled_by(5000, city => {
+    "city is c{city} and country is not k{if city == 24 { country_of_c24 } else { city / 25 }}"
+  }))
+}
+
+fn one_city_changes_country() {
+  (from, to) = (geography(0), geography(1))
+  move = in_time("describe", () => Move.new(from, to, Changes { loosened: ["country"] }))
+  for (text, expected) in [
+    ("country is k7", "country is k7"),
+    ("country is k0", "country is k0 or city is c24"),
+    ("country is k1", "country is k1 and city is not c24"),
+  ] {
+    filter = in_time("read {text}", () => from.parse(text))
+    moved = in_time("move {text}", () => move.apply(filter))
+    for form in [moved.narrow, moved.wide] {
+      expect_same("move {text}", form, expected)
+      if text == expected { expect_text("move {text}", form, text) }
+    }
+  }
 }

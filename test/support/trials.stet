@@ -26,3 +26,9 @@ pub fn in_time<R: Copy + Owned, E: Copy + Owned>(job: Str, work: fn() -> R fails
 pub fn expect_text(job: Str, found: Condition, expected: Str) {
   if "{found}" != expected { fail Failure { job, why: "it gave {found}" } }
 }
+
+pub fn expect_same(job: Str, found: Condition, expected: Str) {
+  if not found.compare(found.schema.parse(expected)).is_same() {
+    fail Failure { job, why: "it gave {found}" }
+  }
+}
