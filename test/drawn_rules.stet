@@ -1,13 +1,18 @@
 // How long a call takes mustn't hang on how a schema was written down. So this draws the order of
 // the attributes, values and rules, and the rules' wording, and expects a short answer in time.
-import conditions { Attribute, Schema }
+import conditions { Attribute, Changes, Move, Schema }
 import random { Rng }
-import ./support/trials { expect_text, in_time, numbered, ruled }
+import ./support/trials { expect_same, expect_text, in_time, numbered, ruled }
 
 fn main() {
   for seed in 0..12 {
     var rng = random.new(seed)
     numbers_in_order(edit rng, "numbers {seed}")
+  }
+
+  for seed, wording in Wording.all {
+    var rng = random.new(seed)
+    a_city_changes_country(edit rng, wording)
   }
 }
 
@@ -51,4 +56,61 @@ fn numbers_in_order(edit rng: Rng, job: Str) {
 
   falling = "t0 is {high} and t{count - 1} is {low}"
   expect_text(job, in_time(job, () => schema.parse(falling)), "never")
+}
+
+// The ways to say which country each city is in. `by_halves` has two rules for each city, which
+// share out the other countries between them.
+type Wording = by_city | by_halves | by_pairs_of_cities | by_country | by_foreign_cities
+
+const country_count = 160
+
+fn geography(edit rng: Rng, countries: [Size], wording: Wording) -> Schema {
+  var rules = List<Text>()
+  for k in 0..country_count {
+    own = List.filled_by(countries.size, c => c).filter(c => countries[c] == k).map(c => "c{c}")
+    abroad = "country is not {k}"
+    match wording {
+      :by_city => rules.append(own.map(city => "city is {city} and {abroad}"))
+      :by_halves => {
+        for city in own {
+          half = "in (0-{rng.below(country_count)})"
+          rules.push("city is {city} and {abroad} and country {half}")
+          rules.push("city is {city} and {abroad} and country not {half}")
+        }
+      }
+      :by_pairs_of_cities => {
+        for pair in own.chunks(2) { rules.push("city in ({pair.join(", ")}) and {abroad}") }
+      }
+      :by_country => rules.push("city in ({own.join(", ")}) and {abroad}")
+      :by_foreign_cities => rules.push("city not in ({own.join(", ")}) and country is {k}")
+    }
+  }
+
+  attributes = [
+    Attribute { name: "city", values: numbered(countries.size, "cN") },
+    Attribute { name: "country", values: numbered(country_count, "N") },
+  ]
+
+  drawn_schema(edit rng, attributes, rules)
+}
+
+// One of 4,000 cities goes from country 0 to country 1.
+fn a_city_changes_country(edit rng: Rng, wording: Wording) {
+  job = "cities {wording}"
+  var countries = List.filled_by(4000, city => Size(city / 25))
+  from = geography(edit rng, countries, wording)
+  city = rng.below(25)
+  countries[city] = 1
+  to = geography(edit rng, countries, wording)
+
+  move = in_time(job, () => Move.new(from, to, Changes { loosened: ["country"] }))
+  for (text, expected) in [
+    ("country is 7", "country is 7"),
+    ("country is 0", "country is 0 or city is c{city}"),
+    ("country is 1", "country is 1 and city is not c{city}"),
+  ] {
+    moved = in_time(job, () => move.apply(from.parse(text)))
+    expect_same(job, moved.narrow, expected)
+    expect_same(job, moved.wide, expected)
+  }
 }
