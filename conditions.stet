@@ -94,10 +94,8 @@ pub fn Schema.ruling_out(self, condition: Condition) -> Schema fails Problem {
   }
 
   @check_inside(condition.schema)
-  space = Space {
-    cases: copy @space.cases,
-    impossible: copy @space.impossible + condition.simplest,
-  }
+  var space = Space { cases: copy @space.cases, impossible: copy @space.impossible }
+  for combination in condition.simplest { space.rule_out(combination) }
 
   // Otherwise declarations that contradict each other would quietly turn every condition to never.
   if space.find_gap(Alternative.anything(), [], []) is none { fail Problem.nothing_possible }

@@ -61,6 +61,33 @@ pub fn Alternative.is_copy_of(self, other: Alternative) -> Bool {
   self == other
 }
 
+// Returns one alternative that holds just where either does, if the two restrict the same
+// attributes and differ in no more than one.
+pub fn Alternative.merged_with(self, other: Alternative) -> Alternative? {
+  claim if result is some(both) {
+    every case: List<Size> {
+      both.accepts(case) == (@accepts(case) or other.accepts(case))
+    }
+  }
+
+  if @restrictions.size != other.restrictions.size { return none }
+  var differing: Size? = none
+  for at, mine in @restrictions {
+    theirs = other.restrictions[at]
+    if mine.attribute != theirs.attribute { return none }
+    if mine.values.has_all(theirs.values) and theirs.values.has_all(mine.values) { continue }
+    if differing is not none { return none }
+    differing = at
+  }
+
+  var both = self
+  if differing is some(at) {
+    both.widen(@restrictions[at].attribute, other.restrictions[at].values)
+  }
+
+  both
+}
+
 // Stops allowing any value of the attribute that isn't one of these.
 pub fn Alternative.narrow(edit self, attribute: Size, values: BitSet) {
   claim every a: Size {

@@ -21,6 +21,41 @@ type Outcome = gap(List<Size>) | covered(Alternative)
 // again.
 type Reasons = Map<(Size, Size), Alternative>
 
+// This many rules cost little to look through. They're left as they were declared, since merging
+// them now and then leads to a longer wording of a result.
+const few_rules = 64
+
+// Makes a combination impossible. Every search looks at every rule, so rules that differ in just
+// one attribute are merged, and a rule for each city costs no more than one for each country.
+pub fn Space.rule_out(edit self, combination: Alternative) {
+  claim identical(@cases, old @cases)
+  claim every case: List<Size> {
+    covers(@impossible, case) == (covers(old @impossible, case) or combination.accepts(case))
+  }
+
+  @impossible.push(combination)
+  if @impossible.size <= few_rules { return }
+
+  var at = @impossible.size - 1
+  while merge_with_another(@impossible, at) is some((other, both)) {
+    // The rest keep their places, which is how two schemas are quickly seen to agree.
+    @impossible[min(at, other)] = both
+    _ = @impossible.swap_remove(max(at, other))
+    at = min(at, other)
+  }
+}
+
+// Returns the place of a rule that can be merged with this one, and what the two become.
+fn merge_with_another(rules: [Alternative], at: Size) -> (Size, Alternative)? {
+  require at < rules.size
+
+  for other, rule in rules {
+    if other != at and rule.merged_with(rules[at]) is some(both) { return (other, both) }
+  }
+
+  none
+}
+
 // Returns a possible case where `within` holds and nothing in `cover` or `more_cover` does, or none
 // if there's no such case. The cover comes in two parts so that a caller needn't join them.
 pub fn Space.find_gap(
