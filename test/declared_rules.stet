@@ -1,18 +1,56 @@
 // Small jobs with short answers, in schemas that have many rules. Each call has a CPU limit, and
 // would take minutes if it were worked out the wrong way.
 import conditions { Attribute, Changes, Move, Schema }
-import ./support/trials { expect_same, expect_text, in_time, numbered, ruled }
+import ./support/trials {
+  any_of, expect_same, expect_short, expect_text, free_or_like_it, in_time, kinds, numbered, pairs,
+  plans, ruled,
+}
 
-// The order in which the rules are declared.
-data Order { is_reversed: Bool }
+// The order of each pair's values, and the order in which the rules are declared.
+data Order { flag: List<Text> = ["no", "yes"], is_reversed: Bool }
 
 fn main() {
-  for is_reversed in [false, true] { numbers_in_order(Order { is_reversed }) }
+  for is_reversed in [false, true] {
+    numbers_in_order(Order { is_reversed })
+    for order in [Order { is_reversed }, Order { flag: ["yes", "no"], is_reversed }] {
+      for count in [12, 30] {
+        negating(order, count, "aN is yes and bN is yes and kind is not kN")
+      }
+
+      for count in [15, 30] {
+        negating(order, count, "aN is yes and kind is not kN")
+        adding_a_trial(order, count)
+      }
+    }
+  }
+
   one_city_changes_country()
 }
 
 fn Order.schema(self, attributes: [Attribute], rules: List<Text>) -> Schema {
   ruled(attributes, if @is_reversed { rules.reversed() } else { rules })
+}
+
+fn negating(order: Order, count: Size, rule: Str) {
+  job = "negate, ruling out {rule} for {count} kinds"
+  schema = order.schema([kinds(count)] + pairs(count, order.flag), numbered(count, rule))
+  filter = any_of(count, "kind is kN and aN is yes and bN is yes")
+  opposite = any_of(count, "kind is kN and (aN is no or bN is no)")
+  expect_short(job, in_time(job, () => schema.parse(filter).not()), opposite, 2 * count)
+  expect_short(job, in_time(job, () => schema.parse("not {filter}")), opposite, 2 * count)
+}
+
+fn adding_a_trial(order: Order, count: Size) {
+  job = "add a trial, with {count} kinds"
+  others = [kinds(count)] + pairs(count, order.flag)
+  rules = numbered(count, "aN is yes and bN is no and kind is not kN")
+    + numbered(count, "plan is free and aN is yes and bN is yes")
+
+  from = order.schema([plans(["free", "pro"])] + others, rules)
+  to = order.schema([plans(["free", "pro", "trial"])] + others, rules)
+  moved = in_time(job, () => Move.new(from, to).apply(from.parse("plan is free")))
+  expect_text(job, moved.narrow, "plan is free")
+  expect_short(job, moved.wide, free_or_like_it(count), count + 1)
 }
 
 // No number is below the one before it.

@@ -32,3 +32,34 @@ pub fn expect_same(job: Str, found: Condition, expected: Str) {
     fail Failure { job, why: "it gave {found}" }
   }
 }
+
+// It means what the text does, and has no more than this many alternatives.
+pub fn expect_short(job: Str, found: Condition, expected: Str, most: Size) {
+  count = found.alternatives().size
+  if count > most { fail Failure { job, why: "it gave {count} alternatives" } }
+  expect_same(job, found, expected)
+}
+
+// The attributes a0, b0, a1, b1 and so on.
+pub fn pairs(count: Size, values: List<Text>) -> List<Attribute> {
+  List
+    .filled_by(count, n => ["a", "b"].map(name => Attribute { name: "{name}{n}", values }))
+    .join([])
+}
+
+pub fn kinds(count: Size) -> Attribute { Attribute { name: "kind", values: numbered(count, "kN") } }
+
+pub fn plans(values: List<Text>) -> Attribute { Attribute { name: "plan", values } }
+
+pub fn any_of(count: Size, pattern: Str) -> Text { "({numbered(count, pattern).join(" or ")})" }
+
+pub fn all_of(count: Size, pattern: Str) -> Text { "({numbered(count, pattern).join(" and ")})" }
+
+// The free cases, and the trial cases in which no pair is both yes, if only kind N may have aN
+// without bN. It's spelled out, so that reading it takes no negation.
+pub fn free_or_like_it(count: Size) -> Text {
+  unset = numbered(count, "aN is no")
+  ways =
+    List.filled_by(count, n => (copy unset[..n] + ["b{n} is no"] + unset[n + 1..]).join(" and "))
+  "plan is free or plan is trial and ({unset.join(" and ")} or {ways.join(" or ")})"
+}
