@@ -2,12 +2,21 @@
 // the attributes, values and rules, and the rules' wording, and expects a short answer in time.
 import conditions { Attribute, Changes, Move, Schema }
 import random { Rng }
-import ./support/trials { expect_same, expect_text, in_time, numbered, ruled }
+import ./support/trials {
+  any_of, expect_same, expect_short, expect_text, free_or_like_it, in_time, kinds, numbered, pairs,
+  plans, ruled,
+}
 
 fn main() {
   for seed in 0..12 {
     var rng = random.new(seed)
     numbers_in_order(edit rng, "numbers {seed}")
+  }
+
+  for seed in 0..20 {
+    var rng = random.new(seed)
+    negating(edit rng, "negate {seed}")
+    adding_a_trial(edit rng, "add a trial {seed}")
   }
 
   for seed, wording in Wording.all {
@@ -30,6 +39,66 @@ fn drawn_schema(edit rng: Rng, attributes: [Attribute], rules: List<Text>) -> Sc
   reordered =
     attributes.map(each => Attribute { ..each, values: drawn_order(edit rng, each.values) })
   ruled(drawn_order(edit rng, reordered), drawn_order(edit rng, rules))
+}
+
+// Each rule is given for every N, as it is or in pieces. Any flag may have a third value.
+fn repeating(edit rng: Rng, count: Size, others: [Attribute], patterns: [Text]) -> Schema {
+  var rules = List<Text>()
+  for pattern in patterns {
+    for rule in numbered(count, pattern) {
+      match rng.below(4) {
+        0 => rules.extend(["{rule} and gift is yes", "{rule} and gift is no"])
+        1 => rules.append(numbered(3, "{rule} and tier is N"))
+        else => rules.push(rule)
+      }
+    }
+  }
+
+  unrelated = [
+    Attribute { name: "gift", values: ["no", "yes"] },
+    Attribute { name: "tier", values: numbered(3, "N") },
+  ]
+
+  flags = pairs(count, ["no", "yes"]).map(each => {
+    if rng.below(4) == 0 { Attribute { ..each, values: each.values + ["maybe"] } } else { each }
+  })
+
+  drawn_schema(edit rng, copy others + unrelated + flags, rules)
+}
+
+const ties_to_kinds: List<List<Text>> = [
+  ["aN is yes and bN is yes and kind is not kN"],
+  ["aN is yes and kind is not kN"],
+  ["aN is yes and kind is not kN", "bN is yes and kind is not kN"],
+  ["aN is yes and bN is not yes", "bN is yes and kind is not kN"],
+  ["aN is yes and bN is yes and line is not kN", "line is kN and kind is not kN"],
+]
+
+fn negating(edit rng: Rng, job: Str) {
+  count = 14 + rng.below(8)
+  others = [kinds(count), Attribute { ..kinds(count), name: "line" }]
+  schema = repeating(edit rng, count, others, ties_to_kinds[rng.below(ties_to_kinds.size)])
+  filter = any_of(count, "kind is kN and aN is yes and bN is yes")
+  opposite = any_of(count, "kind is kN and (aN is not yes or bN is not yes)")
+  expect_short(job, in_time(job, () => schema.parse(filter).not()), opposite, 2 * count)
+  expect_short(job, in_time(job, () => schema.parse("not {filter}")), opposite, 2 * count)
+  expect_short(job, in_time(job, () => schema.parse(opposite).not()), filter, count)
+}
+
+fn adding_a_trial(edit rng: Rng, job: Str) {
+  count = 14 + rng.below(8)
+  rules: List<Text> = [
+    "aN is yes and bN is not yes and kind is not kN",
+    "plan is free and aN is yes and bN is yes",
+  ]
+
+  // Drawing alike gives the flags the same values in both schemas.
+  var twin = copy rng
+  from = repeating(edit twin, count, [plans(["free", "pro"]), kinds(count)], rules)
+  to = repeating(edit rng, count, [plans(["free", "pro", "trial"]), kinds(count)], rules)
+  moved = in_time(job, () => Move.new(from, to).apply(from.parse("plan is free")))
+  expect_text(job, moved.narrow, "plan is free")
+  expect_short(job, moved.wide, free_or_like_it(count), count + 1)
 }
 
 // No number is below the one before it, and each pair of neighbors says so in its own way.

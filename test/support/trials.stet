@@ -58,8 +58,10 @@ pub fn all_of(count: Size, pattern: Str) -> Text { "({numbered(count, pattern).j
 // The free cases, and the trial cases in which no pair is both yes, if only kind N may have aN
 // without bN. It's spelled out, so that reading it takes no negation.
 pub fn free_or_like_it(count: Size) -> Text {
-  unset = numbered(count, "aN is no")
-  ways =
-    List.filled_by(count, n => (copy unset[..n] + ["b{n} is no"] + unset[n + 1..]).join(" and "))
+  unset = numbered(count, "aN is not yes")
+  ways = List.filled_by(
+    count,
+    n => (copy unset[..n] + ["b{n} is not yes"] + unset[n + 1..]).join(" and "),
+  )
   "plan is free or plan is trial and ({unset.join(" and ")} or {ways.join(" or ")})"
 }
