@@ -6,6 +6,7 @@ import bitset { BitSet }
 import ./alternative { Alternative, all_permit, are_free_of, covers }
 import ./region { Region, missed_is_clear }
 import ./search { Space }
+import ./shortcut
 
 pub fn conjunction(space: Space, left: [Alternative], right: [Alternative]) -> List<Alternative> {
   claim every case: List<Size> {
@@ -60,6 +61,7 @@ pub fn negation_within(
   }
 
   var found = List<Alternative>(), unsearched: List<Alternative> = [Alternative.anything()]
+  var short = List<Alternative>()
   while unsearched.pop() is some(part) {
     invariant every each: List<Size> {
       if space.is_possible(each) {
@@ -73,6 +75,11 @@ pub fn negation_within(
 
     case = space.find_gap(part, alternatives, found) else continue
     if found.size >= limit { return none }
+    while short.size < shortcut.allowance(space, alternatives, found.size) {
+      missing = space.find_gap(Alternative.anything(), alternatives, short) else return short
+      short.push(shortcut.piece(space, Alternative.anything(), missing, alternatives, short))
+    }
+
     piece = clearing(space, case, alternatives)
 
     // Searching the whole part again would retrace all the ground that's been covered.
@@ -344,7 +351,7 @@ pub fn clearing(space: Space, case: [Size], obstacles: [Alternative]) -> Alterna
   clear
 }
 
-fn attributes_of(alternatives: [Alternative]) -> BitSet {
+pub fn attributes_of(alternatives: [Alternative]) -> BitSet {
   claim every alternative in alternatives {
     every each in alternative.restrictions { result.has(each.attribute) }
   }

@@ -144,8 +144,7 @@ fn search(edit region: Region, live: [read Alternative], edit reasons: Reasons) 
   nearest = live.find_min_by(each => unmet_count(region, each))
     else return :gap(region.first_case() else panic("only a region that has a case is searched"))
 
-  unmet = live[nearest].restrictions.first_where(each => not region.satisfies(each))
-    else return :covered(live[nearest])
+  unmet = busiest_unmet(region, live, live[nearest]) else return :covered(live[nearest])
 
   values = copy region.values[unmet.attribute]
 
@@ -153,6 +152,25 @@ fn search(edit region: Region, live: [read Alternative], edit reasons: Reasons) 
   outcome = search_values(edit region, live, edit reasons, unmet, values)
   region.values[unmet.attribute] = values
   outcome
+}
+
+// Of the restrictions that the region doesn't satisfy, returns the one whose attribute the most
+// alternatives restrict. Settling that first often makes the other attributes needless.
+fn busiest_unmet(
+  region: Region,
+  live: [read Alternative],
+  alternative: Alternative,
+) -> read Restriction? {
+  from alternative
+
+  if unmet_count(region, alternative) <= 1 {
+    return alternative.restrictions.first_where(each => not region.satisfies(each))
+  }
+
+  alternative.restrictions.max_by(each => {
+    if region.satisfies(each) { return 0 }
+    live.count(other => other.values_of(each.attribute) is not none)
+  })
 }
 
 // Searches the region with each of these values in turn for the attribute that `unmet` restricts.

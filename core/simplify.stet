@@ -174,7 +174,7 @@ fn trimmed(
 
 // Returns the candidates that would leave the alternative with no gap, if it restricted the
 // attribute to them instead.
-fn covered_values(
+pub fn covered_values(
   space: Space,
   alternative: Alternative,
   attribute: Size,

@@ -75,7 +75,7 @@ const ties_to_kinds: List<List<Text>> = [
 ]
 
 fn negating(edit rng: Rng, job: Str) {
-  count = 14 + rng.below(8)
+  count = 14 + rng.below(17)
   others = [kinds(count), Attribute { ..kinds(count), name: "line" }]
   schema = repeating(edit rng, count, others, ties_to_kinds[rng.below(ties_to_kinds.size)])
   filter = any_of(count, "kind is kN and aN is yes and bN is yes")
@@ -86,7 +86,7 @@ fn negating(edit rng: Rng, job: Str) {
 }
 
 fn adding_a_trial(edit rng: Rng, job: Str) {
-  count = 14 + rng.below(8)
+  count = 14 + rng.below(17)
   rules: List<Text> = [
     "aN is yes and bN is not yes and kind is not kN",
     "plan is free and aN is yes and bN is yes",

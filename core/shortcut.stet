@@ -1,0 +1,121 @@
+// A second way to cover the cases that avoid some obstacles, for when the first is running long.
+//
+// `logic.clearing` grows a piece around any case, and ignores the rules. That's quick, but can take
+// 2^n pieces where the rules allow n. This spends many searches on each piece, in the hope of
+// needing few. Its caller works on both lists, and keeps whichever is complete first.
+import bitset { BitSet }
+import ./alternative { Alternative, covers }
+import ./logic
+import ./search { Space }
+import ./simplify
+
+// Returns how many pieces to try this way, once the quick way has this many. It's none until that's
+// twice as many as the obstacles have restrictions, so most calls never come here. After that it
+// grows slowly, so an answer that has to be long takes little longer.
+pub fn allowance(space: Space, obstacles: [Alternative], quick_count: Size) -> Int {
+  size = obstacles.sum(each => each.restrictions.size)
+  if quick_count < 2 * size { return 0 }
+
+  attributes = logic.attributes_of(obstacles)
+  if not space.impossible.any(rule => rule.mentions_any(attributes)) { return 0 }
+  size + 1 + (quick_count - 2 * size) / 8
+}
+
+// Given a case in the area that's clear of the obstacles and isn't in `found`, returns a piece that
+// holds in some such case, and in no possible case where an obstacle does.
+pub fn piece(
+  space: Space,
+  area: Alternative,
+  case: [Size],
+  obstacles: [Alternative],
+  found: [Alternative],
+) -> Alternative {
+  seed = hemmed_in(space, area, case, obstacles, found)
+  quick = logic.clearing(space, seed, obstacles)
+
+  // With every other attribute pinned to the seed's value, the rules may keep out obstacles that
+  // the quick piece had to go around. Then just the pins that they need are kept.
+  pins = pinnable(space, area, obstacles).filter(attribute => quick.values_of(attribute) is none)
+  var short = quick
+  for attribute in pins { short.narrow(attribute, BitSet.of([seed[attribute]])) }
+  for each in quick.restrictions { try_freeing(edit short, each.attribute, space, obstacles) }
+  if short.restrictions.size == quick.restrictions.size + pins.size { return quick }
+
+  for attribute in pins { try_freeing(edit short, attribute, space, obstacles) }
+  if short.restrictions.size >= quick.restrictions.size { return quick }
+
+  for each in copy short.restrictions {
+    short.widen(each.attribute, clear_values(space, short, each.attribute, obstacles))
+  }
+
+  short
+}
+
+// Moves the case as close to the obstacles as it can go. Few pieces hold in such a case, so the one
+// that's grown around it is likely to be needed, whatever order the values are in.
+fn hemmed_in(
+  space: Space,
+  area: Alternative,
+  take case: List<Size>,
+  obstacles: [Alternative],
+  found: [Alternative],
+) -> List<Size> {
+  restrictions = obstacles.flat_map(each => copy each.restrictions)
+  var near = area
+  for each in restrictions {
+    if each.values.has(case[each.attribute]) { near.narrow(each.attribute, each.values) }
+  }
+
+  for each in restrictions {
+    if not each.values.has(case[each.attribute]) {
+      nearer = (copy near).narrowed(each.attribute, each.values)
+      case = space.find_gap(nearer, obstacles, found) else continue
+    }
+
+    near.narrow(each.attribute, each.values)
+  }
+
+  case
+}
+
+// Returns the attributes that could keep an obstacle out, apart from the area's own. Those that are
+// restricted most often could keep out the most, so they come last, and are the last to be freed.
+fn pinnable(space: Space, area: Alternative, obstacles: [Alternative]) -> List<Size> {
+  var counts = List.filled(space.cases.values.size, 0)
+  for part in [obstacles, space.impossible[..]] {
+    for alternative in part {
+      for each in alternative.restrictions { counts[each.attribute] += 1 }
+    }
+  }
+
+  List
+    .filled_by(counts.size, attribute => Size(attribute))
+    .filter(attribute => counts[attribute] > 0 and area.values_of(attribute) is none)
+    .sorted_by(attribute => counts[attribute])
+}
+
+// Drops the piece's restriction on the attribute, unless that would let an obstacle in.
+fn try_freeing(edit piece: Alternative, attribute: Size, space: Space, obstacles: [Alternative]) {
+  wider = (copy piece).without(attribute)
+  if logic.only_in(space, logic.conjunction(space, [wider], obstacles), []) is none {
+    piece = wider
+  }
+}
+
+// Returns the values that the piece could allow for the attribute without letting an obstacle in.
+fn clear_values(
+  space: Space,
+  piece: Alternative,
+  attribute: Size,
+  obstacles: [Alternative],
+) -> BitSet {
+  var values = copy space.cases.values[attribute]
+  for overlap in logic.conjunction(space, [piece.without(attribute)], obstacles) {
+    var blocked = copy values
+    if overlap.values_of(attribute) is some(allowed) { blocked.retain_all(allowed) }
+    blocked.remove_all(simplify.covered_values(space, overlap, attribute, blocked, [], []))
+    values.remove_all(blocked)
+  }
+
+  values
+}
