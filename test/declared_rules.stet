@@ -2,8 +2,8 @@
 // would take minutes if it were worked out the wrong way.
 import conditions { Attribute, Changes, Move, Schema }
 import ./support/trials {
-  any_of, expect_same, expect_short, expect_text, free_or_like_it, in_time, kinds, numbered, pairs,
-  plans, ruled,
+  any_of, expect_alternatives, expect_same, expect_short, expect_text, free_or_like_it, in_time,
+  kinds, numbered, pairs, plans, ruled,
 }
 
 // The order of each pair's values, and the order in which the rules are declared.
@@ -20,6 +20,11 @@ fn main() {
       for count in [15, 30] {
         negating(order, count, "aN is yes and kind is not kN")
         adding_a_trial(order, count)
+      }
+
+      for count in [14, 30] {
+        removing_pro(order, count)
+        removing_free(order, count)
       }
     }
   }
@@ -38,6 +43,27 @@ fn negating(order: Order, count: Size, rule: Str) {
   opposite = any_of(count, "kind is kN and (aN is no or bN is no)")
   expect_short(job, in_time(job, () => schema.parse(filter).not()), opposite, 2 * count)
   expect_short(job, in_time(job, () => schema.parse("not {filter}")), opposite, 2 * count)
+}
+
+fn removing_pro(order: Order, count: Size) {
+  job = "remove the pro plan, with {count} pairs"
+  rules = numbered(count, "plan is free and bN is yes")
+    + numbered(count, "plan is pro and aN is yes and bN is no")
+
+  schema = order.schema([plans(["free", "pro"])] + pairs(count, order.flag), rules)
+  removed = in_time(job, () => schema.parse("plan is pro").without("plan"))
+  unset = numbered(count, "aN is no").join(" and ")
+  expect_alternatives(job, removed, numbered(count, "bN is yes") + [unset])
+}
+
+fn removing_free(order: Order, count: Size) {
+  job = "remove the free plan, with {count} pairs"
+  rules = numbered(count, "aN is yes and bN is no")
+    + numbered(count, "plan is free and aN is yes and bN is yes")
+
+  schema = order.schema([plans(["free", "pro"])] + pairs(count, order.flag), rules)
+  removed = in_time(job, () => schema.parse("plan is free").without("plan"))
+  expect_text(job, removed, numbered(count, "aN is no").join(" and "))
 }
 
 fn adding_a_trial(order: Order, count: Size) {

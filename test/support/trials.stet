@@ -33,6 +33,13 @@ pub fn expect_same(job: Str, found: Condition, expected: Str) {
   }
 }
 
+// The alternatives may come in any order.
+pub fn expect_alternatives(job: Str, found: Condition, expected: [Text]) {
+  plain = Schema.new(found.schema.attributes())
+  texts = found.alternatives().map(each => "{plain.of_alternatives([each])}")
+  if texts.sorted() != expected.sorted() { fail Failure { job, why: "it gave {found}" } }
+}
+
 // It means what the text does, and has no more than this many alternatives.
 pub fn expect_short(job: Str, found: Condition, expected: Str, most: Size) {
   count = found.alternatives().size
