@@ -3,8 +3,8 @@
 import conditions { Attribute, Changes, Move, Schema }
 import random { Rng }
 import ./support/trials {
-  any_of, expect_same, expect_short, expect_text, free_or_like_it, in_time, kinds, numbered, pairs,
-  plans, ruled,
+  all_of, any_of, expect_same, expect_short, expect_text, free_or_like_it, in_time, kinds, numbered,
+  pairs, plans, ruled,
 }
 
 fn main() {
@@ -17,6 +17,7 @@ fn main() {
     var rng = random.new(seed)
     negating(edit rng, "negate {seed}")
     adding_a_trial(edit rng, "add a trial {seed}")
+    removing(edit rng, "remove {seed}")
   }
 
   for seed, wording in Wording.all {
@@ -83,6 +84,31 @@ fn negating(edit rng: Rng, job: Str) {
   expect_short(job, in_time(job, () => schema.parse(filter).not()), opposite, 2 * count)
   expect_short(job, in_time(job, () => schema.parse("not {filter}")), opposite, 2 * count)
   expect_short(job, in_time(job, () => schema.parse(opposite).not()), filter, count)
+}
+
+// There may be several free plans and several pro ones, which share their rules.
+fn removing(edit rng: Rng, job: Str) {
+  count = 14 + rng.below(17)
+  copies = 1 + rng.below(3)
+  (free, pro) = (numbered(copies, "freeN"), numbered(copies, "proN"))
+  (is_free, is_pro) = ("plan in ({free.join(", ")})", "plan in ({pro.join(", ")})")
+  others = [plans(free + pro)]
+  unset = all_of(count, "aN is not yes")
+
+  backed_up = repeating(edit rng, count, others, [
+    "{is_free} and bN is yes",
+    "{is_pro} and aN is yes and bN is not yes",
+  ])
+
+  from_pro = in_time(job, () => backed_up.parse(is_pro).without("plan"))
+  expect_short(job, from_pro, "{any_of(count, "bN is yes")} or {unset}", count + 1)
+
+  paired = repeating(edit rng, count, others, [
+    "aN is yes and bN is not yes",
+    "{is_free} and aN is yes and bN is yes",
+  ])
+
+  expect_short(job, in_time(job, () => paired.parse(is_free).without("plan")), unset, 1)
 }
 
 fn adding_a_trial(edit rng: Rng, job: Str) {
