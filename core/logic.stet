@@ -157,24 +157,62 @@ pub fn removal(space: Space, alternatives: [Alternative], attribute: Size) -> Li
     }
 
     if space.find_gap(alternative, found, []) is none { continue }
-    obstacles = obstacles_to(space, alternatives, alternative, attribute)
-    while space.find_gap(alternative, found, []) is some(case) {
-      var piece = clearing(space, case, obstacles)
-      piece.intersect(alternative)
-      prove every each: List<Size> {
-        if space.is_possible(each) and piece.accepts_apart_from(attribute, each) {
-          covers_a_neighbor(space, alternatives, attribute, each)
-        }
-      } by {
-        neighbor = each.with_item_at(attribute, case[attribute])
-        prove piece.accepts(neighbor)
-      }
-
-      found.push(piece.without(attribute))
-    }
+    found.append(removal_from(space, alternatives, alternative, attribute, found))
   }
 
   found
+}
+
+// Returns pieces of a removal that cover the rest of one alternative, beyond what's been found.
+fn removal_from(
+  space: Space,
+  alternatives: [Alternative],
+  alternative: Alternative,
+  attribute: Size,
+  found: [Alternative],
+) -> List<Alternative> {
+  obstacles = obstacles_to(space, alternatives, alternative, attribute)
+  var quick = List<Alternative>(), short = List<Alternative>()
+  while space.find_gap(alternative, found, quick) is some(case) {
+    while short.size < shortcut.allowance(space, obstacles, quick.size) {
+      missing = space.find_gap(alternative, found, short) else return short
+      value = missing[attribute]
+      area = (copy alternative).narrowed(attribute, BitSet.of([value]))
+      walls = in_the_way(obstacles, alternative, attribute, value)
+      var piece = shortcut.piece(space, area, missing, walls, copy found + short[..], attribute)
+      piece.intersect(alternative)
+      short.push(piece.without(attribute))
+    }
+
+    var piece = clearing(space, case, obstacles)
+    piece.intersect(alternative)
+    prove every each: List<Size> {
+      if space.is_possible(each) and piece.accepts_apart_from(attribute, each) {
+        covers_a_neighbor(space, alternatives, attribute, each)
+      }
+    } by {
+      neighbor = each.with_item_at(attribute, case[attribute])
+      prove piece.accepts(neighbor)
+    }
+
+    quick.push(piece.without(attribute))
+  }
+
+  quick
+}
+
+// Returns the cases that would be in the alternative and meet an obstacle, if they had this value.
+fn in_the_way(
+  obstacles: [Alternative],
+  alternative: Alternative,
+  attribute: Size,
+  value: Size,
+) -> List<Alternative> {
+  obstacles.filter(each => each.allows(attribute, value)).map(each => {
+    var wall = each
+    wall.intersect(alternative)
+    wall.without(attribute)
+  })
 }
 
 // Whether the alternative allows a value of the attribute that no obstacle involves.

@@ -97,3 +97,26 @@ test "a removal doesn't restrict attributes that have nothing to do with it" (se
     expect piece.restrictions.all(each => each.attribute < 3)
   }
 }
+
+// Attribute 0 is removed. Each pair after it rules out one of its values, which gives the quick way
+// 2^5 pieces, so these are the smallest worlds in which the shortcut is tried.
+test "a removal is right where the shortcut is tried" (seed: Int) {
+  var rng = random.new(seed)
+  counts = [Size(3)] + List.filled(10, Size(2))
+  var rules = List<Alternative>()
+  for pair in 0..5 {
+    (a, b) = (2 * pair + 1, 2 * pair + 2)
+    rules.push(restricting([(0, [0, 1]), (a, [1]), (b, [1])]))
+    if rng.below(4) > 0 { rules.push(restricting([(a, [1]), (b, [0])])) }
+  }
+
+  rules.push(restricting([(0, [2]), (1 + rng.below(10), [rng.below(2)]), (1 + rng.below(10), [1])]))
+  world = world_of(counts, rules)
+  alternatives = [restricting([(0, [rng.below(2)])])] + random_alternatives(edit rng, counts, 2)
+  matching = Set.of(world.possible.filter(case => any_holds(alternatives, case)))
+  removed = removal(world.space, alternatives, 0)
+  for case in world.possible {
+    neighbors = List.filled_by(3, value => changed(case, 0, value))
+    expect any_holds(removed, case) == neighbors.any(neighbor => matching.has(neighbor))
+  }
+}

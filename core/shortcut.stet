@@ -22,20 +22,23 @@ pub fn allowance(space: Space, obstacles: [Alternative], quick_count: Size) -> I
 }
 
 // Given a case in the area that's clear of the obstacles and isn't in `found`, returns a piece that
-// holds in some such case, and in no possible case where an obstacle does.
+// holds in some such case, and in no possible case where an obstacle does. If an attribute is being
+// removed, and the obstacles don't restrict it, then nor does the piece.
 pub fn piece(
   space: Space,
   area: Alternative,
   case: [Size],
   obstacles: [Alternative],
   found: [Alternative],
+  removed: Size? = none,
 ) -> Alternative {
   seed = hemmed_in(space, area, case, obstacles, found)
   quick = logic.clearing(space, seed, obstacles)
 
   // With every other attribute pinned to the seed's value, the rules may keep out obstacles that
   // the quick piece had to go around. Then just the pins that they need are kept.
-  pins = pinnable(space, area, obstacles).filter(attribute => quick.values_of(attribute) is none)
+  pins =
+    pinnable(space, obstacles).filter(each => each != removed and quick.values_of(each) is none)
   var short = quick
   for attribute in pins { short.narrow(attribute, BitSet.of([seed[attribute]])) }
   for each in quick.restrictions { try_freeing(edit short, each.attribute, space, obstacles) }
@@ -78,9 +81,9 @@ fn hemmed_in(
   case
 }
 
-// Returns the attributes that could keep an obstacle out, apart from the area's own. Those that are
+// Returns the attributes that could keep an obstacle out. Those that are
 // restricted most often could keep out the most, so they come last, and are the last to be freed.
-fn pinnable(space: Space, area: Alternative, obstacles: [Alternative]) -> List<Size> {
+fn pinnable(space: Space, obstacles: [Alternative]) -> List<Size> {
   var counts = List.filled(space.cases.values.size, 0)
   for part in [obstacles, space.impossible[..]] {
     for alternative in part {
@@ -90,7 +93,7 @@ fn pinnable(space: Space, area: Alternative, obstacles: [Alternative]) -> List<S
 
   List
     .filled_by(counts.size, attribute => Size(attribute))
-    .filter(attribute => counts[attribute] > 0 and area.values_of(attribute) is none)
+    .filter(attribute => counts[attribute] > 0)
     .sorted_by(attribute => counts[attribute])
 }
 
