@@ -77,7 +77,7 @@ pub fn Space.find_gap(
     }
   }
 
-  var region = @cases.within(within)
+  region = @cases.within(within)
   if region.values.any(values => values.first_from(0) is none) { return none }
 
   var live = List<read Alternative>()
@@ -86,8 +86,10 @@ pub fn Space.find_gap(
   add_meeting(edit live, region, @impossible)
 
   if guess_gap(region, live) is some(case) { return case }
-  var reasons = Reasons()
-  match take search(edit region, live, edit reasons) {
+
+  // The guess used up the region. It usually succeeds, so making it again is cheaper than a copy.
+  var whole = @cases.within(within), reasons = Reasons()
+  match take search(edit whole, live, edit reasons) {
     :gap(case) => case
     :covered(_) => none
   }
@@ -115,7 +117,7 @@ fn guess_gap(take region: Region, live: [read Alternative]) -> List<Size>? {
 
   // An alternative that leaves no choice goes first.
   for each in live {
-    if region.meets(each) and unmet_count(region, each) <= 1 and not region.avoid(each) {
+    if region.meets(each) and unmet_count(region, each, 2) <= 1 and not region.avoid(each) {
       return none
     }
   }
@@ -131,8 +133,31 @@ fn guess_gap(take region: Region, live: [read Alternative]) -> List<Size>? {
   region.first_case()
 }
 
-fn unmet_count(region: Region, alternative: Alternative) -> Size {
-  alternative.restrictions.count(each => not region.satisfies(each))
+// Counts the restrictions that the region doesn't satisfy, but stops at `most`.
+fn unmet_count(region: Region, alternative: Alternative, most: Size) -> Size {
+  var count: Size = 0
+  for each in alternative.restrictions {
+    if count == most { break }
+    if not region.satisfies(each) { count += 1 }
+  }
+
+  count
+}
+
+// Returns the first of the alternatives that have the fewest unmet restrictions.
+fn find_nearest(region: Region, live: [read Alternative]) -> Size? {
+  claim if result is some(at) { at < live.size } else { live.size == 0 }
+
+  var nearest: Size? = none, fewest: Size = region.values.size
+  for at, each in live {
+    count = unmet_count(region, each, fewest)
+    if count < fewest or nearest is none {
+      nearest = at
+      fewest = count
+    }
+  }
+
+  nearest
 }
 
 // Searches a region that isn't empty, and leaves it as it was. Each level of recursion settles one
@@ -141,7 +166,7 @@ fn search(edit region: Region, live: [read Alternative], edit reasons: Reasons) 
   claim identical(region, old region)
   claim is_right(result, region, live)
 
-  nearest = live.find_min_by(each => unmet_count(region, each))
+  nearest = find_nearest(region, live)
     else return :gap(region.first_case() else panic("only a region that has a case is searched"))
 
   unmet = busiest_unmet(region, live, live[nearest]) else return :covered(live[nearest])
@@ -163,7 +188,7 @@ fn busiest_unmet(
 ) -> read Restriction? {
   from alternative
 
-  if unmet_count(region, alternative) <= 1 {
+  if unmet_count(region, alternative, 2) <= 1 {
     return alternative.restrictions.first_where(each => not region.satisfies(each))
   }
 
@@ -231,7 +256,8 @@ fn search_value(
   attribute: Size,
   value: Size,
 ) -> Outcome {
-  if reasons.get((attribute, value)) is some(last) and unmet_count(region, last) == 0 {
+  if reasons.get((attribute, value)) is some(last)
+      and last.restrictions.all(each => region.satisfies(each)) {
     return :covered(last)
   }
 
