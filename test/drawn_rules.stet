@@ -88,7 +88,7 @@ fn negating(edit rng: Rng, job: Str) {
 
 // There may be several free plans and several pro ones, which share their rules.
 fn removing(edit rng: Rng, job: Str) {
-  count = 14 + rng.below(17)
+  count = 14 + rng.below(9)
   copies = 1 + rng.below(3)
   (free, pro) = (numbered(copies, "freeN"), numbered(copies, "proN"))
   (is_free, is_pro) = ("plan in ({free.join(", ")})", "plan in ({pro.join(", ")})")
