@@ -73,6 +73,13 @@ pub fn Alternative.merged_with(self, other: Alternative) -> Alternative? {
   if @restrictions.size != other.restrictions.size { return none }
   var differing: Size? = none
   for at, mine in @restrictions {
+    invariant every i in 0..at {
+      @restrictions[i].attribute == other.restrictions[i].attribute
+        and (differing == i or every v: Size {
+          @restrictions[i].values.has(v) == other.restrictions[i].values.has(v)
+        })
+    }
+
     theirs = other.restrictions[at]
     if mine.attribute != theirs.attribute { return none }
     if mine.values.has_all(theirs.values) and theirs.values.has_all(mine.values) { continue }

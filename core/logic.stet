@@ -73,6 +73,8 @@ pub fn negation_within(
       }
     }
 
+    invariant every each in short { shortcut.avoids(space, each, alternatives) }
+
     case = space.find_gap(part, alternatives, found) else continue
     if found.size >= limit { return none }
     while short.size < shortcut.allowance(space, alternatives, found.size) {
@@ -152,9 +154,7 @@ pub fn removal(space: Space, alternatives: [Alternative], attribute: Size) -> Li
       if space.is_possible(each) and covers(alternatives[..at], each) { covers(found, each) }
     }
 
-    invariant every each in found {
-      every v: Size { each.permits(attribute, v) }
-    }
+    invariant are_free_of(found, attribute)
 
     if space.find_gap(alternative, found, []) is none { continue }
     found.append(removal_from(space, alternatives, alternative, attribute, found))
@@ -171,17 +171,37 @@ fn removal_from(
   attribute: Size,
   found: [Alternative],
 ) -> List<Alternative> {
+  proved require attribute < space.cases.values.size and every case: List<Size> {
+    if alternative.accepts(case) { covers(alternatives, case) }
+  }
+
+  claim every each in result { is_removed_from(space, alternatives, attribute, each) }
+  claim every case: List<Size> {
+    if space.is_possible(case) and alternative.accepts(case) {
+      covers(found, case) or covers(result, case)
+    }
+  }
+
   obstacles = obstacles_to(space, alternatives, alternative, attribute)
   var quick = List<Alternative>(), short = List<Alternative>()
   while space.find_gap(alternative, found, quick) is some(case) {
+    invariant every each in quick { is_removed_from(space, alternatives, attribute, each) }
+    invariant every each in short { is_removed_from(space, alternatives, attribute, each) }
+
     while short.size < shortcut.allowance(space, obstacles, quick.size) {
       missing = space.find_gap(alternative, found, short) else return short
-      value = missing[attribute]
-      area = (copy alternative).narrowed(attribute, BitSet.of([value]))
-      walls = in_the_way(obstacles, alternative, attribute, value)
-      var piece = shortcut.piece(space, area, missing, walls, copy found + short[..], attribute)
-      piece.intersect(alternative)
-      short.push(piece.without(attribute))
+      covered = copy found + short[..]
+      piece = shortcut_with(space, obstacles, alternative, attribute, missing, covered)
+      prove every each: List<Size> {
+        if space.is_possible(each) and piece.accepts(each) {
+          covers_a_neighbor(space, alternatives, attribute, each)
+        }
+      } by {
+        neighbor = each.with_item_at(attribute, missing[attribute])
+        prove are_neighbors(each, neighbor, attribute) and are_neighbors(each, each, attribute)
+      }
+
+      short.push(piece)
     }
 
     var piece = clearing(space, case, obstacles)
@@ -201,6 +221,33 @@ fn removal_from(
   quick
 }
 
+// Returns a piece whose possible cases would be in the alternative, and clear of the obstacles, if
+// they had this case's value for the attribute.
+fn shortcut_with(
+  space: Space,
+  obstacles: [Alternative],
+  alternative: Alternative,
+  attribute: Size,
+  case: [Size],
+  found: [Alternative],
+) -> Alternative {
+  proved require attribute < case.size and space.cases.has(case)
+  proved require alternative.accepts(case) and not covers(obstacles, case)
+  claim not result.mentions(attribute)
+  claim every each: List<Size> {
+    if space.is_possible(each) and result.accepts(each) {
+      neighbor = each.with_item_at(attribute, case[attribute])
+      alternative.accepts(neighbor) and not covers(obstacles, neighbor)
+    }
+  }
+
+  area = alternative.narrowed(attribute, BitSet.of([case[attribute]]))
+  walls = in_the_way(obstacles, alternative, attribute, case[attribute])
+  var piece = shortcut.piece(space, area, case, walls, found, attribute)
+  piece.intersect(alternative)
+  piece.without(attribute)
+}
+
 // Returns the cases that would be in the alternative and meet an obstacle, if they had this value.
 fn in_the_way(
   obstacles: [Alternative],
@@ -208,6 +255,15 @@ fn in_the_way(
   attribute: Size,
   value: Size,
 ) -> List<Alternative> {
+  proved require alternative.permits(attribute, value)
+  claim are_free_of(result, attribute)
+  claim every case: List<Size> {
+    if attribute < case.size {
+      neighbor = case.with_item_at(attribute, value)
+      covers(result, case) == (alternative.accepts(neighbor) and covers(obstacles, neighbor))
+    }
+  }
+
   obstacles.filter(each => each.allows(attribute, value)).map(each => {
     var wall = each
     wall.intersect(alternative)
@@ -346,6 +402,8 @@ pub fn clearing(space: Space, case: [Size], obstacles: [Alternative]) -> Alterna
     if space.cases.has(each) and result.accepts(each) { not covers(obstacles, each) }
   }
 
+  claim every a: Size { not (are_free_of(obstacles, a) and result.mentions(a)) }
+
   var region = Region { values: case.map(value => BitSet.of([value])) }
 
   // Whole attributes are freed first, since adding a value to one can stop another being freed.
@@ -354,6 +412,7 @@ pub fn clearing(space: Space, case: [Size], obstacles: [Alternative]) -> Alterna
   for attribute in 0..case.size {
     invariant region.has(case) and misses_all(region, obstacles)
     invariant is_restricted.size == attribute
+    invariant every a in 0..attribute { mentioned.has(a) or not is_restricted[a] }
     invariant every a in 0..attribute {
       is_restricted[a] or identical(region.values[a], space.cases.values[a])
     }
@@ -377,6 +436,8 @@ pub fn clearing(space: Space, case: [Size], obstacles: [Alternative]) -> Alterna
       }
     }
 
+    invariant every a: Size { mentioned.has(a) or not clear.mentions(a) }
+
     if not is_restricted[attribute] { continue }
     open_up(edit region, attribute, space.cases.values[attribute], obstacles)
     clear.narrow(attribute, region.values[attribute])
@@ -393,6 +454,8 @@ pub fn attributes_of(alternatives: [Alternative]) -> BitSet {
   claim every alternative in alternatives {
     every each in alternative.restrictions { result.has(each.attribute) }
   }
+
+  claim every a: Size { not (result.has(a) and are_free_of(alternatives, a)) }
 
   var attributes = BitSet.new()
   for alternative in alternatives {
@@ -433,6 +496,20 @@ pub spec fn covers_a_neighbor(
     are_neighbors(case, neighbor, attribute)
       and space.is_possible(neighbor)
       and covers(alternatives, neighbor)
+  }
+}
+
+// The piece doesn't restrict the attribute, and only holds where the removal should.
+spec fn is_removed_from(
+  space: Space,
+  alternatives: [Alternative],
+  attribute: Int,
+  piece: Alternative,
+) -> Bool {
+  not piece.mentions(attribute) and every case: List<Size> {
+    if space.is_possible(case) and piece.accepts(case) {
+      covers_a_neighbor(space, alternatives, attribute, case)
+    }
   }
 }
 

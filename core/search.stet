@@ -21,6 +21,10 @@ type Outcome = gap(List<Size>) | covered(Alternative)
 // again.
 type Reasons = Map<(Size, Size), Alternative>
 
+// The alternatives that the search began with. A reason has to be covered by these, and not by
+// those that are still live where it's used.
+type All = ProofOnly<List<Alternative>>
+
 // This many rules cost little to look through. They're left as they were declared, since merging
 // them now and then leads to a longer wording of a result.
 const few_rules = 64
@@ -48,6 +52,11 @@ pub fn Space.rule_out(edit self, combination: Alternative) {
 // Returns the place of a rule that can be merged with this one, and what the two become.
 fn merge_with_another(rules: [Alternative], at: Size) -> (Size, Alternative)? {
   require at < rules.size
+  claim if result is some((other, both)) {
+    other < rules.size and other != at and every case: List<Size> {
+      both.accepts(case) == (rules[other].accepts(case) or rules[at].accepts(case))
+    }
+  }
 
   for other, rule in rules {
     if other != at and rule.merged_with(rules[at]) is some(both) { return (other, both) }
@@ -89,7 +98,7 @@ pub fn Space.find_gap(
 
   // The guess used up the region. It usually succeeds, so making it again is cheaper than a copy.
   var whole = @cases.within(within), reasons = Reasons()
-  match take search(edit whole, live, edit reasons) {
+  match take search(edit whole, live, edit reasons, proof_only(live.map(each => copy each))) {
     :gap(case) => case
     :covered(_) => none
   }
@@ -162,9 +171,16 @@ fn find_nearest(region: Region, live: [read Alternative]) -> Size? {
 
 // Searches a region that isn't empty, and leaves it as it was. Each level of recursion settles one
 // attribute, so it goes no deeper than there are attributes.
-fn search(edit region: Region, live: [read Alternative], edit reasons: Reasons) -> Outcome {
+fn search(
+  edit region: Region,
+  live: [read Alternative],
+  edit reasons: Reasons,
+  all: All,
+) -> Outcome {
+  proved require are_sound(reasons, all, region) and is_part_of(live, all)
+  claim are_sound(reasons, all, old region)
   claim identical(region, old region)
-  claim is_right(result, region, live)
+  claim is_right(result, region, live, all)
 
   nearest = find_nearest(region, live)
     else return :gap(region.first_case() else panic("only a region that has a case is searched"))
@@ -174,7 +190,7 @@ fn search(edit region: Region, live: [read Alternative], edit reasons: Reasons) 
   values = copy region.values[unmet.attribute]
 
   // allow(may-not-terminate): the attribute is left with one value, and so is never unmet again.
-  outcome = search_values(edit region, live, edit reasons, unmet, values)
+  outcome = search_values(edit region, live, edit reasons, all, unmet, values)
   region.values[unmet.attribute] = values
   outcome
 }
@@ -187,6 +203,12 @@ fn busiest_unmet(
   alternative: Alternative,
 ) -> read Restriction? {
   from alternative
+
+  claim if result is some(unmet) {
+    any each in alternative.restrictions { identical(each, unmet) }
+  } else {
+    every each in alternative.restrictions { region.satisfies(each) }
+  }
 
   if unmet_count(region, alternative, 2) <= 1 {
     return alternative.restrictions.first_where(each => not region.satisfies(each))
@@ -203,18 +225,21 @@ fn search_values(
   edit region: Region,
   live: [read Alternative],
   edit reasons: Reasons,
+  all: All,
   unmet: Restriction,
   values: BitSet,
 ) -> Outcome {
   proved require unmet.attribute < region.values.size
     and identical(values, region.values[unmet.attribute])
+  proved require are_sound(reasons, all, region) and is_part_of(live, all)
+  claim are_sound(reasons, all, old region)
   claim region.differs_only_in(old region, unmet.attribute)
-  claim is_right(result, old region, live)
+  claim is_right(result, old region, live, all)
 
   attribute = unmet.attribute
   var untried = copy values, settled = BitSet.new(), reason = Alternative.anything()
   while next_value(untried, unmet.values) is some(value) {
-    invariant region.differs_only_in(old region, attribute)
+    invariant region.differs_only_in(old region, attribute) and are_sound(reasons, all, region)
     invariant every v: Size {
       if untried.has(v) { values.has(v) }
     }
@@ -226,12 +251,12 @@ fn search_values(
     invariant (old region).is_inside(reason)
     invariant every case: List<Size> {
       if case.size == region.values.size and reason.accepts(case) and settled.has(case[attribute]) {
-        is_covered(live, case)
+        covers(all, case)
       }
     }
 
     region.values[attribute] = BitSet.of([value])
-    match take search_value(edit region, live, edit reasons, attribute, value) {
+    match take search_value(edit region, live, edit reasons, all, attribute, value) {
       :gap(case) => return :gap(case)
       :covered(found) => {
         // A reason that holds for all the values makes the other branches needless.
@@ -253,15 +278,23 @@ fn search_value(
   edit region: Region,
   live: [read Alternative],
   edit reasons: Reasons,
+  all: All,
   attribute: Size,
   value: Size,
 ) -> Outcome {
+  proved require attribute < region.values.size
+    and every v: Size { region.values[attribute].has(v) == (v == value) }
+  proved require are_sound(reasons, all, region) and is_part_of(live, all)
+  claim are_sound(reasons, all, old region)
+  claim identical(region, old region)
+  claim is_right(result, region, live, all)
+
   if reasons.get((attribute, value)) is some(last)
       and last.restrictions.all(each => region.satisfies(each)) {
     return :covered(last)
   }
 
-  outcome = search(edit region, allowing(live, attribute, value), edit reasons)
+  outcome = search(edit region, allowing(live, attribute, value), edit reasons, all)
   if outcome is :covered(reason) { reasons[(attribute, value)] = reason }
   outcome
 }
@@ -310,11 +343,30 @@ spec fn is_covered(live: [read Alternative], case: [Size]) -> Bool {
   any each in live { each.accepts(case) }
 }
 
-spec fn is_right(outcome: Outcome, region: Region, live: [read Alternative]) -> Bool {
+spec fn is_right(
+  outcome: Outcome,
+  region: Region,
+  live: [read Alternative],
+  all: [Alternative],
+) -> Bool {
   match outcome {
     :gap(case) => region.has(case) and not is_covered(live, case)
-    :covered(reason) => region.is_inside(reason) and every case: List<Size> {
-      if case.size == region.values.size and reason.accepts(case) { is_covered(live, case) }
-    }
+    :covered(reason) => region.is_inside(reason) and is_sound(reason, all, region)
+  }
+}
+
+spec fn is_sound(reason: Alternative, all: [Alternative], region: Region) -> Bool {
+  every case: List<Size> {
+    if case.size == region.values.size and reason.accepts(case) { covers(all, case) }
+  }
+}
+
+spec fn are_sound(reasons: Reasons, all: [Alternative], region: Region) -> Bool {
+  every _, reason in reasons { is_sound(reason, all, region) }
+}
+
+spec fn is_part_of(live: [read Alternative], all: [Alternative]) -> Bool {
+  every case: List<Size> {
+    if is_covered(live, case) { covers(all, case) }
   }
 }

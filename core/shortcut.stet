@@ -4,7 +4,7 @@
 // 2^n pieces where the rules allow n. This spends many searches on each piece, in the hope of
 // needing few. Its caller works on both lists, and keeps whichever is complete first.
 import bitset { BitSet }
-import ./alternative { Alternative, covers }
+import ./alternative { Alternative, are_free_of, covers }
 import ./logic
 import ./search { Space }
 import ./simplify
@@ -32,6 +32,10 @@ pub fn piece(
   found: [Alternative],
   removed: Size? = none,
 ) -> Alternative {
+  proved require space.cases.has(case) and not covers(obstacles, case)
+  claim avoids(space, result, obstacles)
+  claim if removed is some(a) and are_free_of(obstacles, a) { not result.mentions(a) }
+
   seed = hemmed_in(space, area, case, obstacles, found)
   quick = logic.clearing(space, seed, obstacles)
 
@@ -63,6 +67,8 @@ fn hemmed_in(
   obstacles: [Alternative],
   found: [Alternative],
 ) -> List<Size> {
+  claim result == old case or space.cases.has(result) and not covers(obstacles, result)
+
   restrictions = obstacles.flat_map(each => copy each.restrictions)
   var near = area
   for each in restrictions {
@@ -99,6 +105,9 @@ fn pinnable(space: Space, obstacles: [Alternative]) -> List<Size> {
 
 // Drops the piece's restriction on the attribute, unless that would let an obstacle in.
 fn try_freeing(edit piece: Alternative, attribute: Size, space: Space, obstacles: [Alternative]) {
+  claim if avoids(space, old piece, obstacles) { avoids(space, piece, obstacles) }
+  claim every a: Size { (old piece).mentions(a) or not piece.mentions(a) }
+
   wider = (copy piece).without(attribute)
   if logic.only_in(space, logic.conjunction(space, [wider], obstacles), []) is none {
     piece = wider
@@ -112,8 +121,24 @@ fn clear_values(
   attribute: Size,
   obstacles: [Alternative],
 ) -> BitSet {
+  claim every case: List<Size> {
+    if space.is_possible(case)
+        and piece.accepts_apart_from(attribute, case)
+        and attribute < case.size
+        and result.has(case[attribute]) {
+      not covers(obstacles, case)
+    }
+  }
+
   var values = copy space.cases.values[attribute]
-  for overlap in logic.conjunction(space, [piece.without(attribute)], obstacles) {
+  overlaps = logic.conjunction(space, [piece.without(attribute)], obstacles)
+  for at, overlap in overlaps {
+    invariant every case: List<Size> {
+      if space.is_possible(case) and attribute < case.size and values.has(case[attribute]) {
+        not covers(overlaps[..at], case)
+      }
+    }
+
     var blocked = copy values
     if overlap.values_of(attribute) is some(allowed) { blocked.retain_all(allowed) }
     blocked.remove_all(simplify.covered_values(space, overlap, attribute, blocked, [], []))
@@ -121,4 +146,11 @@ fn clear_values(
   }
 
   values
+}
+
+// The piece holds in no possible case where an obstacle does.
+pub spec fn avoids(space: Space, piece: Alternative, obstacles: [Alternative]) -> Bool {
+  every case: List<Size> {
+    if space.is_possible(case) and piece.accepts(case) { not covers(obstacles, case) }
+  }
 }
