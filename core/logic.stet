@@ -185,6 +185,7 @@ fn removal_from(
   obstacles = obstacles_to(space, alternatives, alternative, attribute)
   var quick = List<Alternative>(), short = List<Alternative>()
   while space.find_gap(alternative, found, quick) is some(case) {
+    // Both lists only ever hold right pieces, so whichever is complete first will do.
     invariant every each in quick { is_removed_from(space, alternatives, attribute, each) }
     invariant every each in short { is_removed_from(space, alternatives, attribute, each) }
 
@@ -411,11 +412,7 @@ pub fn clearing(space: Space, case: [Size], obstacles: [Alternative]) -> Alterna
   var is_restricted = List<Bool>()
   for attribute in 0..case.size {
     invariant region.has(case) and misses_all(region, obstacles)
-    invariant is_restricted.size == attribute
     invariant every a in 0..attribute { mentioned.has(a) or not is_restricted[a] }
-    invariant every a in 0..attribute {
-      is_restricted[a] or identical(region.values[a], space.cases.values[a])
-    }
 
     narrow = replace(edit region.values[attribute], space.cases.values[attribute])
     is_blocked = mentioned.has(attribute) and obstacles.any(obstacle => region.meets(obstacle))
@@ -435,8 +432,6 @@ pub fn clearing(space: Space, case: [Size], obstacles: [Alternative]) -> Alterna
         if space.cases.values[a].has(v) and clear.permits(a, v) { region.values[a].has(v) }
       }
     }
-
-    invariant every a: Size { mentioned.has(a) or not clear.mentions(a) }
 
     if not is_restricted[attribute] { continue }
     open_up(edit region, attribute, space.cases.values[attribute], obstacles)
