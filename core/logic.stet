@@ -7,6 +7,7 @@ import ./alternative { Alternative, all_permit, are_free_of, covers }
 import ./region { Region, missed_is_clear }
 import ./search { Space }
 import ./shortcut
+import ./simplify
 
 pub fn conjunction(space: Space, left: [Alternative], right: [Alternative]) -> List<Alternative> {
   claim every case: List<Size> {
@@ -61,7 +62,7 @@ pub fn negation_within(
   }
 
   var found = List<Alternative>(), unsearched: List<Alternative> = [Alternative.anything()]
-  var short = List<Alternative>()
+  var short = List<Alternative>(), is_complete = false
   while unsearched.pop() is some(part) {
     invariant every each: List<Size> {
       if space.is_possible(each) {
@@ -74,14 +75,24 @@ pub fn negation_within(
     }
 
     invariant every each in short { shortcut.avoids(space, each, alternatives) }
+    invariant every each: List<Size> {
+      if is_complete and space.is_possible(each) {
+        covers(alternatives, each) or covers(short, each)
+      }
+    }
 
     case = space.find_gap(part, alternatives, found) else continue
     if found.size >= limit { return none }
-    while short.size < shortcut.allowance(space, alternatives, found.size) {
-      missing = space.find_gap(Alternative.anything(), alternatives, short) else return short
+    while not is_complete and short.size < shortcut.allowance(space, alternatives, found.size) {
+      missing = space.find_gap(Alternative.anything(), alternatives, short) else {
+        is_complete = true
+        break
+      }
+
       short.push(shortcut.piece(space, Alternative.anything(), missing, alternatives, short))
     }
 
+    if is_complete and found.size >= shortcut.patience { return short }
     piece = clearing(space, case, alternatives)
 
     // Searching the whole part again would retrace all the ground that's been covered.
@@ -89,7 +100,7 @@ pub fn negation_within(
     found.push(piece)
   }
 
-  found
+  if is_complete and simplify.comes_out_shorter(space, short, found) { short } else { found }
 }
 
 // Splits the cases where `whole` holds and `piece` doesn't into alternatives that don't overlap.
@@ -183,14 +194,23 @@ fn removal_from(
   }
 
   obstacles = obstacles_to(space, alternatives, alternative, attribute)
-  var quick = List<Alternative>(), short = List<Alternative>()
+  var quick = List<Alternative>(), short = List<Alternative>(), is_complete = false
   while space.find_gap(alternative, found, quick) is some(case) {
-    // Both lists only ever hold right pieces, so whichever is complete first will do.
+    // Both lists only ever hold right pieces, so either will do once it's complete.
     invariant every each in quick { is_removed_from(space, alternatives, attribute, each) }
     invariant every each in short { is_removed_from(space, alternatives, attribute, each) }
+    invariant every each: List<Size> {
+      if is_complete and space.is_possible(each) and alternative.accepts(each) {
+        covers(found, each) or covers(short, each)
+      }
+    }
 
-    while short.size < shortcut.allowance(space, obstacles, quick.size) {
-      missing = space.find_gap(alternative, found, short) else return short
+    while not is_complete and short.size < shortcut.allowance(space, obstacles, quick.size) {
+      missing = space.find_gap(alternative, found, short) else {
+        is_complete = true
+        break
+      }
+
       covered = copy found + short[..]
       piece = shortcut_with(space, obstacles, alternative, attribute, missing, covered)
       prove every each: List<Size> {
@@ -205,6 +225,7 @@ fn removal_from(
       short.push(piece)
     }
 
+    if is_complete and quick.size >= shortcut.patience { return short }
     var piece = clearing(space, case, obstacles)
     piece.intersect(alternative)
     prove every each: List<Size> {
@@ -219,7 +240,7 @@ fn removal_from(
     quick.push(piece.without(attribute))
   }
 
-  quick
+  if is_complete and simplify.comes_out_shorter(space, short, quick) { short } else { quick }
 }
 
 // Returns a piece whose possible cases would be in the alternative, and clear of the obstacles, if

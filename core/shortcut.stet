@@ -2,12 +2,16 @@
 //
 // `logic.clearing` grows a piece around any case, and ignores the rules. That's quick, but can take
 // 2^n pieces where the rules allow n. This spends many searches on each piece, in the hope of
-// needing few. Its caller works on both lists, and keeps whichever is complete first.
+// needing few. Its caller works on both lists, and keeps whichever serves better.
 import bitset { BitSet }
 import ./alternative { Alternative, are_free_of, covers }
 import ./logic
 import ./search { Space }
 import ./simplify
+
+// The quick way may have this many pieces even once this way is complete. That takes a small part
+// of a second, and they may simplify to fewer.
+pub const patience = 256
 
 // Returns how many pieces to try this way, once the quick way has this many. It's none until that's
 // twice as many as the obstacles have restrictions, so most calls never come here. After that it
@@ -87,8 +91,8 @@ fn hemmed_in(
   case
 }
 
-// Returns the attributes that could keep an obstacle out. Those that are
-// restricted most often could keep out the most, so they come last, and are the last to be freed.
+// Returns the attributes that could keep an obstacle out. Those that are restricted most often
+// could keep out the most, so they come last, and are the last to be freed.
 fn pinnable(space: Space, obstacles: [Alternative]) -> List<Size> {
   var counts = List.filled(space.cases.values.size, 0)
   for part in [obstacles, space.impossible[..]] {
@@ -97,10 +101,8 @@ fn pinnable(space: Space, obstacles: [Alternative]) -> List<Size> {
     }
   }
 
-  List
-    .filled_by(counts.size, attribute => Size(attribute))
-    .filter(attribute => counts[attribute] > 0)
-    .sorted_by(attribute => counts[attribute])
+  attributes = List.filled_by(counts.size, each => Size(each))
+  attributes.filter(each => counts[each] > 0).sorted_by(each => counts[each])
 }
 
 // Drops the piece's restriction on the attribute, unless that would let an obstacle in.

@@ -21,6 +21,11 @@ pub fn simplified(space: Space, alternatives: [Alternative]) -> List<Alternative
   }
 }
 
+// Whether the first list would be shorter than the second, once both were simplified.
+pub fn comes_out_shorter(space: Space, first: [Alternative], second: [Alternative]) -> Bool {
+  length(space, simplified(space, first)) < length(space, simplified(space, second))
+}
+
 // How much there is to read: the alternatives, then their restrictions, then the values listed.
 fn length(space: Space, alternatives: [Alternative]) -> (Int, Int, Int) {
   var restrictions = 0, values = 0

@@ -1,4 +1,4 @@
-import conditions { Condition, Restriction, Schema }
+import conditions { Attribute, Condition, Restriction, Schema }
 import ./shop { order, shop }
 
 fn huge_in(schema: Schema, regions: [Text]) -> Condition {
@@ -54,4 +54,27 @@ test "schemas that begin alike differ if a later declaration does" {
 test "ruling out every case is refused" {
   gift = shop().one_of("gift", ["yes"])
   expect shop().ruling_out(gift).ruling_out(gift.not()) fails :nothing_possible
+}
+
+// Ignoring the rules gives 64 pieces, which come down to 7. Leaning on them gives 12.
+test "a small opposite is the shorter of the two that can be found" {
+  (also, count) = each(("", 7), (" and bN is yes", 12))
+  var attributes: List<Attribute> = [
+    Attribute { name: "kind", values: List.filled_by(6, n => "k{n}") },
+  ]
+  for n in 0..6 {
+    for name in ["a", "b"] {
+      attributes.push(Attribute { name: "{name}{n}", values: ["no", "yes"] })
+    }
+  }
+
+  plain = Schema.new(attributes)
+  var schema = plain
+  for n in 0..6 {
+    rule = "aN is yes{also} and kind is not kN".replace("N", "{n}")
+    schema = schema.ruling_out(plain.parse(rule))
+  }
+
+  filter = schema.parse(List.filled_by(6, n => "a{n} is yes and b{n} is yes").join(" or "))
+  expect filter.not().alternatives().size == count
 }
