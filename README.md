@@ -186,6 +186,22 @@ Some answers can't be short: the opposite of n alternatives that each restrict t
 their own has 2^n, and so does a list of n checks, `(a or b) and (c or d) and …`. With eleven, that
 takes seconds.
 
+Where rules make such an answer short, `not`, `without` and moves look for it, however the values
+are ordered or the rules worded. With a rule or two for each of 30 kinds or features, that takes up
+to about a second, and with 60 several seconds. It's a search for a good answer, so other rules may
+still defeat it. Rules that keep numbers in order, such as eight of 0 to 99, add about 0.1 s to a
+call.
+
+Every call looks through all the rules, but once there are more than 64, those that differ in just
+one attribute are merged. So a rule for each city costs about as much as one for each country.
+Thousands of rules that can't be merged slow every call. With 4,000 cities in 2,000 countries, five
+alternatives that restrict the country take about 4 s to read, and with 10,000 cities in 5,000,
+declaring the rules one by one takes over 20 s.
+
+`and` pairs each alternative of one side with each of the other before it simplifies, so it's slow
+on two long conditions even if its answer is short. `x.and(x)` takes 2 s if `x` has 100
+alternatives, 30 s with 200 and three minutes with 300.
+
 `not` before a group of `and`s is quick if each part is quick to negate, or if the group is quick to
 multiply out and then negate. It tries both, and usually takes two to four times as long as the
 quicker one alone, so `not (CHECKS)` takes about 10 ms with 50 checks. These texts are still slow,
@@ -200,8 +216,10 @@ even if their meaning is short, because a part of them is worked out by itself:
 A move doesn't visit every case or work out a filter's opposite, so a filter of 50 alternatives over
 200 attributes moves in a few milliseconds. Where rules tie 2,000 cities to 200 countries, adding a
 city takes from 10 ms to 2 s to describe, depending on how the rules were declared. A short filter
-that restricts the city takes about as long again, and one of 50 alternatives takes up to 5 s. It
-also takes 5 s to retire the city from between 10,000 streets and 100 countries.
+that restricts the city takes about as long again, and one of 50 alternatives takes up to 5 s.
+Putting one of 5,000 cities in another country takes about half a second to describe, and as long
+for a short filter. It takes 5 to 15 s to retire the city from between 10,000 streets and 100
+countries.
 
 Describing a move finds the cases that have no origin. Applying it then only works through the rules
 that are tied to the filter by attributes that are retired or loosened, or that have a value with
@@ -211,10 +229,14 @@ several sources. These moves are still slow, mostly because narrow or wide has t
   are loosened, that only happens to a filter that one of those attributes bears on. But there every
   lifted rule counts, since breaking any of them frees all the loosened attributes.
 - An attribute is retired or loosened, or a value has several sources, and each of those old values
-  has many rules or alternatives of its own. With ten for each of six values there are 10^6
+  has several rules or alternatives of its own. With ten for each of six values there are 10^6
   combinations. If rules alone do that, even describing the move is slow, whatever the filters are.
-  It's quick if one of the values has none, or if the new schema keeps one's rules for the new
-  value.
+  Just two rules for each of 12 values make adding a value take two or three minutes to describe.
+  A filter that no rule mentions then takes half a minute, and its wide form has 4,097
+  alternatives. Describing is quick if one of the values has none, or if the new schema keeps one's
+  rules for the new value.
+- Thousands of values are merged. If the numbers 0 to 9,999 are merged in pairs, `n in (100-899)`
+  takes 3 s to move. With 20,000 it takes 20 s, and a filter of two alternatives over a minute.
 - Many such attributes are tied to each other, by the filter or by rules. They're worked through one
   at a time, so that can be slow even where the answer is short.
 
@@ -279,4 +301,7 @@ Most of these are tested on random conditions and texts, beside a model that tri
   conditions too, but only prints their times.
 - That `not` before a group of `and`s is quick, which test/negated_groups.stet runs under a CPU limit.
 - That moves between large schemas are quick, which test/large_moves.stet runs under a CPU limit.
+- That rules don't make a short answer slow or long, for the kinds of rule under "Size and speed".
+  test/declared_rules.stet runs examples under a CPU limit, and test/drawn_rules.stet draws their
+  orders and wordings.
 - That every call ends, and doesn't panic. Indexes are checked as the code runs.
