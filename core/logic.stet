@@ -109,6 +109,10 @@ fn difference(space: Space, whole: Alternative, piece: Alternative) -> List<Alte
     if space.cases.has(case) and whole.accepts(case) { piece.accepts(case) or covers(result, case) }
   }
 
+  claim every case: List<Size> {
+    if covers(result, case) { whole.accepts(case) }
+  }
+
   var parts = List<Alternative>(), rest = whole
   for at, restriction in piece.restrictions {
     invariant every a: Size {
@@ -195,7 +199,8 @@ fn removal_from(
 
   obstacles = obstacles_to(space, alternatives, alternative, attribute)
   var quick = List<Alternative>(), short = List<Alternative>(), is_complete = false
-  while space.find_gap(alternative, found, quick) is some(case) {
+  var unsearched: List<Alternative> = [alternative]
+  while unsearched.pop() is some(part) {
     // Both lists only ever hold right pieces, so either will do once it's complete.
     invariant every each in quick { is_removed_from(space, alternatives, attribute, each) }
     invariant every each in short { is_removed_from(space, alternatives, attribute, each) }
@@ -205,6 +210,17 @@ fn removal_from(
       }
     }
 
+    invariant every each: List<Size> {
+      if space.is_possible(each) {
+        if covers(unsearched, each) {
+          alternative.accepts(each)
+        } else {
+          not alternative.accepts(each) or covers(found, each) or covers(quick, each)
+        }
+      }
+    }
+
+    case = space.find_gap(part, found, quick) else continue
     while not is_complete and short.size < shortcut.allowance(space, obstacles, quick.size) {
       missing = space.find_gap(alternative, found, short) else {
         is_complete = true
@@ -237,7 +253,9 @@ fn removal_from(
       prove piece.accepts(neighbor)
     }
 
-    quick.push(piece.without(attribute))
+    freed = piece.without(attribute)
+    unsearched.append(difference(space, part, freed))
+    quick.push(freed)
   }
 
   if is_complete and simplify.comes_out_shorter(space, short, quick) { short } else { quick }
