@@ -59,6 +59,10 @@ A case is a `Map<Text, Text>` from each attribute's name to its value.
 Removing an attribute asks whether some possible value of it would have matched, and not whether
 every value would.
 
+`Schema.new` fails if it's given an attribute twice, one attribute's value twice, or an attribute
+with no values. A schema may have no attributes. `ruling_out` fails if it would leave no possible
+case.
+
 `parse` fails with a `ParseError`, which has a line and a column. The other calls fail with a
 `Problem`, such as an unknown name or two conditions whose schemas differ. Their messages are safe to
 print: each name is in quotes, with the same escapes as in a condition's text. The names that a
@@ -168,9 +172,9 @@ you want to be asked, give the new country an empty list of sources, which makes
 every filter unless its attribute is loosened.
 
 `Move.new` fails if the changes name an attribute or a value that the schema in question lacks, if
-two renames share an old or a new name, or if they list one value's sources twice or list any for a
-value of an added attribute. Repeating a source or a loosened attribute is harmless. `apply` only
-fails if the condition's schema isn't the same as the old one.
+two renames share an old or a new name (even by being the very same), or if they list one value's
+sources twice or list any for a value of an added attribute. Repeating a source or a loosened
+attribute is harmless. `apply` only fails if the condition's schema isn't the same as the old one.
 
 ## Size and speed
 Nothing is limited, and nothing visits every case, so a thousand attributes or ten thousand values
@@ -290,8 +294,8 @@ single range, of numbers up to 2^56, agrees with `one_of` on those numbers.
 Most of these are tested on random conditions and texts, beside a model that tries every case.
 - That a condition's text reads back as the very same alternatives, and not just the same meaning.
 - How short a result is, beyond having no alternative to spare: that no whole restriction can be
-  dropped either, and NOTES.md's rules on rewording, spare values and writing with `not`.
-- Which runs of numbers are written as ranges.
+  dropped either, and NOTES.md's rule on rewording and spare values.
+- Which runs of numbers are written as ranges, and when `not` is written.
 - Which `Problem` a refused call gives, how its message spells a name, and a `ParseError`'s message
   and position.
 - That a condition's text, or a `ParseError`'s message, has no character that's unsafe to print.
