@@ -116,6 +116,24 @@ test "an attribute is retired" {
   )
 }
 
+test "renaming an attribute to itself, or loosening one that's retired, changes nothing" {
+  from = schema_of([sizes, "region north south"], "size is large and region is south")
+  move = Move.new(
+    from,
+    schema_of([sizes], "never"),
+    each(
+      Changes {},
+      Changes { renamed: [Rename { from: "size", to: "size" }], loosened: ["region"] },
+    ),
+  )
+
+  north = move.apply(from.parse("region is north"))
+  expect "{north.narrow}" == "size is large" and "{north.wide}" == "always"
+
+  small = move.apply(from.parse("size is small"))
+  expect "{small.narrow}" == "size is small" and "{small.wide}" == "size is small"
+}
+
 test "a rule is lifted" {
   to = schema_of([plans, sizes, regions, gifts], "never")
   gift = "gift is yes"

@@ -167,3 +167,14 @@ test "a saved range only survives a new value with its name if it's moved" {
   moved = Move.new(before, after).apply(before.parse("n in (1-3)"))
   expect read_in(after, "{moved.narrow}") == "1 2 3"
 }
+
+test "a saved range that has lost a number is refused, but can be moved" {
+  before = Schema.new([Attribute { name: "hour", values: numbers(0, 23) }])
+  after = Schema.new([Attribute { name: "hour", values: numbers(0, 12) + numbers(14, 23) }])
+  saved = "hour in (9-17)"
+  expect ("{after.parse(saved)}" catch e { "{e}" })
+    == `"hour" has no value called "13", on line 1, column 10`
+
+  moved = Move.new(before, after).apply(before.parse(saved))
+  expect "{moved.narrow}" == "hour in (9-12, 14-17)" and "{moved.wide}" == "hour in (9-12, 14-17)"
+}

@@ -94,3 +94,32 @@ test "any run of tokens is either read or refused at a place in it" (picks: List
 
   expect tidied("{condition}") == "{condition}"
 }
+
+// The text as it's written back, or why it's refused.
+fn reread(attribute: Attribute, text: Str) -> Text {
+  schema = Schema.new([attribute])
+  "{schema.parse(text)}" catch e { "{e}" }
+}
+
+fn with_keywords(text: Str) -> Text {
+  reread(Attribute { name: "always", values: ["yes", "no", "not"] }, text)
+}
+
+test with_keywords {
+  `"always" is "not"` => `"always" is "not"`
+  `"always" in (not)` => `"always" is "not"`
+  "always is yes"     => `expected "and" or "or", on line 1, column 8`
+  `"always" is not`   => "expected a value, on line 1, column 16"
+}
+
+test "an accent that's a combining mark makes a different name, which needs quotes" {
+  (composed, combining) = ("caf\u{e9}", "cafe\u{301}")
+  shops = Attribute { name: "shop", values: [composed, combining, "bar"] }
+  schema = Schema.new([shops])
+  (first, second) = (schema.one_of("shop", [composed]), schema.one_of("shop", [combining]))
+  expect "{first}" == "shop is {composed}"
+  expect "{second}" == "shop is \"{combining}\""
+  expect "{first.and(second)}" == "never"
+  expect reread(shops, "shop is {combining}")
+    == `"shop" has no value called "cafe", on line 1, column 9`
+}
