@@ -12,8 +12,9 @@ import ./core/lineage { Lineage }
 import ./core/logic
 import ./core/migration { Migration }
 import ./core/region { Region }
-import ./core/search { Space }
+import ./core/search { find_gap }
 import ./core/simplify
+import ./core/space { Space }
 import ./linking
 import ./names { Names }
 import ./origins
@@ -98,7 +99,7 @@ pub fn Schema.ruling_out(self, condition: Condition) -> Schema fails Problem {
   for combination in condition.simplest { space.rule_out(combination) }
 
   // Otherwise declarations that contradict each other would quietly turn every condition to never.
-  if space.find_gap(Alternative.anything(), [], []) is none { fail Problem.nothing_possible }
+  if find_gap(space, Alternative.anything(), [], []) is none { fail Problem.nothing_possible }
   Schema { names: @names, space: Frozen.of(space) }
 }
 

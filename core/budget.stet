@@ -2,8 +2,9 @@
 // look at one attribute or alternative. It decides how long a call takes, and never what it means.
 import ./alternative { Alternative, covers }
 import ./logic
-import ./search { Space }
+import ./search { find_gap }
 import ./simplify
+import ./space { Space }
 
 pub data Budget { left: Int }
 
@@ -76,7 +77,7 @@ pub fn Budget.union(
     // This pays for simplifying it later, too.
     searches = alternative.restrictions.size + 1
     if not @spend(searches * search_cost(space, left.size)) { return none }
-    if space.find_gap(alternative, left, []) is not none { left.push(alternative) }
+    if find_gap(space, alternative, left, []) is not none { left.push(alternative) }
   }
 
   left

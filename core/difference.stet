@@ -1,8 +1,9 @@
 // Joins up alternatives that each have some cases cut out of them.
 import ./alternative { Alternative, covers }
 import ./logic
-import ./search { Space }
+import ./search { find_gap }
 import ./simplify
+import ./space { Space }
 
 // The cases where a wanted alternative holds and no obstacle does.
 pub data Difference { wanted: List<Alternative>, obstacles: List<Alternative> }
@@ -28,7 +29,7 @@ pub fn Difference.new(
   overlaps = logic.conjunction(space, [whole], unwanted)
   Difference {
     wanted: logic.conjunction(space, [whole], within),
-    obstacles: overlaps.filter(each => space.find_gap(each, known, []) is not none),
+    obstacles: overlaps.filter(each => find_gap(space, each, known, []) is not none),
   }
 }
 
@@ -85,7 +86,7 @@ fn pieces(
     }
 
     unknown.cases = space.cases.within(wanted)
-    obstacles = difference.obstacles.filter(each => unknown.find_gap(each, [], []) is not none)
+    obstacles = difference.obstacles.filter(each => find_gap(unknown, each, [], []) is not none)
     clear.append(logic.conjunction(space, [wanted], logic.negation(unknown, obstacles)))
   }
 

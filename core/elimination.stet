@@ -10,8 +10,9 @@ import ./alternative { Alternative, Restriction, all_permit, covers }
 import ./link { Link, covers_all_linked, is_linked, spliced, are_within }
 import ./logic
 import ./region { Region }
-import ./search { Space }
+import ./search { find_gap }
 import ./simplify
+import ./space { Space }
 
 // An alternative that restricts the old attribute to these values, and its other restrictions.
 data Part { values: BitSet, rest: Alternative }
@@ -86,7 +87,7 @@ fn unavoidable(old_cases: Region, links: [Link], alternatives: [Alternative]) ->
   space = Space { cases: old_cases, impossible: [] }
   loop {
     shadows = alternatives.filter(each => each.mentions_any(free)).map(each => shadow(each, free))
-    if space.find_gap(Alternative.anything(), shadows, []) is some(choice) {
+    if find_gap(space, Alternative.anything(), shadows, []) is some(choice) {
       kept = alternatives.filter(each => not each.mentions_any(free))
       prove every each in alternatives {
         if each.involves(free) {
@@ -136,7 +137,7 @@ fn shadow(alternative: Alternative, attributes: BitSet) -> Alternative {
 fn last_straw(space: Space, take alternatives: List<Alternative>) -> Alternative {
   alternatives.sort_by(each => each.restrictions.size)
   at = List.filled_by(alternatives.size, i => i).partition_point(i => {
-    space.find_gap(Alternative.anything(), alternatives[..i + 1], []) is not none
+    find_gap(space, Alternative.anything(), alternatives[..i + 1], []) is not none
   })
 
   alternatives[at]
@@ -353,7 +354,7 @@ fn worth_searching(
     }
 
     start = try link.restricted(Alternative.anything(), values)
-    case = try joint.find_gap(start, found, [])
+    case = try find_gap(joint, start, found, [])
     value = link.value_in(case)
     here = try link.restricted(Alternative.anything(), BitSet.of([value]))
     (_, missing) = combined_at(case, start, sources, parts)
@@ -418,7 +419,7 @@ fn add_combined(
       }
     }
 
-    case = joint.find_gap(area, found, lacking) else continue
+    case = find_gap(joint, area, found, lacking) else continue
     (piece, missing) = combined_at(case, start, sources, parts)
     if rarest_first.first_where(each => missing.has(each)) is some(source) {
       needed = having(parts, source)

@@ -8,8 +8,9 @@ import ./difference { Difference, union }
 import ./elimination
 import ./link { Link, are_within, covers_all_linked, is_linked, spliced }
 import ./logic
-import ./search { Space }
+import ./search { find_gap }
 import ./simplify
+import ./space { Space }
 
 // There's a link for each old attribute.
 pub type Lineage {
@@ -86,7 +87,7 @@ pub fn Lineage.where_all_hold(
       }
     }
 
-    if @after.find_gap(wanted, orphans, []) is none { continue }
+    if find_gap(@after, wanted, orphans, []) is none { continue }
     differences.push(Difference.new(@after, wanted, [Alternative.anything()], orphans, known))
   }
 
@@ -119,7 +120,7 @@ pub fn Lineage.where_any_holds(
     }
 
     reach = @reach(alternative) else continue
-    if @after.find_gap(reach, known, []) is none {
+    if find_gap(@after, reach, known, []) is none {
       // This adds nothing, but keeps the alternatives in the order that their author gave them.
       differences.push(Difference { wanted: [reach], obstacles: [] })
       continue

@@ -5,9 +5,10 @@
 import bitset { BitSet }
 import ./alternative { Alternative, all_permit, are_free_of, covers }
 import ./region { Region, missed_is_clear }
-import ./search { Space }
+import ./search { find_gap }
 import ./shortcut
 import ./simplify
+import ./space { Space }
 
 pub fn conjunction(space: Space, left: [Alternative], right: [Alternative]) -> List<Alternative> {
   claim every case: List<Size> {
@@ -81,10 +82,10 @@ pub fn negation_within(
       }
     }
 
-    case = space.find_gap(part, alternatives, found) else continue
+    case = find_gap(space, part, alternatives, found) else continue
     if found.size >= limit { return none }
     while not is_complete and short.size < shortcut.allowance(space, alternatives, found.size) {
-      missing = space.find_gap(Alternative.anything(), alternatives, short) else {
+      missing = find_gap(space, Alternative.anything(), alternatives, short) else {
         is_complete = true
         break
       }
@@ -171,7 +172,7 @@ pub fn removal(space: Space, alternatives: [Alternative], attribute: Size) -> Li
 
     invariant are_free_of(found, attribute)
 
-    if space.find_gap(alternative, found, []) is none { continue }
+    if find_gap(space, alternative, found, []) is none { continue }
     found.append(removal_from(space, alternatives, alternative, attribute, found))
   }
 
@@ -220,9 +221,9 @@ fn removal_from(
       }
     }
 
-    case = space.find_gap(part, found, quick) else continue
+    case = find_gap(space, part, found, quick) else continue
     while not is_complete and short.size < shortcut.allowance(space, obstacles, quick.size) {
-      missing = space.find_gap(alternative, found, short) else {
+      missing = find_gap(space, alternative, found, short) else {
         is_complete = true
         break
       }
@@ -393,7 +394,7 @@ fn obstacles_to(
 
     // The last neighbor often serves again, which saves a search.
     if not (neighbor is some(case) and near.holds(case)) {
-      neighbor = space.find_gap(near, alternatives, []) else continue
+      neighbor = find_gap(space, near, alternatives, []) else continue
     }
 
     obstacles.push(impossible)
@@ -413,7 +414,7 @@ pub fn only_in(space: Space, left: [Alternative], right: [Alternative]) -> List<
   }
 
   for alternative in left {
-    if space.find_gap(alternative, right, []) is some(case) { return case }
+    if find_gap(space, alternative, right, []) is some(case) { return case }
   }
 
   none
@@ -428,7 +429,7 @@ pub fn rules_out(space: Space, alternatives: [Alternative]) -> Bool {
   for at, alternative in alternatives {
     // They're nearly always the space's own declarations, and those need no search.
     if space.impossible.get(at) is some(declared) and alternative.is_copy_of(declared) { continue }
-    if space.find_gap(alternative, [], []) is not none { return false }
+    if find_gap(space, alternative, [], []) is not none { return false }
   }
 
   true

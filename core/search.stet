@@ -7,9 +7,7 @@
 import bitset { BitSet }
 import ./alternative { Alternative, Restriction, covers }
 import ./region { Region }
-
-// All the cases that there are, and the ones among them that were declared impossible.
-pub data Space { cases: Region, impossible: List<Alternative> }
+import ./space { Space }
 
 // A region either has a gap or is covered. The reason that it's covered is an alternative that
 // contains the region and is itself covered. That's often much wider than the region, and then
@@ -25,79 +23,39 @@ type Reasons = Map<(Size, Size), Alternative>
 // those that are still live where it's used.
 type All = ProofOnly<List<Alternative>>
 
-// This many rules cost little to look through. They're left as they were declared, since merging
-// them now and then leads to a longer wording of a result.
-const few_rules = 64
-
-// Makes a combination impossible. Every search looks at every rule, so rules that differ in just
-// one attribute are merged, and a rule for each city costs no more than one for each country.
-pub fn Space.rule_out(edit self, combination: Alternative) {
-  claim identical(@cases, old @cases)
-  claim every case: List<Size> {
-    covers(@impossible, case) == (covers(old @impossible, case) or combination.accepts(case))
-  }
-
-  @impossible.push(combination)
-  if @impossible.size <= few_rules { return }
-
-  var at = @impossible.size - 1
-  while merge_with_another(@impossible, at) is some((other, both)) {
-    // The rest keep their places, which is how two schemas are quickly seen to agree.
-    @impossible[min(at, other)] = both
-    _ = @impossible.swap_remove(max(at, other))
-    at = min(at, other)
-  }
-}
-
-// Returns the place of a rule that can be merged with this one, and what the two become.
-fn merge_with_another(rules: [Alternative], at: Size) -> (Size, Alternative)? {
-  require at < rules.size
-  claim if result is some((other, both)) {
-    other < rules.size and other != at and every case: List<Size> {
-      both.accepts(case) == (rules[other].accepts(case) or rules[at].accepts(case))
-    }
-  }
-
-  for other, rule in rules {
-    if other != at and rule.merged_with(rules[at]) is some(both) { return (other, both) }
-  }
-
-  none
-}
-
 // Returns a possible case where `within` holds and nothing in `cover` or `more_cover` does, or none
 // if there's no such case. The cover comes in two parts so that a caller needn't join them.
-pub fn Space.find_gap(
-  self,
+pub fn find_gap(
+  space: Space,
   within: Alternative,
   cover: [Alternative],
   more_cover: [Alternative],
 ) -> List<Size>? {
   claim if result is some(case) {
-    @is_possible(case)
+    space.is_possible(case)
       and within.accepts(case)
       and not covers(cover, case)
       and not covers(more_cover, case)
   } else {
     every case: List<Size> {
-      if @is_possible(case) and within.accepts(case) {
+      if space.is_possible(case) and within.accepts(case) {
         covers(cover, case) or covers(more_cover, case)
       }
     }
   }
 
-  region = @cases.within(within)
+  region = space.cases.within(within)
   if region.values.any(values => values.first_from(0) is none) { return none }
 
   var live = List<read Alternative>()
   add_meeting(edit live, region, cover)
   add_meeting(edit live, region, more_cover)
-  add_meeting(edit live, region, @impossible)
+  add_meeting(edit live, region, space.impossible)
 
   if guess_gap(region, live) is some(case) { return case }
 
   // The guess used up the region. It usually succeeds, so making it again is cheaper than a copy.
-  var whole = @cases.within(within), reasons = Reasons()
+  var whole = space.cases.within(within), reasons = Reasons()
   match take search(edit whole, live, edit reasons, proof_only(live.map(each => copy each))) {
     :gap(case) => case
     :covered(_) => none
@@ -333,10 +291,6 @@ fn allowing(live: [read Alternative], attribute: Size, value: Size) -> List<read
 
   tied.append(others)
   tied
-}
-
-pub spec fn Space.is_possible(self, case: [Size]) -> Bool {
-  @cases.has(case) and not covers(@impossible, case)
 }
 
 spec fn is_covered(live: [read Alternative], case: [Size]) -> Bool {

@@ -15,7 +15,7 @@ test "a gap is found exactly when there is one" (seed: Int) {
       any_holds([within], case) and not any_holds(cover + more_cover, case)
     })
 
-    match world.space.find_gap(within, cover, more_cover) {
+    match find_gap(world.space, within, cover, more_cover) {
       some(gap) => expect gaps.has(gap)
       none => expect gaps.is_empty()
     }
@@ -34,7 +34,7 @@ test "a gap is found where it's hard to guess" (seed: Int) {
     }))
   })
 
-  match world.space.find_gap(Alternative.anything(), cover, []) {
+  match find_gap(world.space, Alternative.anything(), cover, []) {
     some(gap) => expect not any_holds(cover, gap)
     none => expect world.possible.all(case => any_holds(cover, case))
   }
@@ -54,8 +54,8 @@ test "choices that have nothing to do with the answer aren't tried again" {
   }
 
   space = Space { cases: Region.whole(List.filled(123, Size(2))), impossible: [] }
-  expect space.find_gap(Alternative.anything(), cover, []) is none
-  expect space.find_gap(Alternative.anything(), cover[..127], []) is some(gap)
+  expect find_gap(space, Alternative.anything(), cover, []) is none
+  expect find_gap(space, Alternative.anything(), cover[..127], []) is some(gap)
     and gap[120..] == [1, 1, 1]
 }
 
@@ -64,7 +64,7 @@ test "the one value that's left out of a thousand is found" {
   var cover = List.filled_by(1000, value => restricting([(0, [value])]))
   _ = cover.remove(missing)
   space = Space { cases: Region.whole([1000]), impossible: [] }
-  expect space.find_gap(Alternative.anything(), cover, []) == [missing]
+  expect find_gap(space, Alternative.anything(), cover, []) == [missing]
 }
 
 // No value is below the one before it. There are over 10^10 ways to go up from 1 in twenty steps.
@@ -77,29 +77,6 @@ test "a dead end isn't searched again, however many ways lead to it" {
   }
 
   space = Space { cases: Region.whole(List.filled(20, Size(20))), impossible }
-  expect space.find_gap(restricting([(0, [1]), (19, [0])]), [], []) is none
-  expect space.find_gap(restricting([(0, [9]), (19, [9])]), [], []) == List.filled(20, Size(9))
-}
-
-test "merging rules changes no case's possibility" (seed: Int) {
-  var rng = random.new(seed)
-  counts: List<Size> = [9, 9, 8]
-  rules = List.filled_by(150, _ => {
-    restricting(List.filled_by(if rng.below(20) == 0 { 2 } else { 3 }, attribute => {
-      (attribute, List.filled_by(1 + rng.below(2), _ => rng.below(counts[attribute])))
-    }))
-  })
-
-  var space = Space { cases: Region.whole(counts), impossible: [] }
-  for rule in rules { space.rule_out(rule) }
-  expect world_of(counts, space.impossible).possible == world_of(counts, rules).possible
-}
-
-test "two rules for each of many values come down to a few rules" {
-  var space = Space { cases: Region.whole([200, 3]), impossible: [] }
-  for value in 0..200 {
-    for other in 0..2 { space.rule_out(restricting([(0, [value]), (1, [other])])) }
-  }
-
-  expect space.impossible.size <= few_rules
+  expect find_gap(space, restricting([(0, [1]), (19, [0])]), [], []) is none
+  expect find_gap(space, restricting([(0, [9]), (19, [9])]), [], []) == List.filled(20, Size(9))
 }

@@ -6,8 +6,9 @@
 import bitset { BitSet }
 import ./alternative { Alternative, are_free_of, covers }
 import ./logic
-import ./search { Space }
+import ./search { find_gap }
 import ./simplify
+import ./space { Space }
 
 // The quick way may have this many pieces even once this way is complete. That takes a small part
 // of a second, and they may simplify to fewer.
@@ -82,7 +83,7 @@ fn hemmed_in(
   for each in restrictions {
     if not each.values.has(case[each.attribute]) {
       nearer = (copy near).narrowed(each.attribute, each.values)
-      case = space.find_gap(nearer, obstacles, found) else continue
+      case = find_gap(space, nearer, obstacles, found) else continue
     }
 
     near.narrow(each.attribute, each.values)

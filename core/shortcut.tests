@@ -18,7 +18,7 @@ test "each piece adds a case, and lets no obstacle in" (seed: Int) {
   world = world_of(counts, random_pairs(edit rng, counts, 6))
   obstacles = random_pairs(edit rng, counts, 4) + random_alternatives(edit rng, counts, 2)
   var found = List<Alternative>()
-  while world.space.find_gap(Alternative.anything(), obstacles, found) is some(case) {
+  while find_gap(world.space, Alternative.anything(), obstacles, found) is some(case) {
     next = piece(world.space, Alternative.anything(), case, obstacles, found)
     expect world.possible.any(each => next.holds(each) and not any_holds(found, each))
     expect world.possible.all(each => not (next.holds(each) and any_holds(obstacles, each)))

@@ -1,7 +1,8 @@
 // Shortens a list of alternatives without changing its answer for any possible case.
 import bitset { BitSet }
 import ./alternative { Alternative, are_free_of, covers }
-import ./search { Space }
+import ./search { find_gap }
+import ./space { Space }
 
 // Returns alternatives that mean the same, none of which can be removed. The result is never longer
 // than what was given, and simplifying it again leaves it as it is.
@@ -54,7 +55,7 @@ fn drop_redundant(space: Space, take alternatives: List<Alternative>) -> List<Al
   for at in reverse 0..alternatives.size {
     invariant every i in at..alternatives.size { is_needed(space, alternatives, i) }
 
-    gap = space.find_gap(alternatives[at], alternatives[..at], alternatives[at + 1..])
+    gap = find_gap(space, alternatives[at], alternatives[..at], alternatives[at + 1..])
     if gap is some(case) {
       prove is_only_one(space, alternatives, at, case)
     } else {
@@ -78,7 +79,7 @@ fn widen_all(space: Space, alternatives: [Alternative]) -> List<Alternative> {
       }
     }
 
-    if space.find_gap(alternative, wide, []) is none { continue }
+    if find_gap(space, alternative, wide, []) is none { continue }
     wide.push(widened(space, alternative, wide, alternatives[at..]))
   }
 
@@ -106,7 +107,7 @@ fn widened(
     }
 
     wider = wide.without(restriction.attribute)
-    if space.find_gap(wider, cover, more_cover) is none { wide = wider }
+    if find_gap(space, wider, cover, more_cover) is none { wide = wider }
   }
 
   for restriction in copy wide.restrictions {
@@ -198,7 +199,7 @@ pub fn covered_values(
   var values = candidates
   loop {
     trial = (copy alternative).without(attribute).narrowed(attribute, values)
-    gap = space.find_gap(trial, cover, more_cover) else return values
+    gap = find_gap(space, trial, cover, more_cover) else return values
 
     // The same gap usually rules out many values, and each would otherwise take a search.
     var covered = BitSet.new()

@@ -2,8 +2,8 @@
 // are wanted or those of its opposite. Either can be huge where the other is short.
 import ./alternative { Alternative, covers }
 import ./budget { Budget }
-import ./search { Space }
 import ./simplify
+import ./space { Space }
 
 // The alternatives, or their opposite.
 pub data Operand { alternatives: List<Alternative>, is_negated: Bool }

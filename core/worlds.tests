@@ -4,7 +4,7 @@ import random { Rng }
 import ./alternative { Alternative }
 import ./link { Link }
 import ./region { Region }
-import ./search { Space }
+import ./space { Space }
 
 pub data World { value_counts: List<Size>, space: Space, possible: List<List<Size>> }
 

@@ -2,7 +2,7 @@
 import bitset { BitSet }
 import scan
 import ../core/alternative { Alternative, covers }
-import ../core/search { Space }
+import ../core/space { Space }
 import ../core/term { Item, Operand, all_hold }
 import ../names { Names }
 import ../problem { ParseError, Problem }
