@@ -29,11 +29,11 @@ pub type Restriction = names.Restriction
 pub type Problem = problem.Problem
 pub type ParseError = problem.ParseError
 
-// One combination of values, which maps each attribute's name to its value.
+// A value for each attribute, by the attribute's name.
 pub type Case = Map<Text, Text>
 
-// The attributes that conditions may mention, and the combinations that are impossible. It's cheap
-// to copy, and each condition has a copy.
+// The attributes that conditions may mention, and the rules that make some cases impossible. It's
+// cheap to copy, and each condition has a copy.
 pub type Schema { names: Frozen<Names>, space: Frozen<Space> }
   // The cases are all the combinations of the attributes' values.
   claim @space.cases.values.size == @names.attributes.size
@@ -69,13 +69,13 @@ pub data Comparison { only_first: Case?, only_second: Case? }
 pub fn Schema.new(attributes: [Attribute]) -> Schema fails Problem {
   claim succeeds == names.are_valid(attributes)
   claim if succeeds {
-    result.attributes() == attributes and result.space.impossible.is_empty()
+    result.attributes() == attributes and result.space.rules.is_empty()
   }
 
   cases = Region.whole(attributes.map(attribute => attribute.values.size))
   known = Names.new(attributes)
   prove cases.has(attributes.map(_ => Size(0)))
-  Schema { names: Frozen.of(known), space: Frozen.of(Space { cases, impossible: [] }) }
+  Schema { names: Frozen.of(known), space: Frozen.of(Space { cases, rules: [] }) }
 }
 
 pub fn Schema.attributes(self) -> [Attribute] { @names.attributes }
@@ -95,10 +95,10 @@ pub fn Schema.ruling_out(self, condition: Condition) -> Schema fails Problem {
   }
 
   @check_inside(condition.schema)
-  var space = Space { cases: copy @space.cases, impossible: copy @space.impossible }
-  for combination in condition.simplest { space.rule_out(combination) }
+  var space = Space { cases: copy @space.cases, rules: copy @space.rules }
+  for rule in condition.simplest { space.rule_out(rule) }
 
-  // Otherwise declarations that contradict each other would quietly turn every condition to never.
+  // Otherwise rules that contradict each other would quietly turn every condition to never.
   if find_gap(space, Alternative.anything(), [], []) is none { fail Problem.nothing_possible }
   Schema { names: @names, space: Frozen.of(space) }
 }
@@ -219,8 +219,7 @@ fn Schema.simplified(self, alternatives: [Alternative]) -> Condition {
 fn Schema.check_inside(self, other: Schema) {
   claim succeeds == @is_inside(other)
 
-  if @names.attributes != other.names.attributes
-      or not logic.rules_out(@space, other.space.impossible) {
+  if @names.attributes != other.names.attributes or not logic.rules_out(@space, other.space.rules) {
     fail Problem.different_schemas
   }
 }
@@ -246,7 +245,7 @@ pub fn Condition.matches(self, case: Case) -> Bool fails Problem {
   }
 
   numbered = @schema.names.numbered_case(case)
-  if @schema.space.impossible.any(each => each.holds(numbered)) { fail Problem.impossible_case }
+  if @schema.space.rules.any(each => each.holds(numbered)) { fail Problem.impossible_case }
   @simplest.any(alternative => alternative.holds(numbered))
 }
 

@@ -58,7 +58,7 @@ pub fn a_removed_attribute_is_gone(condition: Condition, attribute: Str) -> Bool
   wider.alternatives().all(each => each.all(restriction => restriction.attribute != attribute))
 }
 
-// Declaring more to be impossible never changes an answer that's still given.
+// Adding rules never changes an answer that's still given.
 pub fn adopting_changes_no_answer(schema: Schema, condition: Condition, case: Case) -> Bool {
   claim succeeds and result
 
@@ -68,7 +68,7 @@ pub fn adopting_changes_no_answer(schema: Schema, condition: Condition, case: Ca
 }
 
 // A filter that's saved as its text always loads, and then selects what it did before. The schema
-// may have been built again since, with other combinations ruled out.
+// may have been built again since, with other rules.
 pub fn a_saved_filter_selects_the_same(condition: Condition, schema: Schema, case: Case) -> Bool {
   claim succeeds and result
 

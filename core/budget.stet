@@ -91,7 +91,7 @@ fn Budget.spend(edit self, cost: Int) -> Bool {
 
 // What it takes to look for a gap among this many alternatives, if the search needn't go back.
 fn search_cost(space: Space, count: Size) -> Int {
-  1 + space.cases.values.size + space.impossible.size + count
+  1 + space.cases.values.size + space.rules.size + count
 }
 
 fn restriction_count(alternatives: [Alternative]) -> Int {

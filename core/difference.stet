@@ -75,7 +75,7 @@ fn pieces(
     }
   }
 
-  var unknown = Space { cases: space.cases, impossible: copy space.impossible + found + known }
+  var unknown = Space { cases: space.cases, rules: copy space.rules + found + known }
   var clear = List<Alternative>()
   for at, wanted in difference.wanted {
     invariant every case: List<Size> {

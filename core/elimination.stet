@@ -37,7 +37,7 @@ pub fn always_covered(
   offset = space.cases.values.size
   joint = Space {
     cases: Region { values: copy space.cases.values + old_cases.values },
-    impossible: space.impossible,
+    rules: space.rules,
   }
 
   var left = all_shifted(unavoidable(old_cases, links, alternatives), offset)
@@ -84,7 +84,7 @@ fn unavoidable(old_cases: Region, links: [Link], alternatives: [Alternative]) ->
     if link.sources.all(each => each.has_all(old_cases.values[attribute])) { free.add(attribute) }
   }
 
-  space = Space { cases: old_cases, impossible: [] }
+  space = Space { cases: old_cases, rules: [] }
   loop {
     shadows = alternatives.filter(each => each.mentions_any(free)).map(each => shadow(each, free))
     if find_gap(space, Alternative.anything(), shadows, []) is some(choice) {

@@ -33,6 +33,6 @@ test "a short answer is found, though there are 2^40 ways to combine the alterna
 
   abroad = List.filled_by(40, n => restricting([(0, [n]), (1, all.list().filter(k => k != n))]))
   flagged = List.filled_by(40, n => restricting([(0, [n]), (n + 2, [1])]))
-  space = Space { cases: Region.whole(counts[1..]), impossible: [] }
+  space = Space { cases: Region.whole(counts[1..]), rules: [] }
   expect always_covered(Region.whole(counts), space, links, abroad + flagged).size == 40
 }

@@ -36,7 +36,7 @@ pub fn Lineage.new(
 pub fn Lineage.orphans(self) -> List<Alternative> {
   claim @are_orphans(result)
 
-  ruled_out = @always_covered(@before.impossible)
+  ruled_out = @always_covered(@before.rules)
   simplify.simplified(@after, @sourceless() + ruled_out)
 }
 
@@ -168,7 +168,7 @@ fn Lineage.where_never_holds(self, alternative: Alternative) -> List<Alternative
   }
 
   region = @before.cases.within(alternative)
-  outside = logic.negation(Space { cases: @before.cases, impossible: [] }, [alternative])
+  outside = logic.negation(Space { cases: @before.cases, rules: [] }, [alternative])
   rules = @rules_bearing_on([alternative])
   failing = rules.filter(each => region.meets(each)) + outside
   prove every old_case: List<Size> {
@@ -192,10 +192,10 @@ fn Lineage.where_never_holds(self, alternative: Alternative) -> List<Alternative
   @always_covered(failing)
 }
 
-// The other impossible combinations only decide whether a case has origins at all.
+// The other rules only decide whether a case has origins at all.
 fn Lineage.rules_bearing_on(self, alternatives: [Alternative]) -> List<Alternative> {
   claim every old_case: List<Size> {
-    if covers(result, old_case) { covers(@before.impossible, old_case) }
+    if covers(result, old_case) { covers(@before.rules, old_case) }
   }
 
   claim every case: List<Size> {
@@ -207,7 +207,7 @@ fn Lineage.rules_bearing_on(self, alternatives: [Alternative]) -> List<Alternati
   }
 
   tied = @tied_to(alternatives)
-  rules = @before.impossible.filter(rule => rule.mentions_any(tied))
+  rules = @before.rules.filter(rule => rule.mentions_any(tied))
   prove every case: List<Size> {
     every old_case: List<Size> {
       every origin: List<Size> {
@@ -226,7 +226,7 @@ fn Lineage.rules_bearing_on(self, alternatives: [Alternative]) -> List<Alternati
 }
 
 // Returns the old attributes whose values differ among a case's origins, and that the alternatives
-// restrict. It also has any such attribute that's in an impossible combination with one of those.
+// restrict. It also has any such attribute that's in a rule with one of those.
 pub fn Lineage.tied_to(self, alternatives: [Alternative]) -> BitSet {
   claim @are_tied(alternatives, result)
 
@@ -241,9 +241,9 @@ pub fn Lineage.tied_to(self, alternatives: [Alternative]) -> BitSet {
     invariant every each in alternatives { is_decided_by(@links, tied, each.restrictions) }
 
     var has_grown = false
-    for at, rule in @before.impossible {
+    for at, rule in @before.rules {
       invariant every each in alternatives { is_decided_by(@links, tied, each.restrictions) }
-      invariant has_grown or every each in @before.impossible[..at] {
+      invariant has_grown or every each in @before.rules[..at] {
         not each.involves(tied) or is_decided_by(@links, tied, each.restrictions)
       }
 
@@ -311,10 +311,10 @@ pub spec fn Lineage.are_orphans(self, alternatives: [Alternative]) -> Bool {
   }
 }
 
-// The attributes decide the alternatives, and each impossible combination that involves them.
+// The attributes decide the alternatives, and each rule that involves them.
 pub spec fn Lineage.are_tied(self, alternatives: [Alternative], attributes: BitSet) -> Bool {
   (every each in alternatives { is_decided_by(@links, attributes, each.restrictions) })
-    and every rule in @before.impossible {
+    and every rule in @before.rules {
       not rule.involves(attributes) or is_decided_by(@links, attributes, rule.restrictions)
     }
 }

@@ -48,7 +48,7 @@ pub proof fn splicing_gives_an_origin(
 ) {
   require lineage.are_tied(alternatives, tied)
   require lineage.is_origin(case, origin), is_linked(lineage.links, case, old_case)
-  require every rule in lineage.before.impossible {
+  require every rule in lineage.before.rules {
     not (rule.involves(tied) and rule.accepts(old_case))
   }
 
@@ -61,7 +61,7 @@ pub proof fn splicing_gives_an_origin(
     decided_alike(lineage.links, tied, each, case, both, old_case)
   }
 
-  prove every rule in lineage.before.impossible { not rule.accepts(both) } by {
+  prove every rule in lineage.before.rules { not rule.accepts(both) } by {
     if rule.involves(tied) {
       decided_alike(lineage.links, tied, rule, case, both, old_case)
     }

@@ -357,9 +357,8 @@ fn has_free_value(
   true
 }
 
-// Returns the impossible combinations that matter to removing the attribute from this alternative.
-// Each rules out one of its cases that has a possible neighbor, which none of `alternatives`
-// covers.
+// Returns the rules that matter to removing the attribute from this alternative. Each rules out one
+// of its cases that has a possible neighbor, which none of `alternatives` covers.
 fn obstacles_to(
   space: Space,
   alternatives: [Alternative],
@@ -368,36 +367,36 @@ fn obstacles_to(
 ) -> List<Alternative> {
   proved require attribute < space.cases.values.size
   claim every case: List<Size> {
-    if covers(result, case) { covers(space.impossible, case) }
+    if covers(result, case) { covers(space.rules, case) }
   }
 
   claim every case: List<Size> {
     if alternative.accepts(case) and has_uncovered_neighbor(space, alternatives, attribute, case) {
-      covers(result, case) == covers(space.impossible, case)
+      covers(result, case) == covers(space.rules, case)
     }
   }
 
   var obstacles = List<Alternative>(), neighbor: List<Size>? = none
-  for at, impossible in space.impossible {
+  for at, rule in space.rules {
     invariant every case: List<Size> {
       if alternative.accepts(case)
           and has_uncovered_neighbor(space, alternatives, attribute, case)
-          and covers(space.impossible[..at], case) {
+          and covers(space.rules[..at], case) {
         covers(obstacles, case)
       }
     }
 
-    values = impossible.values_of(attribute) else continue
+    values = rule.values_of(attribute) else continue
     if not (alternative.values_of(attribute)?.has_any(values) else true) { continue }
     var near = alternative.without(attribute)
-    near.intersect(impossible.without(attribute))
+    near.intersect(rule.without(attribute))
 
     // The last neighbor often serves again, which saves a search.
     if not (neighbor is some(case) and near.holds(case)) {
       neighbor = find_gap(space, near, alternatives, []) else continue
     }
 
-    obstacles.push(impossible)
+    obstacles.push(rule)
   }
 
   obstacles
@@ -427,8 +426,8 @@ pub fn rules_out(space: Space, alternatives: [Alternative]) -> Bool {
   }
 
   for at, alternative in alternatives {
-    // They're nearly always the space's own declarations, and those need no search.
-    if space.impossible.get(at) is some(declared) and alternative.is_copy_of(declared) { continue }
+    // They're nearly always the space's own rules, and those need no search.
+    if space.rules.get(at) is some(rule) and alternative.is_copy_of(rule) { continue }
     if find_gap(space, alternative, [], []) is not none { return false }
   }
 

@@ -44,18 +44,18 @@ test "an impossible case doesn't count in a removal" {
 }
 
 test "a short negation is found, though multiplying it out would give 2^60 alternatives" {
-  space = Space { cases: Region.whole(List.filled(61, Size(2))), impossible: [] }
+  space = Space { cases: Region.whole(List.filled(61, Size(2))), rules: [] }
   alternatives = List.filled_by(60, attribute => restricting([(attribute, [1]), (60, [1])]))
   expect negation(space, alternatives).size == 2
 }
 
 // Attributes 2 and up are in pairs, and each pair rules out one of attribute 0's two values.
 test "removing an attribute that isn't mentioned leaves one alternative as one" {
-  impossible = List.filled_by(12, pair => {
+  rules = List.filled_by(12, pair => {
     restricting([(0, [pair % 2]), (2 * pair + 2, [0]), (2 * pair + 3, [0])])
   })
 
-  space = Space { cases: Region.whole(List.filled(26, Size(2))), impossible }
+  space = Space { cases: Region.whole(List.filled(26, Size(2))), rules }
   expect removal(space, [restricting([(1, [0])])], 0).size == 1
 }
 

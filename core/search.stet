@@ -50,7 +50,7 @@ pub fn find_gap(
   var live = List<read Alternative>()
   add_meeting(edit live, region, cover)
   add_meeting(edit live, region, more_cover)
-  add_meeting(edit live, region, space.impossible)
+  add_meeting(edit live, region, space.rules)
 
   if guess_gap(region, live) is some(case) { return case }
 

@@ -53,7 +53,7 @@ test "choices that have nothing to do with the answer aren't tried again" {
     cover.push(restricting([(120, [bits & 1]), (121, [(bits >> 1) & 1]), (122, [bits >> 2])]))
   }
 
-  space = Space { cases: Region.whole(List.filled(123, Size(2))), impossible: [] }
+  space = Space { cases: Region.whole(List.filled(123, Size(2))), rules: [] }
   expect find_gap(space, Alternative.anything(), cover, []) is none
   expect find_gap(space, Alternative.anything(), cover[..127], []) is some(gap)
     and gap[120..] == [1, 1, 1]
@@ -63,20 +63,20 @@ test "the one value that's left out of a thousand is found" {
   missing = each(0, 63, 64, 999)
   var cover = List.filled_by(1000, value => restricting([(0, [value])]))
   _ = cover.remove(missing)
-  space = Space { cases: Region.whole([1000]), impossible: [] }
+  space = Space { cases: Region.whole([1000]), rules: [] }
   expect find_gap(space, Alternative.anything(), cover, []) == [missing]
 }
 
 // No value is below the one before it. There are over 10^10 ways to go up from 1 in twenty steps.
 test "a dead end isn't searched again, however many ways lead to it" {
-  var impossible = List<Alternative>()
+  var rules = List<Alternative>()
   for at in 1..20 {
     for value in 1..20 {
-      impossible.push(restricting([(at - 1, [value]), (at, List.filled_by(value, lower => lower))]))
+      rules.push(restricting([(at - 1, [value]), (at, List.filled_by(value, lower => lower))]))
     }
   }
 
-  space = Space { cases: Region.whole(List.filled(20, Size(20))), impossible }
+  space = Space { cases: Region.whole(List.filled(20, Size(20))), rules }
   expect find_gap(space, restricting([(0, [1]), (19, [0])]), [], []) is none
   expect find_gap(space, restricting([(0, [9]), (19, [9])]), [], []) == List.filled(20, Size(9))
 }

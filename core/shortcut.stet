@@ -22,7 +22,7 @@ pub fn allowance(space: Space, obstacles: [Alternative], quick_count: Size) -> I
   if quick_count < 2 * size { return 0 }
 
   attributes = logic.attributes_of(obstacles)
-  if not space.impossible.any(rule => rule.mentions_any(attributes)) { return 0 }
+  if not space.rules.any(rule => rule.mentions_any(attributes)) { return 0 }
   size + 1 + (quick_count - 2 * size) / 8
 }
 
@@ -96,7 +96,7 @@ fn hemmed_in(
 // could keep out the most, so they come last, and are the last to be freed.
 fn pinnable(space: Space, obstacles: [Alternative]) -> List<Size> {
   var counts = List.filled(space.cases.values.size, 0)
-  for part in [obstacles, space.impossible[..]] {
+  for part in [obstacles, space.rules[..]] {
     for alternative in part {
       for each in alternative.restrictions { counts[each.attribute] += 1 }
     }

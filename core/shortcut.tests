@@ -30,7 +30,7 @@ test "each piece adds a case, and lets no obstacle in" (seed: Int) {
 // pair.
 test "a piece takes in all the values that the rules keep clear" {
   pairs = List.filled_by(20, n => restricting([(2 * n + 1, [1]), (2 * n + 2, [1])]))
-  impossible = List.filled_by(20, n => (copy pairs[n]).narrowed(0, BitSet.of([n]).complement(1000)))
-  space = Space { cases: Region.whole([Size(1000)] + List.filled(40, Size(2))), impossible }
+  rules = List.filled_by(20, n => (copy pairs[n]).narrowed(0, BitSet.of([n]).complement(1000)))
+  space = Space { cases: Region.whole([Size(1000)] + List.filled(40, Size(2))), rules }
   expect simplify.simplified(space, logic.negation(space, pairs)).size == 40
 }

@@ -203,7 +203,7 @@ pub fn covered_values(
 
     // The same gap usually rules out many values, and each would otherwise take a search.
     var covered = BitSet.new()
-    for part in [cover, more_cover, space.impossible[..]] {
+    for part in [cover, more_cover, space.rules[..]] {
       for each in part { add_values_near(edit covered, each, gap, attribute) }
     }
 

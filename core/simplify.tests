@@ -62,7 +62,7 @@ test "an alternative that two others cover between them is dropped" {
   expect listed(simplified(space, tangle)) == listed(tangle[1..])
 }
 
-test "an impossible combination lets a restriction go" {
+test "a rule lets a restriction go" {
   space = world_of([2, 2], [restricting([(0, [1]), (1, [0])])]).space
   expect listed(simplified(space, [restricting([(0, [1]), (1, [1])])])) == [[(0, [1])]]
 }

@@ -2,29 +2,29 @@
 import ./alternative { Alternative, covers }
 import ./region { Region }
 
-// All the cases that there are, and the ones among them that were declared impossible.
-pub data Space { cases: Region, impossible: List<Alternative> }
+// A rule is an alternative, and the cases that it holds in are impossible. The rest are possible.
+pub data Space { cases: Region, rules: List<Alternative> }
 
 // This many rules cost little to look through. They're left as they were declared, since merging
 // them now and then leads to a longer wording of a result.
 const few_rules = 64
 
-// Makes a combination impossible. Every search looks at every rule, so rules that differ in just
-// one attribute are merged, and a rule for each city costs no more than one for each country.
-pub fn Space.rule_out(edit self, combination: Alternative) {
+// Adds a rule. Every search looks at every rule, so those that differ in just one attribute are
+// merged, and a rule for each city costs no more than one for each country.
+pub fn Space.rule_out(edit self, rule: Alternative) {
   claim identical(@cases, old @cases)
   claim every case: List<Size> {
-    covers(@impossible, case) == (covers(old @impossible, case) or combination.accepts(case))
+    covers(@rules, case) == (covers(old @rules, case) or rule.accepts(case))
   }
 
-  @impossible.push(combination)
-  if @impossible.size <= few_rules { return }
+  @rules.push(rule)
+  if @rules.size <= few_rules { return }
 
-  var at = @impossible.size - 1
-  while merge_with_another(@impossible, at) is some((other, both)) {
+  var at = @rules.size - 1
+  while merge_with_another(@rules, at) is some((other, both)) {
     // The rest keep their places, which is how two schemas are quickly seen to agree.
-    @impossible[min(at, other)] = both
-    _ = @impossible.swap_remove(max(at, other))
+    @rules[min(at, other)] = both
+    _ = @rules.swap_remove(max(at, other))
     at = min(at, other)
   }
 }
@@ -46,5 +46,5 @@ fn merge_with_another(rules: [Alternative], at: Size) -> (Size, Alternative)? {
 }
 
 pub spec fn Space.is_possible(self, case: [Size]) -> Bool {
-  @cases.has(case) and not covers(@impossible, case)
+  @cases.has(case) and not covers(@rules, case)
 }

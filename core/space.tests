@@ -10,16 +10,16 @@ test "merging rules changes no case's possibility" (seed: Int) {
     }))
   })
 
-  var space = Space { cases: Region.whole(counts), impossible: [] }
+  var space = Space { cases: Region.whole(counts), rules: [] }
   for rule in rules { space.rule_out(rule) }
-  expect world_of(counts, space.impossible).possible == world_of(counts, rules).possible
+  expect world_of(counts, space.rules).possible == world_of(counts, rules).possible
 }
 
 test "two rules for each of many values come down to a few rules" {
-  var space = Space { cases: Region.whole([200, 3]), impossible: [] }
+  var space = Space { cases: Region.whole([200, 3]), rules: [] }
   for value in 0..200 {
     for other in 0..2 { space.rule_out(restricting([(0, [value]), (1, [other])])) }
   }
 
-  expect space.impossible.size <= few_rules
+  expect space.rules.size <= few_rules
 }

@@ -8,7 +8,7 @@ import ./space { Space }
 
 pub data World { value_counts: List<Size>, space: Space, possible: List<List<Size>> }
 
-pub fn world_of(value_counts: [Size], impossible: [Alternative]) -> World {
+pub fn world_of(value_counts: [Size], rules: [Alternative]) -> World {
   var cases: List<List<Size>> = [[]]
   for count in value_counts {
     cases = cases.flat_map(start => List.filled_by(count, value => start + [value]))
@@ -16,8 +16,8 @@ pub fn world_of(value_counts: [Size], impossible: [Alternative]) -> World {
 
   World {
     value_counts,
-    space: Space { cases: Region.whole(value_counts), impossible },
-    possible: cases.filter(case => not any_holds(impossible, case)),
+    space: Space { cases: Region.whole(value_counts), rules },
+    possible: cases.filter(case => not any_holds(rules, case)),
   }
 }
 

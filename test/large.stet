@@ -15,8 +15,8 @@ fn main() {
   many_values()
   long_ranges()
   long_texts()
-  removals_among_impossible_pairs()
-  many_impossible(edit rng)
+  removals_among_many_rules()
+  many_rules(edit rng)
 }
 
 fn random_filters(edit rng: Rng, attribute_count: Size, value_count: Size) {
@@ -113,16 +113,16 @@ fn long_texts() {
 }
 
 // There are 2^20 ways to avoid the pairs that go with one value, and no answer here needs them.
-fn removals_among_impossible_pairs() {
-  Console.print("100 impossible combinations")
+fn removals_among_many_rules() {
+  Console.print("100 rules")
   plain = uniform_schema(123, 3)
   var schema = plain
   for pair in 0..60 {
     // A pair rules out v0, or v1, or each of the three values in turn.
     values: List<Int> = if pair < 40 { [pair % 2] } else { [0, 1, 2] }
     for value in values {
-      combination = alternative_of([(0, value), (2 * pair + 3, 0), (2 * pair + 4, 0)])
-      schema = schema.ruling_out(plain.of_alternatives([combination]))
+      rule = alternative_of([(0, value), (2 * pair + 3, 0), (2 * pair + 4, 0)])
+      schema = schema.ruling_out(plain.of_alternatives([rule]))
     }
   }
 
@@ -136,10 +136,10 @@ fn removals_among_impossible_pairs() {
   }
 }
 
-fn many_impossible(edit rng: Rng) {
-  Console.print("1,000 impossible combinations")
+fn many_rules(edit rng: Rng) {
+  Console.print("1,000 rules")
   plain = uniform_schema(100, 8)
-  combinations = List.filled_by(1000, _ => {
+  rules = List.filled_by(1000, _ => {
     alternative_of([
       (rng.below(30), rng.below(8)),
       (30 + rng.below(30), rng.below(8)),
@@ -147,9 +147,9 @@ fn many_impossible(edit rng: Rng) {
     ])
   })
 
-  schema = limited("declare one by one", () => declared(plain, combinations).always()).schema
-  rebuilt = declared(uniform_schema(100, 8), combinations)
-  earlier = declared(plain, combinations[..999])
+  schema = limited("declare one by one", () => declared(plain, rules).always()).schema
+  rebuilt = declared(uniform_schema(100, 8), rules)
+  earlier = declared(plain, rules[..999])
 
   // Each call that's given a condition has to check its schema, and that shouldn't be the slow
   // part.
@@ -169,8 +169,8 @@ fn many_impossible(edit rng: Rng) {
   check("rule out", "{ruled_out}" == "never")
 }
 
-fn declared(take schema: Schema, combinations: [List<Restriction>]) -> Schema {
-  for each in combinations { schema = schema.ruling_out(schema.of_alternatives([each])) }
+fn declared(take schema: Schema, rules: [List<Restriction>]) -> Schema {
+  for each in rules { schema = schema.ruling_out(schema.of_alternatives([each])) }
   schema
 }
 

@@ -58,7 +58,7 @@ test "schemas that rule out the same cases in different steps are the same" {
   expect stepwise.always().compare(strict_shop().always()).is_same()
 }
 
-test "schemas that begin alike differ if a later declaration does" {
+test "schemas that begin alike differ if a later rule does" {
   with_gifts = strict_shop().ruling_out(shop().parse("size is small and gift is no"))
   without_gifts = strict_shop().ruling_out(shop().parse("size is small and gift is yes"))
   expect with_gifts.always().compare(without_gifts.always()) fails :different_schemas

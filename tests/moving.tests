@@ -2,13 +2,13 @@
 import conditions { Attribute, Changes, Move, Rename, Schema, Sources }
 
 // Each line has an attribute's name and then its values.
-fn schema_of(lines: [Text], impossible: Str) -> Schema {
+fn schema_of(lines: [Text], rule: Str) -> Schema {
   plain = Schema.new(lines.map(line => {
     words = line.words().map(word => "{word}")
     Attribute { name: words[0], values: words[1..] }
   }))
 
-  plain.ruling_out(plain.parse(impossible))
+  plain.ruling_out(plain.parse(rule))
 }
 
 const plans = "plan free pro team"

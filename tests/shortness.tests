@@ -92,13 +92,13 @@ test "a single restriction is as short as any that means the same" {
   }
 }
 
-fn tidied_without(impossible: Str, text: Str) -> Text {
+fn tidied_with_rule(rule: Str, text: Str) -> Text {
   schema =
     Schema.new([Attribute { name: "a", values: digits }, Attribute { name: "b", values: digits }])
-  "{schema.ruling_out(schema.parse(impossible)).parse(text)}"
+  "{schema.ruling_out(schema.parse(rule)).parse(text)}"
 }
 
-test tidied_without {
+test tidied_with_rule {
   // An impossible value is left out, or taken in, whichever is shorter.
   "a is 3", "a in (3, 5)"                               => "a is 5"
   "a in (2, 3, 5)", "a in (1, 4)"                       => "a is not 0"

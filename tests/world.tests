@@ -40,8 +40,8 @@ pub fn random_world(edit rng: Rng) -> World {
 
   var world = whole_world(attributes)
   for _ in 0..rng.below(4) {
-    combination = [random_restriction(edit rng, world), random_restriction(edit rng, world)]
-    rule_out(edit world, combination)
+    rule = [random_restriction(edit rng, world), random_restriction(edit rng, world)]
+    rule_out(edit world, rule)
   }
 
   world
@@ -63,10 +63,10 @@ pub fn whole_world(attributes: [Attribute]) -> World {
 }
 
 // Does nothing if that would leave no possible case.
-pub fn rule_out(edit world: World, combination: List<Restriction>) {
-  ruled_out = cases_of(world, [combination])
+pub fn rule_out(edit world: World, rule: List<Restriction>) {
+  ruled_out = cases_of(world, [rule])
   if ruled_out == world.possible { return }
-  world.schema = world.schema.ruling_out(world.schema.of_alternatives([combination]))
+  world.schema = world.schema.ruling_out(world.schema.of_alternatives([rule]))
   world.possible.remove_all(ruled_out)
   world.impossible.add_all(ruled_out)
 }

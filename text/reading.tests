@@ -4,7 +4,7 @@ import ../names { Attribute }
 // How many alternatives the reader hands on, before the whole condition is simplified.
 fn count_read(text: Str) -> Size {
   attributes = List.filled_by(8, number => Attribute { name: "a{number}", values: ["y", "n"] })
-  space = Space { cases: Region.whole(List.filled(8, Size(2))), impossible: [] }
+  space = Space { cases: Region.whole(List.filled(8, Size(2))), rules: [] }
   parsed(Names.new(attributes), space, text).size
 }
 
