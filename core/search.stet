@@ -6,6 +6,7 @@
 // that have failed before.
 import bitset { BitSet }
 import ./alternative { Alternative, Restriction, covers }
+import ./dead_ends { DeadEnds }
 import ./region { Region }
 import ./space { Space }
 
@@ -13,15 +14,6 @@ import ./space { Space }
 // contains the region and is itself covered. That's often much wider than the region, and then
 // saves searching the rest of it.
 type Outcome = gap(List<Size>) | covered(Alternative)
-
-// For an attribute and a value, the reason that was found when the search last tried them. Many
-// ways can lead to one dead end, as they do along a chain of rules, and this saves searching it
-// again.
-type Reasons = Map<(Size, Size), Alternative>
-
-// The alternatives that the search began with. A reason has to be covered by these, and not by
-// those that are still live where it's used.
-type All = ProofOnly<List<Alternative>>
 
 // Returns a possible case where `within` holds and nothing in `cover` or `more_cover` does, or none
 // if there's no such case. The cover comes in two parts so that a caller needn't join them.
@@ -55,8 +47,9 @@ pub fn find_gap(
   if guess_gap(region, live) is some(case) { return case }
 
   // The guess used up the region. It usually succeeds, so making it again is cheaper than a copy.
-  var whole = space.cases.within(within), reasons = Reasons()
-  match take search(edit whole, live, edit reasons, proof_only(live.map(each => copy each))) {
+  var whole = space.cases.within(within)
+  var dead_ends = DeadEnds.new(proof_only(live.map(each => copy each)), whole.values.size)
+  match take search(edit whole, live, edit dead_ends) {
     :gap(case) => case
     :covered(_) => none
   }
@@ -127,18 +120,13 @@ fn find_nearest(region: Region, live: [read Alternative]) -> Size? {
   nearest
 }
 
-// Searches a region that isn't empty, and leaves it as it was. Each level of recursion settles one
-// attribute, so it goes no deeper than there are attributes.
-fn search(
-  edit region: Region,
-  live: [read Alternative],
-  edit reasons: Reasons,
-  all: All,
-) -> Outcome {
-  proved require are_sound(reasons, all, region) and is_part_of(live, all)
-  claim are_sound(reasons, all, old region)
-  claim identical(region, old region)
-  claim is_right(result, region, live, all)
+// Searches a region that isn't empty, and leaves it as it was. `live` has the alternatives that may
+// still hold in it. Each level of recursion settles one attribute, so it goes no deeper than there
+// are attributes.
+fn search(edit region: Region, live: [read Alternative], edit dead_ends: DeadEnds) -> Outcome {
+  proved require is_same_search(region, live, dead_ends)
+  claim identical(region, old region) and dead_ends.has_same_cover(old dead_ends)
+  claim is_right(result, region, live, dead_ends)
 
   nearest = find_nearest(region, live)
     else return :gap(region.first_case() else panic("only a region that has a case is searched"))
@@ -148,7 +136,7 @@ fn search(
   values = copy region.values[unmet.attribute]
 
   // allow(may-not-terminate): the attribute is left with one value, and so is never unmet again.
-  outcome = search_values(edit region, live, edit reasons, all, unmet, values)
+  outcome = branch_on(unmet, values, edit region, live, edit dead_ends)
   region.values[unmet.attribute] = values
   outcome
 }
@@ -178,26 +166,27 @@ fn busiest_unmet(
   })
 }
 
-// Searches the region with each of these values in turn for the attribute that `unmet` restricts.
-fn search_values(
-  edit region: Region,
-  live: [read Alternative],
-  edit reasons: Reasons,
-  all: All,
+// Gives the attribute that `unmet` restricts each of its values in turn, and searches what's left.
+// The caller has to put those values back in the region.
+fn branch_on(
   unmet: Restriction,
   values: BitSet,
+  edit region: Region,
+  live: [read Alternative],
+  edit dead_ends: DeadEnds,
 ) -> Outcome {
   proved require unmet.attribute < region.values.size
     and identical(values, region.values[unmet.attribute])
-  proved require are_sound(reasons, all, region) and is_part_of(live, all)
-  claim are_sound(reasons, all, old region)
+  proved require is_same_search(region, live, dead_ends)
   claim region.differs_only_in(old region, unmet.attribute)
-  claim is_right(result, old region, live, all)
+  claim dead_ends.has_same_cover(old dead_ends)
+  claim is_right(result, old region, live, dead_ends)
 
   attribute = unmet.attribute
   var untried = copy values, settled = BitSet.new(), reason = Alternative.anything()
   while next_value(untried, unmet.values) is some(value) {
-    invariant region.differs_only_in(old region, attribute) and are_sound(reasons, all, region)
+    invariant region.differs_only_in(old region, attribute)
+    invariant dead_ends.has_same_cover(old dead_ends)
     invariant every v: Size {
       if untried.has(v) { values.has(v) }
     }
@@ -209,52 +198,31 @@ fn search_values(
     invariant (old region).is_inside(reason)
     invariant every case: List<Size> {
       if case.size == region.values.size and reason.accepts(case) and settled.has(case[attribute]) {
-        covers(all, case)
+        covers(dead_ends.cover, case)
       }
     }
 
     region.values[attribute] = BitSet.of([value])
-    match take search_value(edit region, live, edit reasons, all, attribute, value) {
-      :gap(case) => return :gap(case)
-      :covered(found) => {
-        // A reason that holds for all the values makes the other branches needless.
-        allowed = found.values_of(attribute) else return :covered(found)
-        if allowed.has_all(values) { return :covered(found) }
-
-        untried.remove_all(allowed)
-        settled.add_all(allowed)
-        reason.intersect(found.without(attribute))
+    found = dead_ends.recall(attribute, value, region) else {
+      match take search(edit region, allowing(live, attribute, value), edit dead_ends) {
+        :gap(case) => return :gap(case)
+        :covered(fresh) => {
+          dead_ends.remember(attribute, value, fresh)
+          fresh
+        }
       }
     }
+
+    // A reason that holds for all the values makes the other branches needless.
+    allowed = found.values_of(attribute) else return :covered(found)
+    if allowed.has_all(values) { return :covered(found) }
+
+    untried.remove_all(allowed)
+    settled.add_all(allowed)
+    reason.intersect(found.without(attribute))
   }
 
   :covered(reason.narrowed(attribute, settled))
-}
-
-// Searches a region that has just this value for the attribute, unless the last reason still holds.
-fn search_value(
-  edit region: Region,
-  live: [read Alternative],
-  edit reasons: Reasons,
-  all: All,
-  attribute: Size,
-  value: Size,
-) -> Outcome {
-  proved require attribute < region.values.size
-    and every v: Size { region.values[attribute].has(v) == (v == value) }
-  proved require are_sound(reasons, all, region) and is_part_of(live, all)
-  claim are_sound(reasons, all, old region)
-  claim identical(region, old region)
-  claim is_right(result, region, live, all)
-
-  if reasons.get((attribute, value)) is some(last)
-      and last.restrictions.all(each => region.satisfies(each)) {
-    return :covered(last)
-  }
-
-  outcome = search(edit region, allowing(live, attribute, value), edit reasons, all)
-  if outcome is :covered(reason) { reasons[(attribute, value)] = reason }
-  outcome
 }
 
 // Prefers a value that the nearest alternative doesn't allow, since a gap is likelier there.
@@ -301,26 +269,17 @@ spec fn is_right(
   outcome: Outcome,
   region: Region,
   live: [read Alternative],
-  all: [Alternative],
+  dead_ends: DeadEnds,
 ) -> Bool {
   match outcome {
     :gap(case) => region.has(case) and not is_covered(live, case)
-    :covered(reason) => region.is_inside(reason) and is_sound(reason, all, region)
+    :covered(reason) => region.is_inside(reason) and dead_ends.is_reason(reason)
   }
 }
 
-spec fn is_sound(reason: Alternative, all: [Alternative], region: Region) -> Bool {
-  every case: List<Size> {
-    if case.size == region.values.size and reason.accepts(case) { covers(all, case) }
-  }
-}
-
-spec fn are_sound(reasons: Reasons, all: [Alternative], region: Region) -> Bool {
-  every _, reason in reasons { is_sound(reason, all, region) }
-}
-
-spec fn is_part_of(live: [read Alternative], all: [Alternative]) -> Bool {
-  every case: List<Size> {
-    if is_covered(live, case) { covers(all, case) }
+// The region and the live alternatives come from the search that the dead ends were found in.
+spec fn is_same_search(region: Region, live: [read Alternative], dead_ends: DeadEnds) -> Bool {
+  region.values.size == dead_ends.attribute_count and every case: List<Size> {
+    if is_covered(live, case) { covers(dead_ends.cover, case) }
   }
 }
