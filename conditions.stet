@@ -8,6 +8,8 @@ pub module
 part moves
 
 import ./core/alternative { Alternative, are_free_of, covers }
+import ./core/comparison { only_in, rules_out }
+import ./core/conjunction { conjunction }
 import ./core/lineage { Lineage }
 import ./core/logic
 import ./core/migration { Migration }
@@ -219,7 +221,7 @@ fn Schema.simplified(self, alternatives: [Alternative]) -> Condition {
 fn Schema.check_inside(self, other: Schema) {
   claim succeeds == @is_inside(other)
 
-  if @names.attributes != other.names.attributes or not logic.rules_out(@space, other.space.rules) {
+  if @names.attributes != other.names.attributes or not rules_out(@space, other.space.rules) {
     fail Problem.different_schemas
   }
 }
@@ -283,7 +285,7 @@ pub fn Condition.and(self, other: Condition) -> Condition fails Problem {
   }
 
   @schema.check_same(other.schema)
-  @schema.simplified(logic.conjunction(@schema.space, @simplest, other.simplest))
+  @schema.simplified(conjunction(@schema.space, @simplest, other.simplest))
 }
 
 // Fails if the two conditions have different schemas.
@@ -364,7 +366,7 @@ pub fn Condition.example(self) -> Case? {
 fn Schema.only_in(self, left: [Alternative], right: [Alternative]) -> Case? {
   claim @is_only_in(result, left, right)
 
-  @names.named_case(try logic.only_in(@space, left, right))
+  @names.named_case(try only_in(@space, left, right))
 }
 
 // The claims above use these terms. In them a case is a list of numbers, as it is in core/.

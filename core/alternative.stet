@@ -177,6 +177,21 @@ pub fn Alternative.without(take self, attribute: Size) -> Alternative {
   self
 }
 
+pub fn attributes_of(alternatives: [Alternative]) -> BitSet {
+  claim every alternative in alternatives {
+    every each in alternative.restrictions { result.has(each.attribute) }
+  }
+
+  claim every a: Size { not (result.has(a) and are_free_of(alternatives, a)) }
+
+  var attributes = BitSet.new()
+  for alternative in alternatives {
+    for each in alternative.restrictions { attributes.add(each.attribute) }
+  }
+
+  attributes
+}
+
 // What alternatives mean. The claims in this package are written in these terms.
 
 pub spec fn Alternative.permits(self, attribute: Int, value: Int) -> Bool {

@@ -1,6 +1,7 @@
 // A rough limit on work, for trying a way to an answer that may take far too long. Its unit is a
 // look at one attribute or alternative. It decides how long a call takes, and never what it means.
 import ./alternative { Alternative, covers }
+import ./conjunction { conjunction }
 import ./logic
 import ./search { find_gap }
 import ./simplify
@@ -23,7 +24,7 @@ pub fn Budget.conjunction(
   }
 
   if not @spend(max(left.size, 1) * search_cost(space, right.size)) { return none }
-  logic.conjunction(space, left, right)
+  conjunction(space, left, right)
 }
 
 pub fn Budget.simplified(

@@ -1,5 +1,6 @@
 // Joins up alternatives that each have some cases cut out of them.
 import ./alternative { Alternative, covers }
+import ./conjunction { conjunction }
 import ./logic
 import ./search { find_gap }
 import ./simplify
@@ -26,9 +27,9 @@ pub fn Difference.new(
     }
   }
 
-  overlaps = logic.conjunction(space, [whole], unwanted)
+  overlaps = conjunction(space, [whole], unwanted)
   Difference {
-    wanted: logic.conjunction(space, [whole], within),
+    wanted: conjunction(space, [whole], within),
     obstacles: overlaps.filter(each => find_gap(space, each, known, []) is not none),
   }
 }
@@ -87,7 +88,7 @@ fn pieces(
 
     unknown.cases = space.cases.within(wanted)
     obstacles = difference.obstacles.filter(each => find_gap(unknown, each, [], []) is not none)
-    clear.append(logic.conjunction(space, [wanted], logic.negation(unknown, obstacles)))
+    clear.append(conjunction(space, [wanted], logic.negation(unknown, obstacles)))
   }
 
   // Many pieces often come down to one, and that's far quicker to find before the others join them.

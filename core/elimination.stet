@@ -7,8 +7,10 @@ part elimination_lemmas
 
 import bitset { BitSet }
 import ./alternative { Alternative, Restriction, all_permit, covers }
+import ./clearing { clearing }
+import ./comparison { only_in }
+import ./conjunction { conjunction }
 import ./link { Link, covers_all_linked, is_linked, spliced, are_within }
-import ./logic
 import ./region { Region }
 import ./search { find_gap }
 import ./simplify
@@ -379,8 +381,8 @@ fn lacks_one(
 
   areas = [area]
   for source in sources.list() {
-    needed = logic.conjunction(joint, areas, having(parts, source))
-    if logic.only_in(joint, needed, found) is none { return true }
+    needed = conjunction(joint, areas, having(parts, source))
+    if only_in(joint, needed, found) is none { return true }
   }
 
   false
@@ -423,8 +425,8 @@ fn add_combined(
     (piece, missing) = combined_at(case, start, sources, parts)
     if rarest_first.first_where(each => missing.has(each)) is some(source) {
       needed = having(parts, source)
-      lacking.push(logic.clearing(joint, case, needed))
-      unsearched.append(logic.conjunction(joint, [area], needed))
+      lacking.push(clearing(joint, case, needed))
+      unsearched.append(conjunction(joint, [area], needed))
     } else {
       found.push(piece)
       unsearched.push(area)

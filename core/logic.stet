@@ -1,43 +1,12 @@
-// And, not, comparison and the removal of an attribute, on lists of alternatives. Or just joins two
-// lists.
+// Not, and the removal of an attribute, on lists of alternatives.
 //
 // The results aren't simplified, and may give any answer for an impossible case.
-import bitset { BitSet }
 import ./alternative { Alternative, all_permit, are_free_of, covers }
-import ./region { Region, missed_is_clear }
+import ./clearing { clearing }
 import ./search { find_gap }
 import ./shortcut
 import ./simplify
 import ./space { Space }
-
-pub fn conjunction(space: Space, left: [Alternative], right: [Alternative]) -> List<Alternative> {
-  claim every case: List<Size> {
-    if space.is_possible(case) {
-      covers(result, case) == (covers(left, case) and covers(right, case))
-    }
-  }
-
-  var products = List<Alternative>()
-  for i, first in left {
-    region = (copy space.cases).within(first)
-    for j, second in right {
-      invariant every case: List<Size> {
-        if space.is_possible(case) {
-          covers(products, case)
-            == (covers(left[..i], case) and covers(right, case)
-              or first.accepts(case) and covers(right[..j], case))
-        }
-      }
-
-      if not region.meets(second) { continue }
-      var product = first
-      product.intersect(second)
-      products.push(product)
-    }
-  }
-
-  products
-}
 
 pub fn negation(space: Space, alternatives: [Alternative]) -> List<Alternative> {
   claim every case: List<Size> {
@@ -229,7 +198,7 @@ fn removal_from(
       }
 
       covered = copy found + short[..]
-      piece = shortcut_with(space, obstacles, alternative, attribute, missing, covered)
+      piece = shortcut.removal_piece(space, obstacles, alternative, attribute, missing, covered)
       prove every each: List<Size> {
         if space.is_possible(each) and piece.accepts(each) {
           covers_a_neighbor(space, alternatives, attribute, each)
@@ -260,56 +229,6 @@ fn removal_from(
   }
 
   if is_complete and simplify.comes_out_shorter(space, short, quick) { short } else { quick }
-}
-
-// Returns a piece whose possible cases would be in the alternative, and clear of the obstacles, if
-// they had this case's value for the attribute.
-fn shortcut_with(
-  space: Space,
-  obstacles: [Alternative],
-  alternative: Alternative,
-  attribute: Size,
-  case: [Size],
-  found: [Alternative],
-) -> Alternative {
-  proved require attribute < case.size and space.cases.has(case)
-  proved require alternative.accepts(case) and not covers(obstacles, case)
-  claim not result.mentions(attribute)
-  claim every each: List<Size> {
-    if space.is_possible(each) and result.accepts(each) {
-      neighbor = each.with_item_at(attribute, case[attribute])
-      alternative.accepts(neighbor) and not covers(obstacles, neighbor)
-    }
-  }
-
-  area = alternative.narrowed(attribute, BitSet.of([case[attribute]]))
-  walls = in_the_way(obstacles, alternative, attribute, case[attribute])
-  var piece = shortcut.piece(space, area, case, walls, found, attribute)
-  piece.intersect(alternative)
-  piece.without(attribute)
-}
-
-// Returns the cases that would be in the alternative and meet an obstacle, if they had this value.
-fn in_the_way(
-  obstacles: [Alternative],
-  alternative: Alternative,
-  attribute: Size,
-  value: Size,
-) -> List<Alternative> {
-  proved require alternative.permits(attribute, value)
-  claim are_free_of(result, attribute)
-  claim every case: List<Size> {
-    if attribute < case.size {
-      neighbor = case.with_item_at(attribute, value)
-      covers(result, case) == (alternative.accepts(neighbor) and covers(obstacles, neighbor))
-    }
-  }
-
-  obstacles.filter(each => each.allows(attribute, value)).map(each => {
-    var wall = each
-    wall.intersect(alternative)
-    wall.without(attribute)
-  })
 }
 
 // Whether the alternative allows a value of the attribute that no obstacle involves.
@@ -402,122 +321,6 @@ fn obstacles_to(
   obstacles
 }
 
-// Returns a possible case where `left` holds and `right` doesn't, or none if there isn't one.
-pub fn only_in(space: Space, left: [Alternative], right: [Alternative]) -> List<Size>? {
-  claim if result is some(case) {
-    space.is_possible(case) and covers(left, case) and not covers(right, case)
-  } else {
-    every case: List<Size> {
-      if space.is_possible(case) and covers(left, case) { covers(right, case) }
-    }
-  }
-
-  for alternative in left {
-    if find_gap(space, alternative, right, []) is some(case) { return case }
-  }
-
-  none
-}
-
-// Whether the alternatives hold in no possible case.
-pub fn rules_out(space: Space, alternatives: [Alternative]) -> Bool {
-  claim result == every case: List<Size> {
-    if space.is_possible(case) { not covers(alternatives, case) }
-  }
-
-  for at, alternative in alternatives {
-    // They're nearly always the space's own rules, and those need no search.
-    if space.rules.get(at) is some(rule) and alternative.is_copy_of(rule) { continue }
-    if find_gap(space, alternative, [], []) is not none { return false }
-  }
-
-  true
-}
-
-// Returns a wide alternative that holds in the case, and in no case where an obstacle does.
-pub fn clearing(space: Space, case: [Size], obstacles: [Alternative]) -> Alternative {
-  proved require space.cases.has(case) and not covers(obstacles, case)
-  claim result.accepts(case)
-  claim every each: List<Size> {
-    if space.cases.has(each) and result.accepts(each) { not covers(obstacles, each) }
-  }
-
-  claim every a: Size { not (are_free_of(obstacles, a) and result.mentions(a)) }
-
-  var region = Region { values: case.map(value => BitSet.of([value])) }
-
-  // Whole attributes are freed first, since adding a value to one can stop another being freed.
-  mentioned = attributes_of(obstacles)
-  var is_restricted = List<Bool>()
-  for attribute in 0..case.size {
-    invariant region.has(case) and misses_all(region, obstacles)
-    invariant every a in 0..attribute { mentioned.has(a) or not is_restricted[a] }
-
-    narrow = replace(edit region.values[attribute], space.cases.values[attribute])
-    is_blocked = mentioned.has(attribute) and obstacles.any(obstacle => region.meets(obstacle))
-    if is_blocked { region.values[attribute] = narrow }
-    is_restricted.push(is_blocked)
-  }
-
-  var clear = Alternative.anything()
-  for attribute in 0..case.size {
-    invariant region.has(case) and misses_all(region, obstacles)
-    invariant every a in attribute..case.size {
-      is_restricted[a] or identical(region.values[a], space.cases.values[a])
-    }
-
-    invariant every a in 0..attribute {
-      every v: Size {
-        if space.cases.values[a].has(v) and clear.permits(a, v) { region.values[a].has(v) }
-      }
-    }
-
-    if not is_restricted[attribute] { continue }
-    open_up(edit region, attribute, space.cases.values[attribute], obstacles)
-    clear.narrow(attribute, region.values[attribute])
-  }
-
-  prove every obstacle in obstacles { region.is_clear_of(obstacle) } by {
-    missed_is_clear(region, obstacle)
-  }
-
-  clear
-}
-
-pub fn attributes_of(alternatives: [Alternative]) -> BitSet {
-  claim every alternative in alternatives {
-    every each in alternative.restrictions { result.has(each.attribute) }
-  }
-
-  claim every a: Size { not (result.has(a) and are_free_of(alternatives, a)) }
-
-  var attributes = BitSet.new()
-  for alternative in alternatives {
-    for each in alternative.restrictions { attributes.add(each.attribute) }
-  }
-
-  attributes
-}
-
-// Gives the attribute all of these values that keep the region away from the obstacles.
-fn open_up(edit region: Region, attribute: Size, values: BitSet, obstacles: [Alternative]) {
-  proved require attribute < region.values.size and misses_all(region, obstacles)
-  claim misses_all(region, obstacles)
-  claim region.differs_only_in(old region, attribute)
-  claim every v: Size {
-    if (old region).values[attribute].has(v) and values.has(v) { region.values[attribute].has(v) }
-  }
-
-  region.values[attribute] = values
-  for obstacle in obstacles {
-    invariant region.differs_only_in(old region, attribute)
-
-    if not region.meets(obstacle) { continue }
-    blocking = obstacle.restrictions.first_where(each => each.attribute == attribute) else continue
-    region.values[attribute].remove_all(blocking.values)
-  }
-}
-
 // The alternatives hold in some possible case that's the same as this one, apart from the
 // attribute.
 pub spec fn covers_a_neighbor(
@@ -562,8 +365,4 @@ spec fn has_uncovered_neighbor(
 
 spec fn are_neighbors(first: [Size], second: [Size], attribute: Int) -> Bool {
   first.size == second.size and every a in 0..first.size { a == attribute or first[a] == second[a] }
-}
-
-spec fn misses_all(region: Region, obstacles: [Alternative]) -> Bool {
-  every obstacle in obstacles { region.misses(obstacle) }
 }

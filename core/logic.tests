@@ -1,4 +1,6 @@
 import random
+import ./conjunction { conjunction }
+import ./region { Region }
 import ./worlds { World, any_holds, random_alternatives, random_world, restricting, world_of }
 
 test "a conjunction holds where both sides do, and a negation where its operand doesn't" (

@@ -4,9 +4,9 @@
 // it has none of those are they its loose ones, in which a loosened attribute has any value.
 import bitset { BitSet }
 import ./alternative { Alternative, covers }
+import ./comparison { only_in }
 import ./lineage { Lineage, splicing_gives_an_origin }
 import ./link { Link, is_linked, spliced }
-import ./logic
 import ./simplify
 
 pub type Migration {
@@ -69,7 +69,7 @@ pub fn Migration.bounds(self, alternatives: [Alternative]) -> Bounds {
   }
 
   orphans = @strict.orphans()
-  if logic.only_in(@strict.after, orphans, @lost) is none {
+  if only_in(@strict.after, orphans, @lost) is none {
     return bounds_in(@strict, orphans, alternatives)
   }
 

@@ -1,11 +1,13 @@
 // A second way to cover the cases that avoid some obstacles, for when the first is running long.
 //
-// `logic.clearing` grows a piece around any case, and ignores the rules. That's quick, but can take
+// `clearing` grows a piece around any case, and ignores the rules. That's quick, but can take
 // 2^n pieces where the rules allow n. This spends many searches on each piece, in the hope of
 // needing few. Its caller works on both lists, and keeps whichever serves better.
 import bitset { BitSet }
-import ./alternative { Alternative, are_free_of, covers }
-import ./logic
+import ./alternative { Alternative, are_free_of, attributes_of, covers }
+import ./clearing { clearing }
+import ./comparison { only_in }
+import ./conjunction { conjunction }
 import ./search { find_gap }
 import ./simplify
 import ./space { Space }
@@ -21,7 +23,7 @@ pub fn allowance(space: Space, obstacles: [Alternative], quick_count: Size) -> I
   size = obstacles.sum(each => each.restrictions.size)
   if quick_count < 2 * size { return 0 }
 
-  attributes = logic.attributes_of(obstacles)
+  attributes = attributes_of(obstacles)
   if not space.rules.any(rule => rule.mentions_any(attributes)) { return 0 }
   size + 1 + (quick_count - 2 * size) / 8
 }
@@ -42,7 +44,7 @@ pub fn piece(
   claim if removed is some(a) and are_free_of(obstacles, a) { not result.mentions(a) }
 
   seed = hemmed_in(space, area, case, obstacles, found)
-  quick = logic.clearing(space, seed, obstacles)
+  quick = clearing(space, seed, obstacles)
 
   // With every other attribute pinned to the seed's value, the rules may keep out obstacles that
   // the quick piece had to go around. Then just the pins that they need are kept.
@@ -61,6 +63,56 @@ pub fn piece(
   }
 
   short
+}
+
+// Returns a piece whose possible cases would be in the alternative, and clear of the obstacles, if
+// they had this case's value for the attribute.
+pub fn removal_piece(
+  space: Space,
+  obstacles: [Alternative],
+  alternative: Alternative,
+  attribute: Size,
+  case: [Size],
+  found: [Alternative],
+) -> Alternative {
+  proved require attribute < case.size and space.cases.has(case)
+  proved require alternative.accepts(case) and not covers(obstacles, case)
+  claim not result.mentions(attribute)
+  claim every each: List<Size> {
+    if space.is_possible(each) and result.accepts(each) {
+      neighbor = each.with_item_at(attribute, case[attribute])
+      alternative.accepts(neighbor) and not covers(obstacles, neighbor)
+    }
+  }
+
+  area = alternative.narrowed(attribute, BitSet.of([case[attribute]]))
+  walls = in_the_way(obstacles, alternative, attribute, case[attribute])
+  var inside = piece(space, area, case, walls, found, attribute)
+  inside.intersect(alternative)
+  inside.without(attribute)
+}
+
+// Returns the cases that would be in the alternative and meet an obstacle, if they had this value.
+fn in_the_way(
+  obstacles: [Alternative],
+  alternative: Alternative,
+  attribute: Size,
+  value: Size,
+) -> List<Alternative> {
+  proved require alternative.permits(attribute, value)
+  claim are_free_of(result, attribute)
+  claim every case: List<Size> {
+    if attribute < case.size {
+      neighbor = case.with_item_at(attribute, value)
+      covers(result, case) == (alternative.accepts(neighbor) and covers(obstacles, neighbor))
+    }
+  }
+
+  obstacles.filter(each => each.allows(attribute, value)).map(each => {
+    var wall = each
+    wall.intersect(alternative)
+    wall.without(attribute)
+  })
 }
 
 // Moves the case as close to the obstacles as it can go. Few pieces hold in such a case, so the one
@@ -112,9 +164,7 @@ fn try_freeing(edit piece: Alternative, attribute: Size, space: Space, obstacles
   claim every a: Size { (old piece).mentions(a) or not piece.mentions(a) }
 
   wider = (copy piece).without(attribute)
-  if logic.only_in(space, logic.conjunction(space, [wider], obstacles), []) is none {
-    piece = wider
-  }
+  if only_in(space, conjunction(space, [wider], obstacles), []) is none { piece = wider }
 }
 
 // Returns the values that the piece could allow for the attribute without letting an obstacle in.
@@ -134,7 +184,7 @@ fn clear_values(
   }
 
   var values = copy space.cases.values[attribute]
-  overlaps = logic.conjunction(space, [piece.without(attribute)], obstacles)
+  overlaps = conjunction(space, [piece.without(attribute)], obstacles)
   for at, overlap in overlaps {
     invariant every case: List<Size> {
       if space.is_possible(case) and attribute < case.size and values.has(case[attribute]) {

@@ -1,4 +1,5 @@
 import random { Rng }
+import ./logic
 import ./region { Region }
 import ./worlds { any_holds, random_alternatives, restricting, world_of }
 
