@@ -1,11 +1,9 @@
 // Not, and the removal of an attribute, on lists of alternatives.
 //
 // The results aren't simplified, and may give any answer for an impossible case.
-import ./alternative { Alternative, all_permit, are_free_of, covers }
-import ./clearing { clearing }
+import ./alternative { Alternative, are_free_of, covers }
+import ./race { Goal }
 import ./search { find_gap }
-import ./shortcut
-import ./simplify
 import ./space { Space }
 
 pub fn negation(space: Space, alternatives: [Alternative]) -> List<Alternative> {
@@ -16,9 +14,6 @@ pub fn negation(space: Space, alternatives: [Alternative]) -> List<Alternative> 
   negation_within(space, alternatives, Int.max_value()) else panic("no list is that long")
 }
 
-// Grows an alternative around each case that's still missing. De Morgan's laws would be shorter to
-// write, but multiply out to a huge list even where the answer is small.
-//
 // Returns none if that takes more alternatives than the limit.
 pub fn negation_within(
   space: Space,
@@ -31,77 +26,9 @@ pub fn negation_within(
     }
   }
 
-  var found = List<Alternative>(), unsearched: List<Alternative> = [Alternative.anything()]
-  var short = List<Alternative>(), is_complete = false
-  while unsearched.pop() is some(part) {
-    invariant every each: List<Size> {
-      if space.is_possible(each) {
-        if covers(alternatives, each) {
-          not covers(found, each)
-        } else {
-          covers(found, each) or covers(unsearched, each)
-        }
-      }
-    }
-
-    invariant every each in short { shortcut.avoids(space, each, alternatives) }
-    invariant every each: List<Size> {
-      if is_complete and space.is_possible(each) {
-        covers(alternatives, each) or covers(short, each)
-      }
-    }
-
-    case = find_gap(space, part, alternatives, found) else continue
-    if found.size >= limit { return none }
-    while not is_complete and short.size < shortcut.allowance(space, alternatives, found.size) {
-      missing = find_gap(space, Alternative.anything(), alternatives, short) else {
-        is_complete = true
-        break
-      }
-
-      short.push(shortcut.piece(space, Alternative.anything(), missing, alternatives, short))
-    }
-
-    if is_complete and found.size >= shortcut.patience { return short }
-    piece = clearing(space, case, alternatives)
-
-    // Searching the whole part again would retrace all the ground that's been covered.
-    unsearched.append(difference(space, part, piece))
-    found.push(piece)
-  }
-
-  if is_complete and simplify.comes_out_shorter(space, short, found) { short } else { found }
-}
-
-// Splits the cases where `whole` holds and `piece` doesn't into alternatives that don't overlap.
-fn difference(space: Space, whole: Alternative, piece: Alternative) -> List<Alternative> {
-  claim every case: List<Size> {
-    if space.cases.has(case) and whole.accepts(case) { piece.accepts(case) or covers(result, case) }
-  }
-
-  claim every case: List<Size> {
-    if covers(result, case) { whole.accepts(case) }
-  }
-
-  var parts = List<Alternative>(), rest = whole
-  for at, restriction in piece.restrictions {
-    invariant every a: Size {
-      every v: Size {
-        rest.permits(a, v) == (whole.permits(a, v) and all_permit(piece.restrictions[..at], a, v))
-      }
-    }
-
-    invariant every case: List<Size> {
-      if space.cases.has(case) and whole.accepts(case) { rest.accepts(case) or covers(parts, case) }
-    }
-
-    var others = copy space.cases.values[restriction.attribute]
-    others.remove_all(restriction.values)
-    parts.push(rest.narrowed(restriction.attribute, others))
-    rest.narrow(restriction.attribute, restriction.values)
-  }
-
-  parts
+  anything = Alternative.anything()
+  goal = Goal { area: anything, skipped: alternatives, obstacles: alternatives, removed: none }
+  goal.pieces_within(space, limit)
 }
 
 // The result holds in a case if some value of the attribute makes the case possible and makes one
@@ -168,67 +95,8 @@ fn removal_from(
   }
 
   obstacles = obstacles_to(space, alternatives, alternative, attribute)
-  var quick = List<Alternative>(), short = List<Alternative>(), is_complete = false
-  var unsearched: List<Alternative> = [alternative]
-  while unsearched.pop() is some(part) {
-    // Both lists only ever hold right pieces, so either will do once it's complete.
-    invariant every each in quick { is_removed_from(space, alternatives, attribute, each) }
-    invariant every each in short { is_removed_from(space, alternatives, attribute, each) }
-    invariant every each: List<Size> {
-      if is_complete and space.is_possible(each) and alternative.accepts(each) {
-        covers(found, each) or covers(short, each)
-      }
-    }
-
-    invariant every each: List<Size> {
-      if space.is_possible(each) {
-        if covers(unsearched, each) {
-          alternative.accepts(each)
-        } else {
-          not alternative.accepts(each) or covers(found, each) or covers(quick, each)
-        }
-      }
-    }
-
-    case = find_gap(space, part, found, quick) else continue
-    while not is_complete and short.size < shortcut.allowance(space, obstacles, quick.size) {
-      missing = find_gap(space, alternative, found, short) else {
-        is_complete = true
-        break
-      }
-
-      covered = copy found + short[..]
-      piece = shortcut.removal_piece(space, obstacles, alternative, attribute, missing, covered)
-      prove every each: List<Size> {
-        if space.is_possible(each) and piece.accepts(each) {
-          covers_a_neighbor(space, alternatives, attribute, each)
-        }
-      } by {
-        neighbor = each.with_item_at(attribute, missing[attribute])
-        prove are_neighbors(each, neighbor, attribute) and are_neighbors(each, each, attribute)
-      }
-
-      short.push(piece)
-    }
-
-    if is_complete and quick.size >= shortcut.patience { return short }
-    var piece = clearing(space, case, obstacles)
-    piece.intersect(alternative)
-    prove every each: List<Size> {
-      if space.is_possible(each) and piece.accepts_apart_from(attribute, each) {
-        covers_a_neighbor(space, alternatives, attribute, each)
-      }
-    } by {
-      neighbor = each.with_item_at(attribute, case[attribute])
-      prove piece.accepts(neighbor)
-    }
-
-    freed = piece.without(attribute)
-    unsearched.append(difference(space, part, freed))
-    quick.push(freed)
-  }
-
-  if is_complete and simplify.comes_out_shorter(space, short, quick) { short } else { quick }
+  goal = Goal { area: alternative, skipped: found, obstacles, removed: attribute }
+  goal.pieces_within(space, Int.max_value()) else panic("no list is that long")
 }
 
 // Whether the alternative allows a value of the attribute that no obstacle involves.
