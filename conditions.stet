@@ -11,9 +11,10 @@ import ./core/alternative { Alternative, are_free_of, covers }
 import ./core/comparison { only_in, rules_out }
 import ./core/conjunction { conjunction }
 import ./core/lineage { Lineage }
-import ./core/logic
 import ./core/migration { Migration }
+import ./core/negation { negation }
 import ./core/region { Region }
+import ./core/removal { covers_a_neighbor, removal }
 import ./core/search { find_gap }
 import ./core/simplify
 import ./core/space { Space }
@@ -309,7 +310,7 @@ pub fn Condition.not(self) -> Condition {
     if @schema.is_possible(case) { result.accepts(case) != @accepts(case) }
   }
 
-  @schema.simplified(logic.negation(@schema.space, @simplest))
+  @schema.simplified(negation(@schema.space, @simplest))
 }
 
 // Removes an attribute. The result doesn't mention it, and matches a case if this condition would
@@ -321,7 +322,7 @@ pub fn Condition.without(self, attribute: Str) -> Condition fails Problem {
       if each.name == attribute {
         every case: List<Size> {
           if @schema.is_possible(case) {
-            result.accepts(case) == logic.covers_a_neighbor(@schema.space, @simplest, number, case)
+            result.accepts(case) == covers_a_neighbor(@schema.space, @simplest, number, case)
           }
         }
       }
@@ -335,7 +336,7 @@ pub fn Condition.without(self, attribute: Str) -> Condition fails Problem {
   }
 
   number = @schema.names.attribute_number(attribute)
-  @schema.simplified(logic.removal(@schema.space, @simplest, number))
+  @schema.simplified(removal(@schema.space, @simplest, number))
 }
 
 // Compares what two conditions mean, however they're written. Fails if they have different schemas.

@@ -2,7 +2,7 @@
 // look at one attribute or alternative. It decides how long a call takes, and never what it means.
 import ./alternative { Alternative, covers }
 import ./conjunction { conjunction }
-import ./logic
+import ./negation { negation_within }
 import ./search { find_gap }
 import ./simplify
 import ./space { Space }
@@ -54,7 +54,7 @@ pub fn Budget.negation(edit self, space: Space, alternatives: [Alternative]) -> 
   // Each new alternative is grown against all these restrictions. It also slows down the search for
   // every later one, so a very long answer costs the square of its size.
   each = (restriction_count(alternatives) + 1) * search_cost(space, 0)
-  found = try logic.negation_within(space, alternatives, min(@left / each, @left.isqrt() / 4))
+  found = try negation_within(space, alternatives, min(@left / each, @left.isqrt() / 4))
   @left -= found.size * each
   found
 }

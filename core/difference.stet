@@ -1,7 +1,7 @@
 // Joins up alternatives that each have some cases cut out of them.
 import ./alternative { Alternative, covers }
 import ./conjunction { conjunction }
-import ./logic
+import ./negation { negation }
 import ./search { find_gap }
 import ./simplify
 import ./space { Space }
@@ -88,7 +88,7 @@ fn pieces(
 
     unknown.cases = space.cases.within(wanted)
     obstacles = difference.obstacles.filter(each => find_gap(unknown, each, [], []) is not none)
-    clear.append(conjunction(space, [wanted], logic.negation(unknown, obstacles)))
+    clear.append(conjunction(space, [wanted], negation(unknown, obstacles)))
   }
 
   // Many pieces often come down to one, and that's far quicker to find before the others join them.

@@ -7,7 +7,7 @@ import ./alternative { Alternative, Restriction, covers }
 import ./difference { Difference, union }
 import ./elimination
 import ./link { Link, are_within, covers_all_linked, is_linked, spliced }
-import ./logic
+import ./negation { negation }
 import ./search { find_gap }
 import ./simplify
 import ./space { Space }
@@ -168,7 +168,7 @@ fn Lineage.where_never_holds(self, alternative: Alternative) -> List<Alternative
   }
 
   region = @before.cases.within(alternative)
-  outside = logic.negation(Space { cases: @before.cases, rules: [] }, [alternative])
+  outside = negation(Space { cases: @before.cases, rules: [] }, [alternative])
   rules = @rules_bearing_on([alternative])
   failing = rules.filter(each => region.meets(each)) + outside
   prove every old_case: List<Size> {

@@ -1,8 +1,8 @@
 // A second way to cover the cases that avoid some obstacles, for when the first is running long.
 //
-// `clearing` grows a piece around any case, and ignores the rules. That's quick, but can take
+// clearing.stet grows a piece around any case, and ignores the rules. That's quick, but can take
 // 2^n pieces where the rules allow n. This spends many searches on each piece, in the hope of
-// needing few. Its caller works on both lists, and keeps whichever serves better.
+// needing few. race.stet works on both lists, and keeps whichever serves better.
 import bitset { BitSet }
 import ./alternative { Alternative, are_free_of, attributes_of, covers }
 import ./clearing { clearing }

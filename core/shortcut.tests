@@ -1,5 +1,5 @@
 import random { Rng }
-import ./logic
+import ./negation { negation }
 import ./region { Region }
 import ./worlds { any_holds, random_alternatives, restricting, world_of }
 
@@ -33,5 +33,5 @@ test "a piece takes in all the values that the rules keep clear" {
   pairs = List.filled_by(20, n => restricting([(2 * n + 1, [1]), (2 * n + 2, [1])]))
   rules = List.filled_by(20, n => (copy pairs[n]).narrowed(0, BitSet.of([n]).complement(1000)))
   space = Space { cases: Region.whole([Size(1000)] + List.filled(40, Size(2))), rules }
-  expect simplify.simplified(space, logic.negation(space, pairs)).size == 40
+  expect simplify.simplified(space, negation(space, pairs)).size == 40
 }

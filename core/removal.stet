@@ -1,35 +1,10 @@
-// Not, and the removal of an attribute, on lists of alternatives.
+// Removes an attribute from a list of alternatives.
 //
-// The results aren't simplified, and may give any answer for an impossible case.
+// The result isn't simplified, and may give any answer for an impossible case.
 import ./alternative { Alternative, are_free_of, covers }
 import ./race { Goal }
 import ./search { find_gap }
 import ./space { Space }
-
-pub fn negation(space: Space, alternatives: [Alternative]) -> List<Alternative> {
-  claim every case: List<Size> {
-    if space.is_possible(case) { covers(result, case) != covers(alternatives, case) }
-  }
-
-  negation_within(space, alternatives, Int.max_value()) else panic("no list is that long")
-}
-
-// Returns none if that takes more alternatives than the limit.
-pub fn negation_within(
-  space: Space,
-  alternatives: [Alternative],
-  limit: Int,
-) -> List<Alternative>? {
-  claim if result is some(found) {
-    every case: List<Size> {
-      if space.is_possible(case) { covers(found, case) != covers(alternatives, case) }
-    }
-  }
-
-  anything = Alternative.anything()
-  goal = Goal { area: anything, skipped: alternatives, obstacles: alternatives, removed: none }
-  goal.pieces_within(space, limit)
-}
 
 // The result holds in a case if some value of the attribute makes the case possible and makes one
 // of the alternatives hold.
