@@ -1,7 +1,8 @@
 // Moves alternatives from an old schema to a new one.
 //
 // A case's origins are its strict ones, in which each value comes from one of its sources. Only if
-// it has none of those are they its loose ones, in which a loosened attribute has any value.
+// it has none of those are they its loose ones, in which a loosened attribute has any value. A case
+// with no strict origin is a strict orphan, and one with no loose origin either is a loose orphan.
 import bitset { BitSet }
 import ./alternative { Alternative, covers }
 import ./comparison { only_in }
@@ -14,11 +15,12 @@ pub type Migration {
   pub readonly loose: Lineage,
   pub readonly loosened: BitSet,
 
-  // The cases that have no origin, even a loose one.
-  lost: List<Alternative>,
+  // The cases that have no origin, even a loose one. The strict orphans are only listed for a
+  // condition that needs them, since that can be slow.
+  loose_orphans: List<Alternative>,
 }
   claim is_loosening(@strict, @loose, @loosened)
-  claim @loose.are_orphans(@lost)
+  claim @loose.are_orphans(@loose_orphans)
 
 pub data Bounds { narrow: List<Alternative>, wide: List<Alternative> }
 
@@ -32,53 +34,79 @@ pub fn Migration.new(take strict: Lineage, loosened: BitSet) -> Migration {
   })
 
   loose = Lineage.new(strict.before, strict.after, links)
-  lost = loose.orphans()
-  Migration { strict, loose, loosened, lost }
+  loose_orphans = loose.orphans()
+  Migration { strict, loose, loosened, loose_orphans }
 }
 
 // Narrow holds where a case has origins and the alternatives hold in them all. Wide holds where
 // they hold in any, or there are none.
+//
+// Working through both kinds of origin is always right, but it can be very slow. So this first
+// looks for either of the two situations in which one kind will do.
 pub fn Migration.bounds(self, alternatives: [Alternative]) -> Bounds {
+  claim @are_bounds_of(alternatives, result)
+
+  if @loose_origins_will_do(alternatives) { return bounds_in(@loose, @loose_orphans, alternatives) }
+
+  // If loosening gives no orphan an origin, the loose origins decide nothing. Going through them
+  // anyway would combine the alternatives for every value of each loosened attribute.
+  strict_orphans = @strict.orphans()
+  is_loosening_unused = only_in(@strict.after, strict_orphans, @loose_orphans) is none
+  if is_loosening_unused { return bounds_in(@strict, strict_orphans, alternatives) }
+
+  @bounds_in_both(strict_orphans, alternatives)
+}
+
+// Whether no loosened attribute bears on the alternatives. A case's loose origins then give the
+// same answers as its strict ones, so it doesn't matter which cases are strict orphans.
+fn Migration.loose_origins_will_do(self, alternatives: [Alternative]) -> Bool {
   claim every case: List<Size> {
-    if @strict.after.is_possible(case) {
-      result.are_right(if @strict.has_origin(case) { @strict } else { @loose }, alternatives, case)
+    if result and @strict.has_origin(case) {
+      @loose.has_origin(case)
+        and @strict.all_origins_in(alternatives, case) == @loose.all_origins_in(alternatives, case)
+        and @strict.any_origin_in(alternatives, case) == @loose.any_origin_in(alternatives, case)
     }
   }
 
-  prove every case: List<Size> {
-    every origin: List<Size> {
-      if @strict.is_origin(case, origin) { @loose.is_origin(case, origin) }
-    }
-  }
-
-  // If loosening doesn't bear on them, the loose origins give the same answers as the strict ones.
-  // The cases with no strict origin then needn't be listed, which is as well, since that can be
-  // slow.
   tied = @loose.tied_to(alternatives)
-  if not tied.has_any(@loosened) {
-    prove every case: List<Size> {
-      if @strict.has_origin(case) {
-        @strict.all_origins_in(alternatives, case) == @loose.all_origins_in(alternatives, case)
-          and @strict.any_origin_in(alternatives, case) == @loose.any_origin_in(alternatives, case)
-      }
-    } by {
-      loosening_changes_nothing(self, alternatives, tied, case)
+  if tied.has_any(@loosened) { return false }
+
+  proof strict_origins_are_loose(self)
+  prove every case: List<Size> {
+    if @strict.has_origin(case) {
+      @strict.all_origins_in(alternatives, case) == @loose.all_origins_in(alternatives, case)
+        and @strict.any_origin_in(alternatives, case) == @loose.any_origin_in(alternatives, case)
     }
-
-    return bounds_in(@loose, @lost, alternatives)
+  } by {
+    loosening_changes_nothing(self, alternatives, tied, case)
   }
 
-  orphans = @strict.orphans()
-  if only_in(@strict.after, orphans, @lost) is none {
-    return bounds_in(@strict, orphans, alternatives)
-  }
+  true
+}
+
+// Returns the bounds by the loose origins for the strict orphans, and by the strict ones elsewhere.
+fn Migration.bounds_in_both(
+  self,
+  strict_orphans: [Alternative],
+  alternatives: [Alternative],
+) -> Bounds {
+  proved require @strict.are_orphans(strict_orphans)
+  claim @are_bounds_of(alternatives, result)
 
   // The strict origins are among the loose ones, so what holds in all of those needs no more work.
-  certain = @loose.where_all_hold(alternatives, @lost, [])
-  narrow =
-    simplify.simplified(@strict.after, @strict.where_all_hold(alternatives, orphans, certain))
-  known = @loose.where_any_holds(alternatives, @lost, orphans, narrow + @lost)
-  wide = @strict.where_any_holds(alternatives, orphans, [Alternative.anything()], known)
+  proof strict_origins_are_loose(self)
+  loose_narrow = @loose.where_all_hold(alternatives, @loose_orphans, [])
+  narrow = simplify.simplified(
+    @strict.after,
+    @strict.where_all_hold(alternatives, strict_orphans, loose_narrow),
+  )
+
+  // Wide has all of narrow and the loose orphans. It gains some strict orphans by their loose
+  // origins, and then other cases by their strict ones.
+  with_loose_matches =
+    @loose.where_any_holds(alternatives, @loose_orphans, strict_orphans, narrow + @loose_orphans)
+  everywhere = [Alternative.anything()]
+  wide = @strict.where_any_holds(alternatives, strict_orphans, everywhere, with_loose_matches)
   Bounds { narrow, wide }
 }
 
@@ -92,6 +120,15 @@ fn bounds_in(lineage: Lineage, orphans: [Alternative], alternatives: [Alternativ
   narrow = simplify.simplified(lineage.after, lineage.where_all_hold(alternatives, orphans, []))
   wide = lineage.where_any_holds(alternatives, orphans, [Alternative.anything()], narrow + orphans)
   Bounds { narrow, wide }
+}
+
+// Each possible case has the answers that its strict origins call for, or else its loose ones.
+pub spec fn Migration.are_bounds_of(self, alternatives: [Alternative], bounds: Bounds) -> Bool {
+  every case: List<Size> {
+    if @strict.after.is_possible(case) {
+      bounds.are_right(if @strict.has_origin(case) { @strict } else { @loose }, alternatives, case)
+    }
+  }
 }
 
 // The bounds give the answers that the case's origins in this lineage call for.
@@ -124,6 +161,14 @@ pub spec fn is_loosening(strict: Lineage, loose: Lineage, loosened: BitSet) -> B
     }
 }
 
+proof fn strict_origins_are_loose(migration: Migration) {
+  claim every case: List<Size> {
+    every origin: List<Size> {
+      if migration.strict.is_origin(case, origin) { migration.loose.is_origin(case, origin) }
+    }
+  }
+}
+
 proof fn loosening_changes_nothing(
   migration: Migration,
   alternatives: [Alternative],
@@ -139,10 +184,7 @@ proof fn loosening_changes_nothing(
 
   strict = migration.strict
   loose = migration.loose
-  prove every origin: List<Size> {
-    if strict.is_origin(case, origin) { loose.is_origin(case, origin) }
-  }
-
+  strict_origins_are_loose(migration)
   prove every origin: List<Size> {
     every other: List<Size> {
       if strict.is_origin(case, origin) and loose.is_origin(case, other) {

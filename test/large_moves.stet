@@ -13,6 +13,7 @@ fn main() {
   cities_are_loosened()
   lifted_rules_with_no_bearing()
   kept_rules_with_no_bearing()
+  loosening_that_no_case_needs()
   a_web_of_rules_goes()
 }
 
@@ -84,6 +85,13 @@ fn kept_rules_with_no_bearing() {
     depot_rules().map(rule => rule.replace("is d3", "in (d3, d6)").replace("is d5", "in (d5, d7)"))
   more = ruled(accounts(with_trial) + depots(8), shared)
   check_only_trial_matters(ruled(accounts(plans) + depots(6), depot_rules()), more, Changes {})
+}
+
+// Every case keeps its own origin. With any depot instead, narrow would have 10^6 alternatives.
+fn loosening_that_no_case_needs() {
+  schema = Schema.new(depots(6))
+  filter = depot_rules().join(" or ")
+  described(schema, schema, Changes { loosened: ["depot"] }, 1s).check(filter, filter, filter)
 }
 
 // A thousand rules tie ninety attributes together, and those are all retired, or all loosened.
