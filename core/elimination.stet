@@ -17,6 +17,7 @@ import ./simplify
 import ./space { Space }
 
 // An alternative that restricts the old attribute to these values, and its other restrictions.
+// Where those hold, the part supplies each of the values as a source.
 data Part { values: BitSet, rest: Alternative }
 
 // The result holds in a possible new case if the old alternatives hold in every combination of its
@@ -88,8 +89,9 @@ fn unavoidable(old_cases: Region, links: [Link], alternatives: [Alternative]) ->
 
   space = Space { cases: old_cases, rules: [] }
   loop {
-    shadows = alternatives.filter(each => each.mentions_any(free)).map(each => shadow(each, free))
-    if find_gap(space, Alternative.anything(), shadows, []) is some(choice) {
+    to_avoid =
+      alternatives.filter(each => each.mentions_any(free)).map(each => restrictions_on(each, free))
+    if find_gap(space, Alternative.anything(), to_avoid, []) is some(choice) {
       kept = alternatives.filter(each => not each.mentions_any(free))
       prove every each in alternatives {
         if each.involves(free) {
@@ -108,12 +110,13 @@ fn unavoidable(old_cases: Region, links: [Link], alternatives: [Alternative]) ->
       return kept
     }
 
-    for each in last_straw(space, shadows).restrictions { free.remove(each.attribute) }
+    // No choice avoids them all, so give up on some of the attributes and try again with the rest.
+    for each in first_to_leave_no_gap(space, to_avoid).restrictions { free.remove(each.attribute) }
   }
 }
 
 // Keeps only the restrictions on these attributes.
-fn shadow(alternative: Alternative, attributes: BitSet) -> Alternative {
+fn restrictions_on(alternative: Alternative, attributes: BitSet) -> Alternative {
   claim every a: Size {
     every v: Size {
       result.permits(a, v) == (alternative.permits(a, v) or not attributes.has(a))
@@ -135,8 +138,9 @@ fn shadow(alternative: Alternative, attributes: BitSet) -> Alternative {
   kept
 }
 
-// Of some alternatives that leave no gap, returns the one that closes the last, shortest first.
-fn last_straw(space: Space, take alternatives: List<Alternative>) -> Alternative {
+// The alternatives leave no gap. Adding them one by one, shortest first, this returns the one that
+// closes the last gap.
+fn first_to_leave_no_gap(space: Space, take alternatives: List<Alternative>) -> Alternative {
   alternatives.sort_by(each => each.restrictions.size)
   at = List.filled_by(alternatives.size, i => i).partition_point(i => {
     find_gap(space, Alternative.anything(), alternatives[..i + 1], []) is not none
@@ -259,6 +263,23 @@ fn add_covered(edit found: List<Alternative>, joint: Space, link: Link, parts: [
   }
 
   first_added = found.size
+  add_covered_by_one(edit found, link, parts)
+  first_combined = found.size
+  add_covered_by_several(edit found, joint, link, parts)
+
+  // A combination often just adds a value to an alternative. Left apart, the two would double again
+  // for each of its other attributes.
+  if found.size > first_combined { shorten_from(edit found, joint, first_added) }
+}
+
+// Adds the cases where a single part holds and has all of the new value's sources.
+fn add_covered_by_one(edit found: List<Alternative>, link: Link, parts: [Part]) {
+  claim every case: List<Size> {
+    if link.fits(case) {
+      covers(found, case) == (covers(old found, case) or one_has_all(parts, link, case))
+    }
+  }
+
   for at, part in parts {
     invariant every case: List<Size> {
       if link.fits(case) {
@@ -268,35 +289,40 @@ fn add_covered(edit found: List<Alternative>, joint: Space, link: Link, parts: [
 
     if link.restricted(part.rest, link.only_from(part.values)) is some(whole) { found.push(whole) }
   }
+}
 
-  first_combined = found.size
-  var ambiguous = copy link.ambiguous
-  while ambiguous.first_from(0) is some(value) {
+// Adds the cases where it takes several parts to have all of the new value's sources. New values
+// that have the same sources are worked out together.
+fn add_covered_by_several(edit found: List<Alternative>, joint: Space, link: Link, parts: [Part]) {
+  proved require every case: List<Size> {
+    if one_has_all(parts, link, case) { covers(found, case) }
+  }
+
+  claim adds_only_covered(joint, link, parts, old found, found)
+  claim every case: List<Size> {
+    if joint.is_possible(case) and has_own_sources(parts, link, case) {
+      covers(found, case) or not link.ambiguous.has(link.value_of(case))
+    }
+  }
+
+  var unsearched = copy link.ambiguous
+  while unsearched.first_from(0) is some(value) {
+    invariant adds_only_covered(joint, link, parts, old found, found)
     invariant every case: List<Size> {
-      if joint.is_possible(case) and link.fits(case) {
-        if covers(found, case) {
-          covers(old found, case) or has_own_sources(parts, link, case)
-        } else {
-          not covers(old found, case)
-            and not one_has_all(parts, link, case)
-            and (ambiguous.has(link.value_of(case))
-              or not link.ambiguous.has(link.value_of(case))
-              or not has_own_sources(parts, link, case))
-        }
+      if joint.is_possible(case) and has_own_sources(parts, link, case) {
+        covers(found, case)
+          or unsearched.has(link.value_of(case))
+          or not link.ambiguous.has(link.value_of(case))
       }
     }
 
     siblings = link.siblings(value)
-    ambiguous.remove_all(siblings)
+    unsearched.remove_all(siblings)
     sources = link.sources[value]
-    partial = partly_having(parts, sources)
-    start = worth_searching(joint, found, link, siblings, sources, partial) else continue
+    partial = parts_with_only_some(parts, sources)
+    start = area_to_search(joint, found, link, siblings, sources, partial) else continue
     add_combined(edit found, joint, start, sources, partial)
   }
-
-  // A combination often just adds a value to an alternative. Left apart, the two would double again
-  // for each of its other attributes.
-  if found.size > first_combined { shorten_from(edit found, joint, first_added) }
 }
 
 fn shorten_from(edit alternatives: List<Alternative>, joint: Space, at: Size) {
@@ -308,7 +334,7 @@ fn shorten_from(edit alternatives: List<Alternative>, joint: Space, at: Size) {
 }
 
 // Returns the parts that have some of the sources, but not all.
-fn partly_having(parts: [Part], sources: BitSet) -> List<Part> {
+fn parts_with_only_some(parts: [Part], sources: BitSet) -> List<Part> {
   claim every case: List<Size> {
     if has_sources(result, sources, case) { has_sources(parts, sources, case) }
   }
@@ -322,10 +348,14 @@ fn partly_having(parts: [Part], sources: BitSet) -> List<Part> {
   parts.filter(each => each.values.has_any(sources) and not each.values.has_all(sources))
 }
 
-// Returns the cases that have these new values, less the first few values for which the new schema
-// rules out every part that has some source. That's usual where a value keeps its source's rules,
-// and a search would only find it out after trying every combination for the other sources.
-fn worth_searching(
+// Returns the area in which to search for combinations of parts, or none if there's no need to.
+// The area is the cases that have one of these new values, apart from the hopeless values.
+//
+// A value is hopeless if it has a source that no part can supply in any case that's still missing.
+// That's usual where the value keeps that source's rules, and a search would only find it out after
+// trying every combination for the other sources. Testing thousands of values would be slow too, so
+// this stops at the first that doesn't look hopeless.
+fn area_to_search(
   joint: Space,
   found: [Alternative],
   link: Link,
@@ -360,13 +390,14 @@ fn worth_searching(
     value = link.value_in(case)
     here = try link.restricted(Alternative.anything(), BitSet.of([value]))
     (_, missing) = combined_at(case, start, sources, parts)
-    if not lacks_one(joint, found, here, missing, parts) { return start }
+    if not has_unsupplied_source(joint, found, here, missing, parts) { return start }
     values.remove(value)
   }
 }
 
-// Whether one of the sources is only in parts that add nothing to what's been found in this area.
-fn lacks_one(
+// Whether one of the sources is only supplied, within this area, in cases that are impossible or
+// have been found.
+fn has_unsupplied_source(
   joint: Space,
   found: [Alternative],
   area: Alternative,
@@ -381,7 +412,7 @@ fn lacks_one(
 
   areas = [area]
   for source in sources.list() {
-    needed = conjunction(joint, areas, having(parts, source))
+    needed = conjunction(joint, areas, where_supplied(parts, source))
     if only_in(joint, needed, found) is none { return true }
   }
 
@@ -424,7 +455,7 @@ fn add_combined(
     case = find_gap(joint, area, found, lacking) else continue
     (piece, missing) = combined_at(case, start, sources, parts)
     if rarest_first.first_where(each => missing.has(each)) is some(source) {
-      needed = having(parts, source)
+      needed = where_supplied(parts, source)
       lacking.push(clearing(joint, case, needed))
       unsearched.append(conjunction(joint, [area], needed))
     } else {
@@ -471,7 +502,8 @@ fn combined_at(
   (piece, missing)
 }
 
-fn having(parts: [Part], source: Size) -> List<Alternative> {
+// Returns where a part that has this source holds.
+fn where_supplied(parts: [Part], source: Size) -> List<Alternative> {
   claim every case: List<Size> { covers(result, case) == has_source(parts, source, case) }
 
   parts.filter_map(each => if each.values.has(source) { each.rest } else { none })

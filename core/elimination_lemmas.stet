@@ -42,6 +42,25 @@ spec fn one_has_all(parts: [Part], link: Link, case: [Size]) -> Bool {
   link.fits(case) and any part in parts { part.has_all(link.sources[link.value_of(case)], case) }
 }
 
+// The second list has every case of the first, and otherwise only cases that the parts cover.
+spec fn adds_only_covered(
+  joint: Space,
+  link: Link,
+  parts: [Part],
+  before: [Alternative],
+  after: [Alternative],
+) -> Bool {
+  every case: List<Size> {
+    if joint.is_possible(case) and link.fits(case) {
+      if covers(before, case) {
+        covers(after, case)
+      } else {
+        has_own_sources(parts, link, case) or not covers(after, case)
+      }
+    }
+  }
+}
+
 spec fn are_counted(restrictions: [Restriction], counts: [Size], offset: Int) -> Bool {
   every each in restrictions {
     each.attribute < offset
