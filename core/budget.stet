@@ -9,6 +9,12 @@ import ./space { Space }
 
 pub data Budget { left: Int }
 
+// A negation may have as many alternatives as the square root of the work that's left, divided by
+// this, since each pair of them costs more than one look. It's a rough guess, and anything from 1
+// to 16 is about as quick. But it decides which way of negating a term ends first, so changing it
+// rewords some results.
+const negation_size_divisor = 4
+
 pub fn Budget.conjunction(
   edit self,
   space: Space,
@@ -54,7 +60,8 @@ pub fn Budget.negation(edit self, space: Space, alternatives: [Alternative]) -> 
   // Each new alternative is grown against all these restrictions. It also slows down the search for
   // every later one, so a very long answer costs the square of its size.
   each = (restriction_count(alternatives) + 1) * search_cost(space, 0)
-  found = try negation_within(space, alternatives, min(@left / each, @left.isqrt() / 4))
+  limit = min(@left / each, @left.isqrt() / negation_size_divisor)
+  found = try negation_within(space, alternatives, limit)
   @left -= found.size * each
   found
 }

@@ -16,16 +16,21 @@ import ./space { Space }
 // of a second, and they may simplify to fewer.
 pub const patience = 256
 
+// A piece costs far more this way, so an answer that has to be long would take several times as
+// long if the two ways kept in step. Anything from 4 to 16 is about as quick. But it decides
+// whether this way is complete in time to be chosen, so changing it rewords some results.
+const quick_pieces_per_piece = 8
+
 // Returns how many pieces to try this way, once the quick way has this many. It's none until that's
-// twice as many as the obstacles have restrictions, so most calls never come here. After that it
-// grows slowly, so an answer that has to be long takes little longer.
+// twice as many as the obstacles have restrictions, so most calls never come here. Then it starts
+// at just over one for each restriction, which is enough for most short answers, and grows slowly.
 pub fn allowance(space: Space, obstacles: [Alternative], quick_count: Size) -> Int {
   size = obstacles.sum(each => each.restrictions.size)
   if quick_count < 2 * size { return 0 }
 
   attributes = attributes_of(obstacles)
   if not space.rules.any(rule => rule.mentions_any(attributes)) { return 0 }
-  size + 1 + (quick_count - 2 * size) / 8
+  size + 1 + (quick_count - 2 * size) / quick_pieces_per_piece
 }
 
 // Given a case in the area that's clear of the obstacles and isn't in `found`, returns a piece that
