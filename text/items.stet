@@ -1,4 +1,4 @@
-// Groups the values in a list into the items that are written: single values, and ranges.
+// Chooses the items that a restriction is written with: single values, and ranges.
 import ../names { Names, are_distinct }
 import ./grammar { has_number, has_numbers, is_between, whole_number }
 import ./numbers { a_number_has_one_name, count_up, is_whole, range_word }
@@ -6,11 +6,46 @@ import ./numbers { a_number_has_one_name, count_up, is_whole, range_word }
 // It holds positions among the attribute's values. A range has those of its first and last numbers.
 pub type Item = value(Size) | range(Size, Size)
 
+// The items stand for the values that are allowed, or if it's negated, for those that aren't.
+pub data Listing { is_negated: Bool, items: List<Item> }
+
 const shortest_range = 3
+
+// Lists either the allowed values or the others, whichever takes fewer items. A tie goes to the
+// side that has fewer values, and then to the allowed ones.
+//
+// It's inline only because that builds to slightly quicker code.
+pub inline fn shorter_listing(
+  names: Names,
+  attribute: Size,
+  allowed: [Size],
+  others: [Size],
+) -> Listing {
+  require attribute < names.attributes.size
+
+  spec all = names.attributes[attribute].values
+  claim every item in result.items { item.is_valid(all) }
+  claim every actual in 0..all.size {
+    any_selects(all, result.items, actual)
+      == if result.is_negated { others.has(actual) } else { allowed.has(actual) }
+  }
+
+  negated_wins_ties = others.size < allowed.size
+  (first, second) = if negated_wins_ties { (others, allowed) } else { (allowed, others) }
+
+  // The second may have thousands of values, so it's given up once it can't be shorter.
+  first_items = items_of(names, attribute, first)
+  second_items = items_of(names, attribute, second, limit: first_items.size)
+  if first_items.size <= second_items.size {
+    Listing { is_negated: negated_wins_ties, items: first_items }
+  } else {
+    Listing { is_negated: not negated_wins_ties, items: second_items }
+  }
+}
 
 // `listed` has the positions of some of the attribute's values. It stops early once it has `limit`
 // items or more.
-pub fn items_of(
+fn items_of(
   names: Names,
   attribute: Size,
   listed: [Size],

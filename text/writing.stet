@@ -5,7 +5,7 @@ import bitset { BitSet }
 import ../core/alternative { Alternative, Restriction, all_permit, covers }
 import ../names { Names, are_distinct }
 import ./grammar { Facts, Part, allowed_values, closed, has_keyword, more_values, value_list }
-import ./items { Item, any_selects, items_of }
+import ./items { Item, Listing, any_selects, shorter_listing }
 import ./joining { are_writable, is_writable, joined, name_token }
 import ./numbers { range_word }
 import ./tokens { Token, split }
@@ -78,7 +78,6 @@ fn restriction_tokens(names: Names, restriction: Restriction) -> List<Token> {
   [name] + allowed_tokens(names, restriction.attribute, restriction.values)
 }
 
-// Lists the values that aren't allowed, if that takes fewer items, or as many and fewer values.
 fn allowed_tokens(names: Names, attribute: Size, numbers: BitSet) -> List<Token> {
   require attribute < names.attributes.size
   claim are_writable(result)
@@ -92,16 +91,7 @@ fn allowed_tokens(names: Names, attribute: Size, numbers: BitSet) -> List<Token>
   values = names.attributes[attribute].values
   allowed = numbers.list()
   others = numbers.complement(values.size).list()
-  var is_negated = 0 < others.size < allowed.size
-  var items = items_of(names, attribute, if is_negated { others } else { allowed })
-
-  // The other side may have thousands of values, so it's given up once it can't be shorter.
-  rival = items_of(names, attribute, if is_negated { allowed } else { others }, limit: items.size)
-  if 0 < rival.size < items.size {
-    is_negated = not is_negated
-    items = rival
-  }
-
+  Listing { is_negated, items } = shorter_listing(names, attribute, allowed, others)
   match (is_negated, items) {
     (false, [:value(only)]) => [:word("is"), value_token(values, only)]
     (true, [:value(only)]) => [:word("is"), :word("not"), value_token(values, only)]
