@@ -20,7 +20,7 @@
 ## Other rules that a user would notice
 - A condition isn't canonical. Two that mean the same may have different alternatives, in any order,
   so only `compare` says whether they're the same.
-- Alternatives are only reworded if that makes them simpler: fewer alternatives, then fewer
+- Alternatives are only reworded if that makes them shorter: fewer alternatives, then fewer
   restrictions, then fewer values. A restriction counts for the values that it allows or those that
   it doesn't, whichever are fewer, however it's written. A value that adds no possible case is left
   out of a reworded alternative, unless that would raise the count.

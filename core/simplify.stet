@@ -17,30 +17,30 @@ pub fn simplified(space: Space, alternatives: [Alternative]) -> List<Alternative
     var wide = widen_all(space, best)
     wide.sort_by(each => each.restrictions.size)
     next = trim_all(space, drop_redundant(space, wide))
-    if length(space, next) >= length(space, best) { return best }
+    if complexity(space, next) >= complexity(space, best) { return best }
     best = next
   }
 }
 
 // Whether the first list would be shorter than the second, once both were simplified.
 pub fn comes_out_shorter(space: Space, first: [Alternative], second: [Alternative]) -> Bool {
-  length(space, simplified(space, first)) < length(space, simplified(space, second))
+  complexity(space, simplified(space, first)) < complexity(space, simplified(space, second))
 }
 
-// How much there is to read: the alternatives, then their restrictions, then the values listed.
-fn length(space: Space, alternatives: [Alternative]) -> (Int, Int, Int) {
+// What simplifying tries to lower: the number of alternatives, then of their restrictions, then of
+// values. Here that's what "shorter" means. It isn't the length of the text, which may have ranges.
+fn complexity(space: Space, alternatives: [Alternative]) -> (Int, Int, Int) {
   var restrictions = 0, values = 0
   for alternative in alternatives {
     restrictions += alternative.restrictions.size
-    values += alternative.restrictions.sum(each => listed_count(space, each.attribute, each.values))
+    values += alternative.restrictions.sum(each => smaller_side(space, each.attribute, each.values))
   }
 
   (alternatives.size, restrictions, values)
 }
 
-// A restriction can be written as the values that it allows or those that it doesn't, so this
-// counts whichever are fewer. Ranges only shorten the text, and don't bear on the alternatives.
-fn listed_count(space: Space, attribute: Size, values: BitSet) -> Int {
+// Counts the values that a restriction allows or those that it doesn't, whichever are fewer.
+fn smaller_side(space: Space, attribute: Size, values: BitSet) -> Int {
   allowed = values.count()
   min(allowed, space.cases.values[attribute].count() - allowed)
 }
@@ -124,7 +124,7 @@ fn widened(
 }
 
 // Widening leaves values in an alternative that add nothing, because they're impossible there or
-// another alternative has them. This takes them out again, unless that would be longer to write.
+// another alternative has them. This takes them out again, unless that raises the complexity.
 fn trim_all(space: Space, take alternatives: List<Alternative>) -> List<Alternative> {
   claim mean_the_same(space, result, old alternatives)
   claim if all_needed(space, old alternatives) { all_needed(space, result) }
@@ -169,8 +169,8 @@ fn trimmed(
     attribute = restriction.attribute
     var needed = copy restriction.values
     needed.remove_all(covered_values(space, narrow, attribute, restriction.values, before, after))
-    if listed_count(space, attribute, needed)
-        <= listed_count(space, attribute, restriction.values) {
+    if smaller_side(space, attribute, needed)
+        <= smaller_side(space, attribute, restriction.values) {
       narrow.narrow(attribute, needed)
     }
   }

@@ -30,15 +30,15 @@ test "simplifying never lengthens, and changes nothing the second time" (seed: I
     world = random_world(edit rng)
     tangle = random_alternatives(edit rng, world.value_counts, 12)
     simple = simplified(world.space, tangle)
-    expect length(world.space, simple) <= length(world.space, tangle)
+    expect complexity(world.space, simple) <= complexity(world.space, tangle)
     expect listed(simplified(world.space, simple)) == listed(simple)
   }
 }
 
-test "length counts the alternatives, then the restrictions, then the values to write" {
+test "complexity counts the alternatives, then the restrictions, then their smaller sides" {
   space = world_of([6, 6], []).space
   alternatives = [restricting([(0, [0, 1]), (1, [0, 1, 2])]), restricting([(0, [1, 2, 3, 4, 5])])]
-  expect length(space, alternatives) == (2, 3, 2 + 3 + 1)
+  expect complexity(space, alternatives) == (2, 3, 2 + 3 + 1)
 }
 
 fn listed(alternatives: [Alternative]) -> List<List<(Size, List<Size>)>> {

@@ -1,18 +1,23 @@
-// NOTES.md's rules on how short a result is. Lengths are counted here from the names that a user
-// sees, and not by the simplifier's own measure.
+// NOTES.md's rule on rewording. What it counts is counted here from the names that a user sees, and
+// not by the simplifier's own measure.
 import conditions { Attribute, Restriction, Schema }
 import random { Rng }
 import ./world { World, all_but, cases_of, random_restriction, random_world, rule_out, whole_world }
 
 type Alternatives = List<List<Restriction>>
 
-// The alternatives, then their restrictions, then the values that it takes to write those.
-fn wordiness(world: World, alternatives: Alternatives) -> (Int, Int, Int) {
+// The alternatives, then their restrictions, then the values on each one's smaller side.
+fn complexity(world: World, alternatives: Alternatives) -> (Int, Int, Int) {
   restrictions = alternatives.flat_map(each => copy each)
-  (alternatives.size, restrictions.size, restrictions.sum(each => values_to_write(world, each)))
+  (
+    alternatives.size,
+    restrictions.size,
+    restrictions.sum(each => values_on_smaller_side(world, each)),
+  )
 }
 
-fn values_to_write(world: World, restriction: Restriction) -> Int {
+// The values that it allows or those that it doesn't, whichever are fewer, however it's written.
+fn values_on_smaller_side(world: World, restriction: Restriction) -> Int {
   attribute = world.attributes.first_where(each => each.name == restriction.attribute)
     else panic("the restriction is from this world")
 
@@ -37,17 +42,17 @@ test "alternatives are only reworded if that's shorter, and then have nothing to
     given = List.filled_by(1 + rng.below(4), _ => random_alternative(edit rng, world))
     condition = world.schema.of_alternatives(given)
     simple = condition.alternatives()
-    expect wordiness(world, simple) <= wordiness(world, given)
+    expect complexity(world, simple) <= complexity(world, given)
     expect world.schema.adopt(condition).alternatives() == simple
     if simple.all(each => given.has(each)) { continue }
 
-    expect wordiness(world, simple) < wordiness(world, given)
+    expect complexity(world, simple) < complexity(world, given)
     for at in 0..simple.size { check_nothing_to_spare(world, simple, at) }
   }
 }
 
 // None of the alternative's restrictions can go, and a value that adds no possible case is only
-// there if the restriction would be longer without it.
+// there if the restriction's smaller side would grow without it.
 fn check_nothing_to_spare(world: World, alternatives: Alternatives, at: Size) {
   cases = cases_of(world, alternatives)
   for i, restriction in alternatives[at] {
@@ -65,7 +70,7 @@ fn check_nothing_to_spare(world: World, alternatives: Alternatives, at: Size) {
 
     trimmed = Restriction { ..restriction, values: needed }
     expect trimmed == restriction
-      or values_to_write(world, trimmed) > values_to_write(world, restriction)
+      or values_on_smaller_side(world, trimmed) > values_on_smaller_side(world, restriction)
   }
 }
 
@@ -85,9 +90,9 @@ test "a single restriction is as short as any that means the same" {
   restrictions = List.filled_by(1 << count, digits_in)
   meanings = restrictions.map(each => cases_of(world, [[each]]))
   for at, given in restrictions {
-    simple = wordiness(world, world.schema.of_alternatives([[given]]).alternatives())
+    simple = complexity(world, world.schema.of_alternatives([[given]]).alternatives())
     for other, rival in restrictions {
-      if meanings[other] == meanings[at] { expect simple <= wordiness(world, [[rival]]) }
+      if meanings[other] == meanings[at] { expect simple <= complexity(world, [[rival]]) }
     }
   }
 }
@@ -105,7 +110,7 @@ test tidied_with_rule {
   "a is 3 and b is 0", "a in (3, 5) and b is 0"         => "a is 5 and b is 0"
   "a in (2, 3, 5) and b is 0", "a in (1, 4) and b is 0" => "a is not 0 and b is 0"
 
-  // Where the two have as many values to list, the user's own values are kept.
+  // Where the two have as many values on their smaller sides, the user's own values are kept.
   "a in (2, 3)", "a in (0, 1)"                          => "a not in (2-5)"
   "a in (2, 3)", "a not in (4, 5)"                      => "a in (0-3)"
 }
