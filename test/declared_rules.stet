@@ -1,10 +1,10 @@
 // Small jobs with short answers, in schemas that have many rules. Each call has a CPU limit, and
 // would take minutes if it were worked out the wrong way.
 import conditions { Attribute, Changes, Move, Schema }
-import ./support/trials {
-  any_of, expect_alternatives, expect_same, expect_short, expect_text, free_or_like_it, in_time,
-  kinds, numbered, pairs, plans, ruled,
-}
+import ./support/checks { expect_alternatives, expect_meaning, expect_short, expect_text, in_time }
+import ./support/inputs { any_of, flag_pairs, free_or_like_it, kinds, numbered, plans, ruled }
+
+const limit = 5s
 
 // The order of each pair's values, and the order in which the rules are declared.
 data Order { flag: List<Text> = ["no", "yes"], is_reversed: Bool }
@@ -38,11 +38,11 @@ fn Order.schema(self, attributes: [Attribute], rules: List<Text>) -> Schema {
 
 fn negating(order: Order, count: Size, rule: Str) {
   job = "negate, ruling out {rule} for {count} kinds"
-  schema = order.schema([kinds(count)] + pairs(count, order.flag), numbered(count, rule))
+  schema = order.schema([kinds(count)] + flag_pairs(count, order.flag), numbered(count, rule))
   filter = any_of(count, "kind is kN and aN is yes and bN is yes")
   opposite = any_of(count, "kind is kN and (aN is no or bN is no)")
-  expect_short(job, in_time(job, () => schema.parse(filter).not()), opposite, 2 * count)
-  expect_short(job, in_time(job, () => schema.parse("not {filter}")), opposite, 2 * count)
+  expect_short(job, in_time(job, limit, () => schema.parse(filter).not()), opposite, 2 * count)
+  expect_short(job, in_time(job, limit, () => schema.parse("not {filter}")), opposite, 2 * count)
 }
 
 fn removing_pro(order: Order, count: Size) {
@@ -50,8 +50,8 @@ fn removing_pro(order: Order, count: Size) {
   rules = numbered(count, "plan is free and bN is yes")
     + numbered(count, "plan is pro and aN is yes and bN is no")
 
-  schema = order.schema([plans(["free", "pro"])] + pairs(count, order.flag), rules)
-  removed = in_time(job, () => schema.parse("plan is pro").without("plan"))
+  schema = order.schema([plans(["free", "pro"])] + flag_pairs(count, order.flag), rules)
+  removed = in_time(job, limit, () => schema.parse("plan is pro").without("plan"))
   unset = numbered(count, "aN is no").join(" and ")
   expect_alternatives(job, removed, numbered(count, "bN is yes") + [unset])
 }
@@ -61,20 +61,20 @@ fn removing_free(order: Order, count: Size) {
   rules = numbered(count, "aN is yes and bN is no")
     + numbered(count, "plan is free and aN is yes and bN is yes")
 
-  schema = order.schema([plans(["free", "pro"])] + pairs(count, order.flag), rules)
-  removed = in_time(job, () => schema.parse("plan is free").without("plan"))
+  schema = order.schema([plans(["free", "pro"])] + flag_pairs(count, order.flag), rules)
+  removed = in_time(job, limit, () => schema.parse("plan is free").without("plan"))
   expect_text(job, removed, numbered(count, "aN is no").join(" and "))
 }
 
 fn adding_a_trial(order: Order, count: Size) {
   job = "add a trial, with {count} kinds"
-  others = [kinds(count)] + pairs(count, order.flag)
+  others = [kinds(count)] + flag_pairs(count, order.flag)
   rules = numbered(count, "aN is yes and bN is no and kind is not kN")
     + numbered(count, "plan is free and aN is yes and bN is yes")
 
   from = order.schema([plans(["free", "pro"])] + others, rules)
   to = order.schema([plans(["free", "pro", "trial"])] + others, rules)
-  moved = in_time(job, () => Move.new(from, to).apply(from.parse("plan is free")))
+  moved = in_time(job, limit, () => Move.new(from, to).apply(from.parse("plan is free")))
   expect_text(job, moved.narrow, "plan is free")
   expect_short(job, moved.wide, free_or_like_it(count), count + 1)
 }
@@ -93,18 +93,18 @@ fn Order.rising(self, count: Size, value_count: Size) -> Schema {
 fn numbers_in_order(order: Order) {
   ages = order.rising(8, 100)
   text = "t0 is 18 and t7 is 30"
-  expect_text("read ages", in_time("read ages", () => ages.parse(text)), text)
+  expect_text("read ages", in_time("read ages", limit, () => ages.parse(text)), text)
 
-  first = in_time("read t0", () => ages.parse("t0 is 18"))
-  last = in_time("read t7", () => ages.parse("t7 is 30"))
-  expect_text("join ages", in_time("join ages", () => first.and(last)), text)
+  first = in_time("read t0", limit, () => ages.parse("t0 is 18"))
+  last = in_time("read t7", limit, () => ages.parse("t7 is 30"))
+  expect_text("join ages", in_time("join ages", limit, () => first.and(last)), text)
 
-  falling = in_time("read falling ages", () => ages.parse("t0 is 20 and t7 is 18"))
+  falling = in_time("read falling ages", limit, () => ages.parse("t0 is 20 and t7 is 18"))
   expect_text("read falling ages", falling, "never")
 
   hours = order.rising(12, 24)
   route = "t0 is 1 and t11 is 2"
-  expect_text("read hours", in_time("read hours", () => hours.parse(route)), route)
+  expect_text("read hours", in_time("read hours", limit, () => hours.parse(route)), route)
 }
 
 // Each country has 25 cities, in order, except that c24 is in the given one.
@@ -121,16 +121,16 @@ fn geography(country_of_c24: Size) -> Schema {
 
 fn one_city_changes_country() {
   (from, to) = (geography(0), geography(1))
-  move = in_time("describe", () => Move.new(from, to, Changes { loosened: ["country"] }))
+  move = in_time("describe", limit, () => Move.new(from, to, Changes { loosened: ["country"] }))
   for (text, expected) in [
     ("country is k7", "country is k7"),
     ("country is k0", "country is k0 or city is c24"),
     ("country is k1", "country is k1 and city is not c24"),
   ] {
-    filter = in_time("read {text}", () => from.parse(text))
-    moved = in_time("move {text}", () => move.apply(filter))
+    filter = in_time("read {text}", limit, () => from.parse(text))
+    moved = in_time("move {text}", limit, () => move.apply(filter))
     for form in [moved.narrow, moved.wide] {
-      expect_same("move {text}", form, expected)
+      expect_meaning("move {text}", form, expected)
       if text == expected { expect_text("move {text}", form, text) }
     }
   }

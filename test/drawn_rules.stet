@@ -2,10 +2,12 @@
 // the attributes, values and rules, and the rules' wording, and expects a short answer in time.
 import conditions { Attribute, Changes, Move, Schema }
 import random { Rng }
-import ./support/trials {
-  all_of, any_of, expect_same, expect_short, expect_text, free_or_like_it, in_time, kinds, numbered,
-  pairs, plans, ruled,
+import ./support/checks { expect_meaning, expect_short, expect_text, in_time }
+import ./support/inputs {
+  all_of, any_of, flag_pairs, free_or_like_it, kinds, numbered, plans, ruled,
 }
+
+const limit = 5s
 
 fn main() {
   for seed in 0..12 {
@@ -60,7 +62,7 @@ fn repeating(edit rng: Rng, count: Size, others: [Attribute], patterns: [Text]) 
     Attribute { name: "tier", values: numbered(3, "N") },
   ]
 
-  flags = pairs(count, ["no", "yes"]).map(each => {
+  flags = flag_pairs(count, ["no", "yes"]).map(each => {
     if rng.below(4) == 0 { Attribute { ..each, values: each.values + ["maybe"] } } else { each }
   })
 
@@ -81,9 +83,9 @@ fn negating(edit rng: Rng, job: Str) {
   schema = repeating(edit rng, count, others, ties_to_kinds[rng.below(ties_to_kinds.size)])
   filter = any_of(count, "kind is kN and aN is yes and bN is yes")
   opposite = any_of(count, "kind is kN and (aN is not yes or bN is not yes)")
-  expect_short(job, in_time(job, () => schema.parse(filter).not()), opposite, 2 * count)
-  expect_short(job, in_time(job, () => schema.parse("not {filter}")), opposite, 2 * count)
-  expect_short(job, in_time(job, () => schema.parse(opposite).not()), filter, count)
+  expect_short(job, in_time(job, limit, () => schema.parse(filter).not()), opposite, 2 * count)
+  expect_short(job, in_time(job, limit, () => schema.parse("not {filter}")), opposite, 2 * count)
+  expect_short(job, in_time(job, limit, () => schema.parse(opposite).not()), filter, count)
 }
 
 // There may be several free plans and several pro ones, which share their rules.
@@ -100,7 +102,7 @@ fn removing(edit rng: Rng, job: Str) {
     "{is_pro} and aN is yes and bN is not yes",
   ])
 
-  from_pro = in_time(job, () => backed_up.parse(is_pro).without("plan"))
+  from_pro = in_time(job, limit, () => backed_up.parse(is_pro).without("plan"))
   expect_short(job, from_pro, "{any_of(count, "bN is yes")} or {unset}", count + 1)
 
   paired = repeating(edit rng, count, others, [
@@ -108,7 +110,7 @@ fn removing(edit rng: Rng, job: Str) {
     "{is_free} and aN is yes and bN is yes",
   ])
 
-  expect_short(job, in_time(job, () => paired.parse(is_free).without("plan")), unset, 1)
+  expect_short(job, in_time(job, limit, () => paired.parse(is_free).without("plan")), unset, 1)
 }
 
 fn adding_a_trial(edit rng: Rng, job: Str) {
@@ -122,7 +124,7 @@ fn adding_a_trial(edit rng: Rng, job: Str) {
   var twin = copy rng
   from = repeating(edit twin, count, [plans(["free", "pro"]), kinds(count)], rules)
   to = repeating(edit rng, count, [plans(["free", "pro", "trial"]), kinds(count)], rules)
-  moved = in_time(job, () => Move.new(from, to).apply(from.parse("plan is free")))
+  moved = in_time(job, limit, () => Move.new(from, to).apply(from.parse("plan is free")))
   expect_text(job, moved.narrow, "plan is free")
   expect_short(job, moved.wide, free_or_like_it(count), count + 1)
 }
@@ -147,10 +149,10 @@ fn numbers_in_order(edit rng: Rng, job: Str) {
   (low, high) = (1 + rng.below(top / 2), top - 1 - rng.below(top / 2))
   rising = "t0 is {low} and t{count - 1} is {high}"
   as_typed = "{Schema.new(schema.attributes()).parse(rising)}"
-  expect_text(job, in_time(job, () => schema.parse(rising)), as_typed)
+  expect_text(job, in_time(job, limit, () => schema.parse(rising)), as_typed)
 
   falling = "t0 is {high} and t{count - 1} is {low}"
-  expect_text(job, in_time(job, () => schema.parse(falling)), "never")
+  expect_text(job, in_time(job, limit, () => schema.parse(falling)), "never")
 }
 
 // The ways to say which country each city is in. `by_halves` has two rules for each city, which
@@ -198,14 +200,14 @@ fn a_city_changes_country(edit rng: Rng, wording: Wording) {
   countries[city] = 1
   to = geography(edit rng, countries, wording)
 
-  move = in_time(job, () => Move.new(from, to, Changes { loosened: ["country"] }))
+  move = in_time(job, limit, () => Move.new(from, to, Changes { loosened: ["country"] }))
   for (text, expected) in [
     ("country is 7", "country is 7"),
     ("country is 0", "country is 0 or city is c{city}"),
     ("country is 1", "country is 1 and city is not c{city}"),
   ] {
-    moved = in_time(job, () => move.apply(from.parse(text)))
-    expect_same(job, moved.narrow, expected)
-    expect_same(job, moved.wide, expected)
+    moved = in_time(job, limit, () => move.apply(from.parse(text)))
+    expect_meaning(job, moved.narrow, expected)
+    expect_meaning(job, moved.wide, expected)
   }
 }

@@ -1,11 +1,12 @@
 // Reads texts that have "not" before a group of "and"s, under a CPU limit. Each takes some
 // milliseconds if it's worked out the right way, and would never end if it's worked out the wrong
 // one.
-import conditions { Attribute, Condition, Schema }
+import conditions { Attribute, Schema }
 import random { Rng }
-import tasks
+import ./support/checks { expect_alternatives, expect_same, in_time }
+import ./support/inputs { any_of, numbered }
 
-data Misread { text: Text, why: Text }
+const limit = 1s
 
 fn main() {
   failed_checks()
@@ -74,9 +75,11 @@ fn quick_part_by_part(edit rng: Rng) {
 
   rng.shuffle(edit parts)
   around = pick(edit rng, surroundings)
-  by_parts = "({parts.map(part => "not {part}").join(" or ")})"
-  expected = read_in_time(eligibility(), around.replace("not TERM", by_parts))
-  expect_same(around.replace("TERM", grouped(edit rng, parts)), expected)
+  by_parts = around.replace("not TERM", "({parts.map(part => "not {part}").join(" or ")})")
+  schema = eligibility()
+  expected = in_time(by_parts, limit, () => schema.parse(by_parts))
+  text = around.replace("TERM", grouped(edit rng, parts))
+  expect_same(text, in_time(text, limit, () => schema.parse(text)), expected)
 }
 
 // If the parts cut each other down, it doesn't matter that one of them can't be negated by itself.
@@ -85,7 +88,8 @@ fn quick_when_multiplied_out(edit rng: Rng) {
   schema = eligibility()
   var whole = schema.always()
   for part in parts { whole = whole.and(schema.parse(part)) }
-  expect_same("not {grouped(edit rng, parts)}", whole.not())
+  text = "not {grouped(edit rng, parts)}"
+  expect_same(text, in_time(text, limit, () => schema.parse(text)), whole.not())
 }
 
 // Parts whose product is short, among which is a choice whose opposite has 2^20 alternatives.
@@ -122,15 +126,9 @@ fn grouped(edit rng: Rng, take parts: List<Text>) -> Text {
   "({parts.join(" and ")})"
 }
 
-fn choice(count: Size, also: Str) -> Text {
-  "({numbered(count, "(aN is yes and bN is yes{also})").join(" or ")})"
-}
+fn choice(count: Size, also: Str) -> Text { any_of(count, "(aN is yes and bN is yes{also})") }
 
 fn pick(edit rng: Rng, texts: [Text]) -> Text { texts[rng.below(texts.size)] }
-
-fn numbered(count: Size, pattern: Str) -> List<Text> {
-  List.filled_by(count, number => pattern.replace("N", "{number}"))
-}
 
 fn eligibility() -> Schema {
   names = numbered(50, "aN") + numbered(50, "bN") + numbered(50, "cN")
@@ -138,21 +136,7 @@ fn eligibility() -> Schema {
   Schema.new(names.map(name => Attribute { name, values: ["yes", "no"] }) + [plan])
 }
 
-// The alternatives may come in any order.
-fn expect_read(text: Str, expected: [Text]) {
+fn expect_read(text: Str, alternatives: [Text]) {
   schema = eligibility()
-  found = read_in_time(schema, text).alternatives().map(each => "{schema.of_alternatives([each])}")
-  if found.sorted() != expected.sorted() { fail Misread { text, why: "it was read as {found}" } }
-}
-
-fn expect_same(text: Str, expected: Condition) {
-  found = read_in_time(expected.schema, text)
-  if not found.compare(expected).is_same() { fail Misread { text, why: "it was read as {found}" } }
-}
-
-fn read_in_time(schema: Schema, text: Str) -> Condition {
-  limits = tasks.Limits { cpu: :total(1s), memory: 256 << 20 }
-  tasks.isolated(limits: limits, () => schema.parse(text)) catch tasks.StopReport(report) {
-    fail Misread { text, why: "{report}" }
-  }
+  expect_alternatives(text, in_time(text, limit, () => schema.parse(text)), alternatives)
 }
