@@ -2,7 +2,9 @@
 // would take minutes if it were worked out the wrong way.
 import conditions { Attribute, Changes, Move, Schema }
 import ./support/checks { expect_alternatives, expect_meaning, expect_short, expect_text, in_time }
-import ./support/inputs { any_of, flag_pairs, free_or_like_it, kinds, numbered, plans, ruled }
+import ./support/inputs {
+  any_of, flag_pairs, free_or_like_it, kinds, numbered, numbered_attributes, plans, ruled,
+}
 
 const limit = 5s
 
@@ -81,13 +83,12 @@ fn adding_a_trial(order: Order, count: Size) {
 
 // No number is below the one before it.
 fn Order.rising(self, count: Size, value_count: Size) -> Schema {
-  values = numbered(value_count, "N")
   var rules = List<Text>()
   for at in 1..count {
     for n in 1..value_count { rules.push("t{at - 1} is {n} and t{at} in (0-{n - 1})") }
   }
 
-  @schema(numbered(count, "tN").map(name => Attribute { name, values }), rules)
+  @schema(numbered_attributes(count, "tN", numbered(value_count, "N")), rules)
 }
 
 fn numbers_in_order(order: Order) {

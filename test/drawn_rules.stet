@@ -4,7 +4,7 @@ import conditions { Attribute, Changes, Move, Schema }
 import random { Rng }
 import ./support/checks { expect_meaning, expect_short, expect_text, in_time }
 import ./support/inputs {
-  all_of, any_of, flag_pairs, free_or_like_it, kinds, numbered, plans, ruled,
+  all_of, any_of, flag_pairs, free_or_like_it, kinds, numbered, numbered_attributes, plans, ruled,
 }
 
 const limit = 5s
@@ -142,8 +142,7 @@ fn numbers_in_order(edit rng: Rng, job: Str) {
     }
   }
 
-  values = numbered(top + 1, "N")
-  attributes = numbered(count, "tN").map(name => Attribute { name, values })
+  attributes = numbered_attributes(count, "tN", numbered(top + 1, "N"))
   schema = drawn_schema(edit rng, attributes, rules)
 
   (low, high) = (1 + rng.below(top / 2), top - 1 - rng.below(top / 2))

@@ -2,9 +2,11 @@
 // how long they took.
 import conditions { Attribute, Case, Condition, Restriction, Schema }
 import random { Rng }
-import tasks
+import ./support/checks { Failure, expect_same, expect_text, expect_true, in_time }
+import ./support/inputs { numbered, numbered_attributes }
 
-data WrongAnswer { job: Text }
+// For work that takes a small part of a second, unless it grows far faster than it should.
+const limit = 2s
 
 fn main() {
   var rng = random.new(1)
@@ -31,7 +33,7 @@ fn random_filters(edit rng: Rng, attribute_count: Size, value_count: Size) {
   opposite = timed("not 5", () => short.not())
   removed = timed("remove from 100", () => long.without("a0"))
   reread = timed("read 100", () => schema.parse("{long}"))
-  check("read", reread.compare(long).is_same())
+  expect_same("read", reread, long)
 
   for _ in 0..300 {
     var case = Map<Text, Text>()
@@ -39,11 +41,11 @@ fn random_filters(edit rng: Rng, attribute_count: Size, value_count: Size) {
       case[attribute.name] = attribute.values[rng.below(value_count)]
     }
 
-    check("simplify", long.matches(case) == holds(tangle, case))
-    check("and", both.matches(case) == (holds(tangle, case) and holds(short_tangle, case)))
-    check("not", opposite.matches(case) != holds(short_tangle, case))
+    expect_true("simplify", long.matches(case) == holds(tangle, case))
+    expect_true("and", both.matches(case) == (holds(tangle, case) and holds(short_tangle, case)))
+    expect_true("not", opposite.matches(case) != holds(short_tangle, case))
     others = tangle.map(each => each.filter(restriction => restriction.attribute != "a0"))
-    check("remove", removed.matches(case) == holds(others, case))
+    expect_true("remove", removed.matches(case) == holds(others, case))
   }
 }
 
@@ -52,8 +54,8 @@ fn exploding_negation() {
   Console.print("10 separate pairs")
   pairs = uniform_schema(20, 2).of_alternatives(separate_pairs(10))
   opposite = timed("not", () => pairs.not())
-  check("not", opposite.alternatives().size == 1024)
-  check("not not", timed("not not", () => opposite.not()).compare(pairs).is_same())
+  expect_true("not", opposite.alternatives().size == 1024)
+  expect_same("not not", timed("not not", () => opposite.not()), pairs)
 }
 
 // There are 2^1000 cases, so nothing here can be visiting them.
@@ -63,8 +65,8 @@ fn many_attributes() {
   pairs = timed("simplify 500", () => schema.of_alternatives(separate_pairs(500)))
   fewer = schema.of_alternatives(separate_pairs(499))
   comparison = pairs.compare(fewer)
-  case = comparison.only_first else fail WrongAnswer { job: "compare" }
-  check(
+  case = comparison.only_first else fail Failure { job: "compare", why: "it supplied no case" }
+  expect_true(
     "compare",
     pairs.matches(case) and not fewer.matches(case) and comparison.only_second is none,
   )
@@ -75,29 +77,30 @@ fn many_values() {
   schema = uniform_schema(1, 10_000)
   tangle = List.filled_by(2000, at => alternative_of([(0, 5 * at)]))
   merged = timed("simplify 2,000", () => schema.of_alternatives(tangle))
-  check("simplify", merged.alternatives() is [[only]] and only.values.size == 2000)
+  expect_true("simplify", merged.alternatives() is [[only]] and only.values.size == 2000)
 }
 
 fn long_ranges() {
   Console.print("The numbers 0 to 9,999")
-  schema = Schema.new([Attribute { name: "n", values: List.filled_by(10_000, n => "{n}") }])
+  schema = Schema.new([Attribute { name: "n", values: numbered(10_000, "N") }])
   text = "n in (100-8999)"
   range = repeated("read and write a range", () => {
     condition = schema.parse(text)
-    check("write a range", "{condition}" == text)
+    expect_text("write a range", condition, text)
     condition
   })
 
-  check("read a range", range.alternatives() is [[only]] and only.values.size == 8900)
+  expect_true("read a range", range.alternatives() is [[only]] and only.values.size == 8900)
 
-  _ = limited("refuse a range of a million digits", () => {
+  job = "refuse a range of a million digits"
+  _ = in_time(job, limit, () => timed(job, () => {
     _ = schema.parse("n in (0-{"9".repeat(1_000_000)})") catch error {
-      check("refuse a range", error.message == `"n" has no value called "10000"`)
+      expect_true(job, error.message == `"n" has no value called "10000"`)
       return range
     }
 
-    fail WrongAnswer { job: "refuse a range" }
-  })
+    fail Failure { job, why: "it was accepted" }
+  }))
 }
 
 // Multiplied out, the run would have 4^60 alternatives, so it's read under limits.
@@ -105,11 +108,12 @@ fn long_texts() {
   Console.print("Long texts")
   schema = uniform_schema(62, 2)
   groups = List.filled_by(60, at => "(a0 is v0 or a1 is v0 or a{at + 2} is v0 or a0 is v0)")
-  run = limited("read 60 groups", () => schema.parse(groups.join(" and ")))
-  check("read groups", run.alternatives().map(each => each.size).sorted() == [1, 1, 60])
+  job = "read 60 groups"
+  run = in_time(job, limit, () => timed(job, () => schema.parse(groups.join(" and "))))
+  expect_true(job, run.alternatives().map(each => each.size).sorted() == [1, 1, 60])
 
   tests = List.filled(100_000, `a0 in (v0, "v1") and not (a1 is v0)`).join(" and ")
-  check("read tests", "{timed("read 200,000 tests", () => schema.parse(tests))}" == "a1 is v1")
+  expect_text("read tests", timed("read 200,000 tests", () => schema.parse(tests)), "a1 is v1")
 }
 
 // There are 2^20 ways to avoid the pairs that go with one value, and no answer here needs them.
@@ -132,7 +136,8 @@ fn removals_among_many_rules() {
     ("a0 in (v0, v2) and a1 is v0", "a1 is v0"),
     ("(a0 is v0 and a1 is v0 and a2 is v0) or (a0 is v2 and a1 is v0)", "a1 is v0"),
   ] {
-    check("remove", "{limited("remove", () => schema.parse(text).without("a0"))}" == expected)
+    removed = in_time(text, limit, () => timed("remove", () => schema.parse(text).without("a0")))
+    expect_text(text, removed, expected)
   }
 }
 
@@ -147,7 +152,8 @@ fn many_rules(edit rng: Rng) {
     ])
   })
 
-  schema = limited("declare one by one", () => declared(plain, rules).always()).schema
+  job = "declare one by one"
+  schema = in_time(job, limit, () => timed(job, () => declared(plain, rules).always())).schema
   rebuilt = declared(uniform_schema(100, 8), rules)
   earlier = declared(plain, rules[..999])
 
@@ -155,18 +161,18 @@ fn many_rules(edit rng: Rng) {
   // part.
   first = schema.parse("a98 is v0")
   for second in [schema.parse("a99 is v0"), rebuilt.parse("a99 is v0")] {
-    check("and", "{repeated("and", () => first.and(second))}" == "a98 is v0 and a99 is v0")
-    check("or", "{repeated("or", () => first.or(second))}" == "a98 is v0 or a99 is v0")
+    expect_text("and", repeated("and", () => first.and(second)), "a98 is v0 and a99 is v0")
+    expect_text("or", repeated("or", () => first.or(second)), "a98 is v0 or a99 is v0")
     _ = repeated("compare", () => {
-      check("compare", not first.compare(second).is_same())
+      expect_true("compare", not first.compare(second).is_same())
       first
     })
   }
 
   older = earlier.parse("a99 is v0")
-  check("adopt", "{repeated("adopt", () => schema.adopt(older))}" == "a99 is v0")
+  expect_text("adopt", repeated("adopt", () => schema.adopt(older)), "a99 is v0")
   ruled_out = repeated("rule out", () => schema.ruling_out(older).adopt(older))
-  check("rule out", "{ruled_out}" == "never")
+  expect_text("rule out", ruled_out, "never")
 }
 
 fn declared(take schema: Schema, rules: [List<Restriction>]) -> Schema {
@@ -175,8 +181,7 @@ fn declared(take schema: Schema, rules: [List<Restriction>]) -> Schema {
 }
 
 fn uniform_schema(attribute_count: Size, value_count: Size) -> Schema {
-  values = List.filled_by(value_count, value => "v{value}")
-  Schema.new(List.filled_by(attribute_count, number => Attribute { name: "a{number}", values }))
+  Schema.new(numbered_attributes(attribute_count, "aN", numbered(value_count, "vN")))
 }
 
 // Each alternative restricts `width` different attributes to about a quarter of their values.
@@ -201,14 +206,15 @@ fn separate_pairs(count: Size) -> List<List<Restriction>> {
   List.filled_by(count, pair => alternative_of([(2 * pair, 0), (2 * pair + 1, 0)]))
 }
 
-fn alternative_of(pairs: [(Int, Int)]) -> List<Restriction> {
-  pairs.map(((attribute, value)) => Restriction { attribute: "a{attribute}", values: ["v{value}"] })
+fn alternative_of(tests: [(Int, Int)]) -> List<Restriction> {
+  tests.map(((attribute, value)) => Restriction { attribute: "a{attribute}", values: ["v{value}"] })
 }
 
 fn holds(alternatives: [List<Restriction>], case: Case) -> Bool {
   alternatives.any(each => each.all(part => part.values.has(case[part.attribute])))
 }
 
+// Prints how long the work takes.
 fn timed<E>(job: Str, work: fn() -> Condition fails E) -> Condition fails E {
   start = Clock.monotonic()
   condition = work()
@@ -219,20 +225,10 @@ fn timed<E>(job: Str, work: fn() -> Condition fails E) -> Condition fails E {
   condition
 }
 
-// For work that takes a small part of a second, unless it grows far faster than it should.
-fn limited<E: Copy + Owned>(job: Str, work: fn() -> Condition fails E) -> Condition {
-  tasks.isolated(limits: tasks.Limits { cpu: :total(2s), memory: 256 << 20 }, () => {
-    timed(job, work)
-  })
-}
-
+// All 200 runs have to fit in the limit.
 fn repeated<E: Copy + Owned>(job: Str, work: fn() -> Condition fails E) -> Condition {
-  limited("{job} 200 times", () => {
+  in_time(job, limit, () => timed("{job} 200 times", () => {
     for _ in 1..200 { _ = work() }
     work()
-  })
-}
-
-fn check(job: Str, is_right: Bool) {
-  if not is_right { fail WrongAnswer { job } }
+  }))
 }

@@ -1,10 +1,10 @@
 // Reads texts that have "not" before a group of "and"s, under a CPU limit. Each takes some
 // milliseconds if it's worked out the right way, and would never end if it's worked out the wrong
 // one.
-import conditions { Attribute, Schema }
+import conditions { Schema }
 import random { Rng }
 import ./support/checks { expect_alternatives, expect_same, in_time }
-import ./support/inputs { any_of, numbered }
+import ./support/inputs { any_of, flags, numbered, plans }
 
 const limit = 1s
 
@@ -131,9 +131,7 @@ fn choice(count: Size, also: Str) -> Text { any_of(count, "(aN is yes and bN is 
 fn pick(edit rng: Rng, texts: [Text]) -> Text { texts[rng.below(texts.size)] }
 
 fn eligibility() -> Schema {
-  names = numbered(50, "aN") + numbered(50, "bN") + numbered(50, "cN")
-  plan = Attribute { name: "plan", values: ["free", "pro"] }
-  Schema.new(names.map(name => Attribute { name, values: ["yes", "no"] }) + [plan])
+  Schema.new(flags(50, "aN") + flags(50, "bN") + flags(50, "cN") + [plans(["free", "pro"])])
 }
 
 fn expect_read(text: Str, alternatives: [Text]) {

@@ -14,6 +14,14 @@ pub fn ruled(attributes: [Attribute], rules: [Text]) -> Schema {
   schema
 }
 
+pub fn numbered_attributes(count: Size, pattern: Str, values: List<Text>) -> List<Attribute> {
+  numbered(count, pattern).map(name => Attribute { name, values })
+}
+
+pub fn flags(count: Size, pattern: Str) -> List<Attribute> {
+  numbered_attributes(count, pattern, ["yes", "no"])
+}
+
 // The attributes a0, b0, a1, b1 and so on.
 pub fn flag_pairs(count: Size, values: List<Text>) -> List<Attribute> {
   List
