@@ -2,6 +2,7 @@
 // would take minutes if it were worked out the wrong way.
 import conditions { Attribute, Changes, Move, Schema }
 import ./support/checks { expect_alternatives, expect_meaning, expect_short, expect_text, in_time }
+import ./support/geography { Geography }
 import ./support/inputs {
   any_of, flag_pairs, free_or_like_it, kinds, numbered, numbered_attributes, plans, ruled,
 }
@@ -108,20 +109,13 @@ fn numbers_in_order(order: Order) {
   expect_text("read hours", in_time("read hours", limit, () => hours.parse(route)), route)
 }
 
-// Each country has 25 cities, in order, except that c24 is in the given one.
-fn geography(country_of_c24: Size) -> Schema {
-  attributes = [
-    Attribute { name: "city", values: numbered(5000, "cN") },
-    Attribute { name: "country", values: numbered(200, "kN") },
-  ]
-
-  ruled(attributes, List.filled_by(5000, city => {
-    "city is c{city} and country is not k{if city == 24 { country_of_c24 } else { city / 25 }}"
-  }))
-}
-
+// One of 5,000 cities goes from k0 to k1.
 fn one_city_changes_country() {
-  (from, to) = (geography(0), geography(1))
+  var geography = Geography(numbered(200, "kN"), cities_each: 25)
+  from = geography.schema(:by_city)
+  geography.country_of[24] = 1
+  to = geography.schema(:by_city)
+
   move = in_time("describe", limit, () => Move.new(from, to, Changes { loosened: ["country"] }))
   for (text, expected) in [
     ("country is k7", "country is k7"),

@@ -3,6 +3,7 @@
 import conditions { Attribute, Changes, Move, Schema }
 import random { Rng }
 import ./support/checks { expect_meaning, expect_short, expect_text, in_time }
+import ./support/geography { Geography, Wording }
 import ./support/inputs {
   all_of, any_of, flag_pairs, free_or_like_it, kinds, numbered, numbered_attributes, plans, ruled,
 }
@@ -154,50 +155,14 @@ fn numbers_in_order(edit rng: Rng, job: Str) {
   expect_text(job, in_time(job, limit, () => schema.parse(falling)), "never")
 }
 
-// The ways to say which country each city is in. `by_halves` has two rules for each city, which
-// share out the other countries between them.
-type Wording = by_city | by_halves | by_pairs_of_cities | by_country | by_foreign_cities
-
-const country_count = 160
-
-fn geography(edit rng: Rng, countries: [Size], wording: Wording) -> Schema {
-  var rules = List<Text>()
-  for k in 0..country_count {
-    own = List.filled_by(countries.size, c => c).filter(c => countries[c] == k).map(c => "c{c}")
-    abroad = "country is not {k}"
-    match wording {
-      :by_city => rules.append(own.map(city => "city is {city} and {abroad}"))
-      :by_halves => {
-        for city in own {
-          half = "in (0-{rng.below(country_count)})"
-          rules.push("city is {city} and {abroad} and country {half}")
-          rules.push("city is {city} and {abroad} and country not {half}")
-        }
-      }
-      :by_pairs_of_cities => {
-        for pair in own.chunks(2) { rules.push("city in ({pair.join(", ")}) and {abroad}") }
-      }
-      :by_country => rules.push("city in ({own.join(", ")}) and {abroad}")
-      :by_foreign_cities => rules.push("city not in ({own.join(", ")}) and country is {k}")
-    }
-  }
-
-  attributes = [
-    Attribute { name: "city", values: numbered(countries.size, "cN") },
-    Attribute { name: "country", values: numbered(country_count, "N") },
-  ]
-
-  drawn_schema(edit rng, attributes, rules)
-}
-
 // One of 4,000 cities goes from country 0 to country 1.
 fn a_city_changes_country(edit rng: Rng, wording: Wording) {
   job = "cities {wording}"
-  var countries = List.filled_by(4000, city => Size(city / 25))
-  from = geography(edit rng, countries, wording)
+  var geography = Geography(numbered(160, "N"), cities_each: 25)
+  from = drawn_schema(edit rng, geography.attributes(), geography.rules(wording, edit rng))
   city = rng.below(25)
-  countries[city] = 1
-  to = geography(edit rng, countries, wording)
+  geography.country_of[city] = 1
+  to = drawn_schema(edit rng, geography.attributes(), geography.rules(wording, edit rng))
 
   move = in_time(job, limit, () => Move.new(from, to, Changes { loosened: ["country"] }))
   for (text, expected) in [

@@ -3,6 +3,7 @@
 import conditions { Attribute, Changes, Move, Schema }
 import random
 import ./support/checks { Failure, expect_meaning, in_time }
+import ./support/geography { Geography, Wording }
 import ./support/inputs { flags, numbered, numbered_attributes, plans, ruled }
 
 fn main() {
@@ -134,39 +135,20 @@ fn many_attributes_gain_a_value() {
 
 fn stops(values: List<Text>) -> List<Attribute> { numbered_attributes(50, "countryN", values) }
 
-// Each of the ways to declare that a country has ten cities. Any city after those is in k0.
-type Wording = by_city | by_country | by_foreign_cities
+fn two_thousand_cities() -> Geography { Geography(numbered(200, "kN"), cities_each: 10) }
 
-fn places(city_count: Size) -> List<Attribute> {
-  flags(1, "gift") + flags(50, "aN") + [
-    Attribute { name: "city", values: numbered(city_count, "cN") },
-    Attribute { name: "country", values: numbered(200, "kN") },
-  ]
-}
-
-fn geography(city_count: Size, wording: Wording) -> Schema {
-  cities = numbered(city_count, "cN")
-  var rules = List<Text>()
-  for k in 0..200 {
-    own = copy cities[10 * k..10 * k + 10] + cities[if k == 0 { 2000 } else { city_count }..]
-    match wording {
-      :by_city => rules.append(own.map(city => "city is {city} and country is not k{k}"))
-      :by_country => rules.push("city in ({own.join(", ")}) and country is not k{k}")
-      :by_foreign_cities => rules.push("city not in ({own.join(", ")}) and country is k{k}")
-    }
-  }
-
-  ruled(places(city_count), rules)
-}
+fn trip_flags() -> List<Attribute> { flags(1, "gift") + flags(50, "aN") }
 
 fn cities_in_countries() {
   filter = "(city is c3 and gift is yes) or country is k7"
-  for wording in Wording.all {
-    from = geography(2000, wording)
-    added = TimedMove(from, geography(2001, wording), Changes {}, 5s)
+  geography = two_thousand_cities()
+  with_new_city = Geography { ..geography, country_of: geography.country_of + [0] }
+  for wording in [Wording.by_city, :by_country, :by_foreign_cities] {
+    from = geography.schema(wording, trip_flags())
+    added = TimedMove(from, with_new_city.schema(wording, trip_flags()), Changes {}, 5s)
     added.check(filter, filter, "(city in (c3, c2000) and gift is yes) or country is k7")
 
-    no_cities = Schema.new(places(2000).filter(each => each.name != "city"))
+    no_cities = Schema.new(from.attributes().filter(each => each.name != "city"))
     retired = TimedMove(from, no_cities, Changes {}, 5s)
     retired.check(filter, "country is k7", "(country is k0 and gift is yes) or country is k7")
   }
@@ -174,8 +156,8 @@ fn cities_in_countries() {
 
 // A city that's now in the wrong country could have been any of that country's own.
 fn cities_are_loosened() {
-  loosened = Changes { loosened: ["city"] }
-  lifted = TimedMove(geography(2000, :by_country), Schema.new(places(2000)), loosened, 5s)
+  from = two_thousand_cities().schema(:by_country, trip_flags())
+  lifted = TimedMove(from, Schema.new(from.attributes()), Changes { loosened: ["city"] }, 5s)
   wide = List.filled_by(50, k => {
     others = List.filled_by(9, n => "c{10 * k + n + 1}").join(", ")
     "(country is k{k} and city not in ({others}) and a{k} is yes)"
