@@ -1,10 +1,29 @@
 # conditions
 
-Boolean conditions over attributes that have finite sets of values, such as size and region. A
-condition is kept as a short list of alternatives, and is simplified each time that it's combined,
-negated or has an attribute removed, so a saved filter stays readable however often it's edited.
+This Stet package keeps filters short enough to read. A saved filter, such as "large orders that go
+north", becomes a tangle after a few edits. Here it's simplified each time that it's combined,
+negated or has an attribute removed. You can also compare two filters, and carry one over when the
+things that it describes change.
 
-Add it to a program with `stet add PATH/TO/THIS/FOLDER local/conditions`, and then:
+## Terms
+- An **attribute** has a name and a finite list of **values**. Size might be small, medium or large.
+- A **case** has one value for each attribute, as a single order does.
+- A **condition** is a filter, which matches some cases and not others.
+- A **restriction** allows only some of one attribute's values, as `size is not small` does.
+- An **alternative** is some restrictions joined by `and`. A condition is kept as a list of
+  alternatives, and matches a case if any of them does.
+- A **rule** says that some cases never happen, such as large orders that go south. Those cases are
+  **impossible**, and all the others are **possible**. Conditions only answer for possible cases,
+  which often lets them be shorter.
+- A **schema** holds the attributes and the rules. Every condition belongs to one.
+
+A condition is in its **simplest form** when no alternative can be removed. A shorter one that means
+the same may exist, and finding the very shortest isn't promised.
+
+## Simplifying and comparing
+Add the package to a program with `stet add PATH/TO/THIS/FOLDER local/conditions`. This program then
+declares a schema with one rule, reads a filter, edits it, and finds a case that the edit lost. The
+comments show what it prints.
 
 ```stet
 import local/conditions { Attribute, Schema }
@@ -33,18 +52,15 @@ fn main() {
 
 demo/main.stet is a longer example.
 
-A condition is in its simplest form when no alternative can be removed. A shorter one that means
-the same may exist, and finding the very shortest isn't promised.
-
 ## The calls
 A case is a `Map<Text, Text>` from each attribute's name to its value.
 
 | Call | What it returns |
 |-|-|
-| `Schema.new(attributes)` | A schema in which every combination is possible |
-| `schema.ruling_out(condition)` | A new schema, in which the condition's cases are impossible too |
+| `Schema.new(attributes)` | A schema with no rules, in which every case is possible |
+| `schema.ruling_out(condition)` | A new schema, with rules that make the condition's cases impossible too |
 | `schema.parse(text)` | The condition that a text describes |
-| `schema.one_of(attribute, values)`, `always()`, `never()` | The simplest conditions |
+| `schema.one_of(attribute, values)`, `always()`, `never()` | A condition with one restriction, or one that matches every case or none |
 | `schema.of_alternatives(lists)` | The condition for lists of `Restriction { attribute, values }` |
 | `schema.adopt(condition)` | A condition from a schema that rules out less, simplified for this one |
 | `a.and(b)`, `a.or(b)`, `a.not()` | The combined condition |
@@ -69,6 +85,8 @@ print: each name is in quotes, with the same escapes as in a condition's text. T
 `Problem` holds as data are exactly as they were given.
 
 ## The text
+A condition's text is made of tests like these:
+
     size is small            size in (small, medium)        always
     size is not small        size not in (small, medium)    never
     hour in (9-17)           floor not in (1-3, 7, roof)
@@ -84,8 +102,8 @@ It's refused if it runs backwards, or if one of its numbers isn't a value of the
 are no ranges after `is`, or in the calls that take or give values as data.
 
 Values are written in the schema's order, and three or more neighbors in the list that count up by
-one are written as a range. `not` is used if that takes fewer items, or as many items and fewer
-values. With the hours 0 to 23:
+one are written as a range, which counts as one item. `not` is used if that takes fewer items, or as
+many items and fewer values. With the hours 0 to 23:
 
 | You type | It's written |
 |-|-|
@@ -101,10 +119,14 @@ loads, but it then matches the new value and none of those ages.
 
 To save a condition, save its text. It only keeps its meaning for the cases that were possible when
 it was written: `size is not small` will take in a size that you add later, and a restriction that
-was dropped because of an impossible combination doesn't come back if you allow that combination.
-So when a schema changes, move its saved texts.
+was dropped because of a rule doesn't come back if you lift that rule. So when a schema changes,
+move its saved texts.
 
 ## Moving to a changed schema
+A **move** carries conditions from an old schema to a new one. Some new cases may be doubtful, such
+as those with a value that you've just added. So a move gives two conditions: the **narrow** one
+leaves the doubtful cases out, and the **wide** one takes them in.
+
 Describe the move once. Then read each saved text **with the old schema**, apply the move, and save
 the text of the result. So keep the old schema until every text has been moved.
 
@@ -151,7 +173,7 @@ and a new one with none is added. `Changes` has three lists, each of which may b
   value that isn't listed comes from the old one with its name, or if there's none, from them all.
 - `loosened` has the old names of the attributes whose rules you lifted.
 
-A possible new case's *origins* are the possible old cases that it could have been. In an origin,
+A possible new case's **origins** are the possible old cases that it could have been. In an origin,
 each matched attribute has a source of the new case's value, and a retired one has any value. Added
 attributes don't count. Only for a case that this leaves with no origin, all the loosened attributes
 may have any value too. It may still have none.
@@ -177,78 +199,79 @@ sources twice or list any for a value of an added attribute. Repeating a source 
 attribute is harmless. `apply` only fails if the condition's schema isn't the same as the old one.
 
 ## Size and speed
-Nothing is limited, and nothing visits every case, so a thousand attributes or ten thousand values
-are fine. Simplifying takes about 20 ms for 100 alternatives, and a second or more for 1,000. It's
-slower where they each allow hundreds of values: "these two attributes differ" takes about a second
-if they have 250 values each, and a minute if they have 1,000.
+### What's quick
+Everyday filters usually take milliseconds. Nothing is limited, and nothing visits every case, so a
+thousand attributes or ten thousand values are fine. Below, `CHECKS` stands for a list of checks,
+such as `(a or b) and (c or d) and …`.
 
-A range is read by counting through its numbers, which for `100-8999` takes under a millisecond.
-Counting stops at the first number that's missing, however large the last one is. Ranges that
-overlap are each counted, so a list that repeats that one 10,000 times takes about 3 s.
+| Job | Time |
+|-|-|
+| Simplifying 100 alternatives | About 20 ms |
+| Reading the range `100-8999`. Reading stops at the first number that's missing, however large the last is | Under 1 ms |
+| Reading `not (CHECKS)` with 50 checks | About 10 ms |
+| Moving a filter of 50 alternatives over 200 attributes | A few milliseconds |
 
-Some answers can't be short: the opposite of n alternatives that each restrict two attributes of
-their own has 2^n, and so does a list of n checks, `(a or b) and (c or d) and …`. With eleven, that
-takes seconds.
+Rules that differ in just one attribute are merged once there are more than 64, so a rule for each
+city costs about as much as one for each country.
 
-Where rules make such an answer short, `not`, `without` and moves look for it, however the values
-are ordered or the rules worded. With a rule or two for each of 30 kinds or features, that takes up
-to about a second, and with 60 several seconds. It's a search for a good answer, so other rules may
-still defeat it. Rules that keep numbers in order, such as eight of 0 to 99, add about 0.1 s to a
-call.
+The rest of this section lists what's slow. At worst, comparing, simplifying, removing and moving
+are as hard as SAT. So **if strangers write the conditions, give the calls a CPU limit** with
+`tasks.isolated`.
 
-Every call looks through all the rules, but once there are more than 64, those that differ in just
-one attribute are merged. So a rule for each city costs about as much as one for each country.
-Thousands of rules that can't be merged slow every call. With 4,000 cities in 2,000 countries, five
-alternatives that restrict the country take about 4 s to read, and with 10,000 cities in 5,000,
-declaring the rules one by one takes over 20 s.
+### Slow: long conditions
+| Input | Time |
+|-|-|
+| 1,000 alternatives | A second or more to simplify |
+| Alternatives that each allow hundreds of values, as in "these two attributes differ" | A second with 250 values each, and a minute with 1,000 |
+| `and` on two long conditions, even if the answer is short | `x.and(x)` takes 2 s with 100 alternatives, 30 s with 200 and three minutes with 300 |
+| The opposite of n alternatives that each restrict two attributes of their own, or a list of n checks. Each has 2^n alternatives | Seconds with eleven |
 
-`and` pairs each alternative of one side with each of the other before it simplifies, so it's slow
-on two long conditions even if its answer is short. `x.and(x)` takes 2 s if `x` has 100
-alternatives, 30 s with 200 and three minutes with 300.
+### Slow: texts
+These are slow even if their meaning is short, because a part of them is worked out by itself.
 
-`not` before a group of `and`s is quick if each part is quick to negate, or if the group is quick to
-multiply out and then negate. It tries both, and usually takes two to four times as long as the
-quicker one alone, so `not (CHECKS)` takes about 10 ms with 50 checks. These texts are still slow,
-even if their meaning is short, because a part of them is worked out by itself:
-- Many checks with no `not` before them, that only a later part cuts down: `CHECKS and never`.
-- Many checks on one side of an `or`, even under a `not`: `not (x or (CHECKS))`.
-- `not` before many alternatives, when what cuts its answer down is outside the `not`:
-  `a and b and not ((a and b) or (c and d) or …)`.
-- A negated group that's slow both ways: `not (CHECKS and a and b and ((a and b) or (c and d) or …))`.
-  It's quick if the parts that cut each other down have parentheses of their own.
+| Input | Example |
+|-|-|
+| Many long ranges that overlap | `100-8999` repeated 10,000 times takes about 3 s |
+| Many checks with no `not` before them, that only a later part cuts down | `CHECKS and never` |
+| Many checks on one side of an `or`, even under a `not` | `not (x or (CHECKS))` |
+| `not` before many alternatives, when what cuts its answer down is outside the `not` | `a and b and not ((a and b) or (c and d) or …)` |
+| `not` before a group of `and`s that's slow to negate both part by part and multiplied out | `not (CHECKS and a and b and ((a and b) or (c and d) or …))` |
 
-A move doesn't visit every case or work out a filter's opposite, so a filter of 50 alternatives over
-200 attributes moves in a few milliseconds. Where rules tie 2,000 cities to 200 countries, adding a
-city takes from 10 ms to 2 s to describe, depending on how the rules were declared. A short filter
-that restricts the city takes about as long again, and one of 50 alternatives takes up to 5 s.
-Putting one of 5,000 cities in another country takes about half a second to describe, and as long
-for a short filter. It takes 5 to 15 s to retire the city from between 10,000 streets and 100
-countries.
+A negated group is quick if either of those two ways is, and usually takes two to four times as long
+as that way alone. To make a slow one quick, give the parts that cut each other down parentheses of
+their own.
 
-Describing a move finds the cases that have no origin. Applying it then only works through the rules
-that are tied to the filter by attributes that are retired or loosened, or that have a value with
-several sources. These moves are still slow, mostly because narrow or wide has to be long:
-- Many separate rules are lifted, and their attributes aren't loosened. Narrow has to avoid them
-  all, so n rules on two attributes each give it 2^n alternatives, and eleven take seconds. If they
-  are loosened, that only happens to a filter that one of those attributes bears on. But there every
-  lifted rule counts, since breaking any of them frees all the loosened attributes.
-- An attribute is retired or loosened, or a value has several sources, and each of those old values
-  has several rules or alternatives of its own. With ten for each of six values there are 10^6
-  combinations. If rules alone do that, even describing the move is slow, whatever the filters are.
-  Just two rules for each of 12 values make adding a value take two or three minutes to describe.
-  A filter that no rule mentions then takes half a minute, and its wide form has 4,097
-  alternatives. Describing is quick if one of the values has none, or if the new schema keeps one's
-  rules for the new value.
-- Thousands of values are merged. If the numbers 0 to 9,999 are merged in pairs, `n in (100-899)`
-  takes 3 s to move. With 20,000 it takes 20 s, and a filter of two alternatives over a minute.
-- Many such attributes are tied to each other, by the filter or by rules. They're worked through one
-  at a time, so that can be slow even where the answer is short.
+### Slow: many rules
+| Input | Time |
+|-|-|
+| Rules that keep numbers in order, such as eight of 0 to 99 | About 0.1 s more for a call |
+| `not`, `without` or a move whose answer is only short because of a rule or two for each kind or feature | Up to a second with 30 kinds, and several with 60. Other rules may defeat the search for that answer |
+| Thousands of rules that can't be merged, such as 4,000 cities in 2,000 countries | Every call is slower. Five alternatives that restrict the country take about 4 s to read |
+| Declaring 10,000 cities in 5,000 countries, one rule at a time | Over 20 s |
 
-Comparing, simplifying, removing and moving are also as hard as SAT at worst. So if strangers write
-the conditions, give the calls a CPU limit with `tasks.isolated`.
+### Slow: moves
+To describe a move is to call `Move.new`.
+
+| Change | Time |
+|-|-|
+| Adding a city, where rules tie 2,000 cities to 200 countries | 10 ms to 2 s to describe, depending on how the rules were declared. As long again for a short filter that restricts the city, and up to 5 s for 50 alternatives |
+| Putting one of 5,000 cities in another country | Half a second to describe, and as long for a short filter |
+| Retiring the city from between 10,000 streets and 100 countries | 5 to 15 s |
+| Merging thousands of values, such as the numbers 0 to 9,999 in pairs | 3 s for `n in (100-899)`. With 20,000 numbers it's 20 s, and over a minute for two alternatives |
+| Lifting n separate rules on two attributes each. Narrow has 2^n alternatives (note 1) | Seconds with eleven |
+| Retiring or loosening an attribute, or giving a value several sources, when each old value has several rules or alternatives of its own (note 2) | Minutes with two rules for each of 12 values |
+| Making such changes to many attributes that the filter or the rules tie together | It can be slow even where the answer is short |
+
+1. If the rules' attributes are loosened, this only happens to a filter that one of them bears on.
+   But for that filter every lifted rule counts.
+2. The old values' counts multiply, so ten for each of six values make 10^6 combinations. With two
+   rules for each of 12 values, adding a value takes two or three minutes to describe. A filter that
+   no rule mentions then takes half a minute, and wide has 4,097 alternatives. Describing is quick
+   if one of the values has no rules, or if the new value keeps one's rules.
 
 ## What's proved
-These hold for every schema and condition, whenever a call ends. None says how long that takes.
+`stet prove` shows that these hold for every schema and condition, whenever a call ends. None says
+how long that takes.
 - Simplifying never changes the answer for a possible case, and never adds to the number of
   alternatives.
 - No alternative can be removed from any condition without changing its answer for a possible case.
@@ -299,10 +322,10 @@ Most of these are tested on random conditions and texts, beside a model that tri
 - Which `Problem` a refused call gives, how its message spells a name, and a `ParseError`'s message
   and position.
 - That a condition's text, or a `ParseError`'s message, has no character that's unsafe to print.
-- That reading keeps a run of `and`s small as it goes, that `without` isn't slowed by impossible
-  combinations that don't bear on it, and that checking a condition's schema is quick, as are long
-  ranges. test/large.stet runs these under a CPU limit. It checks the answers for other large
-  conditions too, but only prints their times.
+- That reading keeps a run of `and`s small as it goes, that `without` isn't slowed by rules that
+  don't bear on it, and that checking a condition's schema is quick, as are long ranges.
+  test/large.stet runs these under a CPU limit. It checks the answers for other large conditions
+  too, but only prints their times.
 - That `not` before a group of `and`s is quick, which test/negated_groups.stet runs under a CPU limit.
 - That moves between large schemas are quick, which test/large_moves.stet runs under a CPU limit.
 - That rules don't make a short answer slow or long, for the kinds of rule under "Size and speed".

@@ -1,3 +1,4 @@
+import conditions { Attribute, Schema }
 import ./shop { order, shop }
 
 test "conditions that are built differently can be the same" {
@@ -28,4 +29,22 @@ test "a condition has an example unless it never matches" {
   gift = shop().one_of("gift", ["no"])
   expect gift.example() is some(case) and gift.matches(case)
   expect gift.and(gift.not()).example() is none
+}
+
+test "a filter is simplified, edited and compared, as README.md shows" {
+  orders = Schema.new([
+    Attribute { name: "size", values: ["small", "medium", "large"] },
+    Attribute { name: "region", values: ["north", "south", "west"] },
+  ])
+
+  schema = orders.ruling_out(orders.parse("size is large and region is not north"))
+  filter = schema.parse("(size is large and region is north) or size is medium")
+  expect "{filter}" == "size is not small"
+
+  edited = filter.and(schema.one_of("region", ["north", "south"]))
+  expect "{edited.not()}" == "size is small or region is west"
+
+  lost = filter.compare(edited).only_first else panic("the edit lost a case")
+  expect (lost["size"], lost["region"]) == ("medium", "west")
+  expect filter.matches(lost) and not edited.matches(lost)
 }
