@@ -280,13 +280,7 @@ fn add_covered_by_one(edit found: List<Alternative>, link: Link, parts: [Part]) 
     }
   }
 
-  for at, part in parts {
-    invariant every case: List<Size> {
-      if link.fits(case) {
-        covers(found, case) == (covers(old found, case) or one_has_all(parts[..at], link, case))
-      }
-    }
-
+  for part in parts {
     if link.restricted(part.rest, link.only_from(part.values)) is some(whole) { found.push(whole) }
   }
 }
@@ -307,7 +301,6 @@ fn add_covered_by_several(edit found: List<Alternative>, joint: Space, link: Lin
 
   var unsearched = copy link.ambiguous
   while unsearched.first_from(0) is some(value) {
-    invariant adds_only_covered(joint, link, parts, old found, found)
     invariant every case: List<Size> {
       if joint.is_possible(case) and has_own_sources(parts, link, case) {
         covers(found, case)

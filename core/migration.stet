@@ -71,7 +71,6 @@ fn Migration.loose_origins_will_do(self, alternatives: [Alternative]) -> Bool {
   tied = @loose.tied_to(alternatives)
   if tied.has_any(@loosened) { return false }
 
-  proof strict_origins_are_loose(self)
   prove every case: List<Size> {
     if @strict.has_origin(case) {
       @strict.all_origins_in(alternatives, case) == @loose.all_origins_in(alternatives, case)

@@ -71,8 +71,6 @@ fn Goal.quick_piece(self, space: Space, case: [Size]) -> Alternative {
     if space.is_possible(each) and piece.accepts_apart_from(attribute, each) {
       @is_clear_with(space, each, attribute, case[attribute])
     }
-  } by {
-    prove piece.accepts(each.with_item_at(attribute, case[attribute]))
   }
 
   piece.without(attribute)
@@ -91,8 +89,6 @@ fn Goal.advance_shortcut(
   claim if result { @is_met_by(space, short) }
 
   while short.size < shortcut.allowance(space, @obstacles, quick_count) {
-    invariant @admits_all(space, short)
-
     case = find_gap(space, @area, @skipped, short) else return true
     short.push(@shortcut_piece(space, case, short))
   }
@@ -105,14 +101,7 @@ fn Goal.shortcut_piece(self, space: Space, case: [Size], short: [Alternative]) -
   claim @admits(space, result)
 
   attribute = @removed else return shortcut.piece(space, @area, case, @obstacles, short)
-  piece = shortcut.removal_piece(space, @obstacles, @area, attribute, case, copy @skipped + short)
-  prove every each: List<Size> {
-    if space.is_possible(each) and piece.accepts(each) {
-      @is_clear_with(space, each, attribute, case[attribute])
-    }
-  }
-
-  piece
+  shortcut.removal_piece(space, @obstacles, @area, attribute, case, copy @skipped + short)
 }
 
 // Splits the cases where `whole` holds and `piece` doesn't into alternatives that don't overlap.

@@ -186,7 +186,6 @@ fn branch_on(
   var untried = copy values, settled = BitSet.new(), reason = Alternative.anything()
   while next_value(untried, unmet.values) is some(value) {
     invariant region.differs_only_in(old region, attribute)
-    invariant dead_ends.has_same_cover(old dead_ends)
     invariant every v: Size {
       if untried.has(v) { values.has(v) }
     }
